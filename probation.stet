@@ -2,11 +2,13 @@
 // confirmed in time.
 //
 // The package reads no clock and no file. The caller passes the time to each call, and afterward
-// puts `settings()` into effect.
+// puts `settings()` into effect. Each call that takes the time first reverts whatever is overdue.
+// So even one that refuses may have changed the settings, which is why refusals are returned, and
+// aren't failures that would skip the caller's next step.
 
 pub module
 
-part parts/edits, parts/trials
+part parts/edits, parts/trials, parts/verdicts
 
 must only panic explicitly
 
@@ -18,6 +20,7 @@ pub type Probation<Value: Owned + Copy + Equal> {
   // The trials that are neither promoted nor reverted, oldest first.
   pub readonly trials: List<Trial<Value>>,
 
+  record: Record,
   next_id: Size,
 }
 
@@ -28,7 +31,8 @@ pub type Refusal = no_changes | no_confirmations | no_time
 
 // Starts from settings that are known to work.
 pub fn Probation.new(take known_good: Map<Text, Value>) -> Probation<Value> {
-  Probation { known_good, trials: [], next_id: 1 }
+  record = Record { verdicts: Map(), unreported: [] }
+  Probation { known_good, trials: [], record, next_id: 1 }
 }
 
 // Returns the settings to run with: the known good ones, with each open trial applied in turn.
@@ -40,8 +44,10 @@ pub fn Probation.settings(self) -> Map<Text, Value> {
 
 // Puts a change on trial. It builds on each open trial that touches one of the same fields.
 pub fn Probation.begin(edit self, proposal: Proposal<Value>, now: Moment) -> Start {
+  @advance(now)
   if @refusal(proposal, now) is some(reason) { return :refused(reason) }
 
+  parents = ids_where(@trials, trial => overlap(proposal.changes, trial.changes))
   id = TrialId(@next_id)
   @next_id += 1
   @trials.push(Trial {
@@ -50,7 +56,7 @@ pub fn Probation.begin(edit self, proposal: Proposal<Value>, now: Moment) -> Sta
     deadline: now + proposal.time_limit,
     needs: proposal.needs,
     confirmed: Set(),
-    builds_on: parents_of(proposal, @trials),
+    builds_on: parents.into_list(),
   })
 
   :started(id)
@@ -63,4 +69,21 @@ fn Probation.refusal(self, proposal: Proposal<Value>, now: Moment) -> Refusal? {
   if proposal.needs.is_empty() { return :no_confirmations }
   if now + proposal.time_limit <= now { return :no_time }
   none
+}
+
+// Reverts each trial whose deadline has come before its last confirmation.
+pub fn Probation.advance(edit self, now: Moment) {
+  @revert(ids_where(@trials, trial => trial.is_overdue(now)), :expired)
+}
+
+// Returns when `advance` next has to be called, or none if no trial is open.
+pub fn Probation.next_deadline(self) -> Moment? {
+  @trials.filter_map(trial => if trial.is_confirmed() { none } else { trial.deadline }).min()
+}
+
+// Reverts the culprits, and everything that's built on them.
+fn Probation.revert(edit self, culprits: Set<TrialId>, cause: Cause) {
+  falling = with_dependents(@trials, culprits, cause)
+  for id, reason in falling { @record.add(id, :reverted(reason)) }
+  @trials.retain(trial => not falling.has(trial.id))
 }

@@ -40,14 +40,43 @@ pub data Trial<Value: Owned> {
   confirmed: Set<Text>,
 
   // The trials that it builds on directly. Any of them that's no longer open was promoted.
-  builds_on: Set<TrialId>,
+  builds_on: List<TrialId>,
 }
 
-fn parents_of<Value: Owned>(proposal: Proposal<Value>, trials: [Trial<Value>]) -> Set<TrialId> {
-  var parents = Set<TrialId>()
+// Returns the confirmations that haven't arrived.
+pub fn Trial.awaiting(self) -> List<Text> { @needs.difference(@confirmed).into_list() }
+
+pub fn Trial.is_confirmed(self) -> Bool { @confirmed.has_all(@needs) }
+
+fn Trial.is_overdue(self, now: Moment) -> Bool { now >= @deadline and not @is_confirmed() }
+
+fn ids_where<Value: Owned>(
+  trials: [Trial<Value>],
+  matches: pure fn(Trial<Value>) -> Bool,
+) -> Set<TrialId> {
+  var ids = Set<TrialId>()
   for trial in trials {
-    if overlap(proposal.changes, trial.changes) { parents.add(trial.id) }
+    if matches(trial) { ids.add(trial.id) }
   }
 
-  parents
+  ids
+}
+
+// Returns the trials that fall with the culprits, and why each does. One pass finds them all, since
+// a trial only builds on earlier ones.
+fn with_dependents<Value: Owned>(
+  trials: [Trial<Value>],
+  culprits: Set<TrialId>,
+  cause: Cause,
+) -> Map<TrialId, Cause> {
+  var falling = Map<TrialId, Cause>()
+  for trial in trials {
+    if culprits.has(trial.id) {
+      falling[trial.id] = cause
+    } else if trial.builds_on.first_where(parent => falling.has(parent)) is some(parent) {
+      falling[trial.id] = :built_on(parent)
+    }
+  }
+
+  falling
 }

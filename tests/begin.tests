@@ -13,7 +13,7 @@ test "a trial builds on the open trials that touch one of its fields" {
   first = start(edit state, change("a", 1))
   _ = start(edit state, change("b", 1))
   _ = start(edit state, change("c", 1).unset("a"))
-  expect state.trials.map(trial => trial.builds_on.keys()) == [[], [], [first]]
+  expect state.trials.map(trial => trial.builds_on) == [[], [], [first]]
   expect state.settings() == fields([("b", 1), ("c", 1)])
 }
 

@@ -1,0 +1,48 @@
+// How trials end, and how the caller finds out.
+part of probation
+
+// Why a trial was reverted.
+pub type Cause =
+  | expired            // Its deadline came before its last confirmation.
+  | built_on(TrialId)  // It was built on this trial, which was reverted.
+
+pub type Verdict = promoted | reverted(Cause)
+
+// Says that a trial has ended.
+pub data Event { trial: TrialId, verdict: Verdict }
+
+pub type Status =
+  | awaiting(List<Text>)  // It still needs these confirmations.
+  | confirmed             // It has them all, and is waiting for a trial that it's built on.
+  | promoted
+  | reverted(Cause)
+  | unknown  // No trial had this id, or its verdict has been forgotten.
+
+type Record { verdicts: Map<TrialId, Verdict>, unreported: List<Event> }
+
+fn Record.add(edit self, trial: TrialId, verdict: Verdict) {
+  @verdicts[trial] = verdict
+  @unreported.push(Event { trial, verdict })
+}
+
+// Returns where a trial stood at the end of the last call.
+pub fn Probation.status(self, id: TrialId) -> Status {
+  if @trials.first_where(trial => trial.id == id) is some(trial) {
+    return if trial.is_confirmed() { :confirmed } else { :awaiting(trial.awaiting()) }
+  }
+
+  match @record.verdicts.get(id) {
+    some(:promoted) => :promoted
+    some(:reverted(cause)) => :reverted(cause)
+    none => :unknown
+  }
+}
+
+// Returns an event for each trial that has ended since this was last called, in order.
+pub fn Probation.take_events(edit self) -> List<Event> { replace(edit @record.unreported, []) }
+
+// Frees the verdicts on trials that began before this one, which are otherwise kept for good. Their
+// status becomes `:unknown`. Open trials aren't affected.
+pub fn Probation.forget_verdicts(edit self, before: TrialId) {
+  @record.verdicts.retain((id, _) => id >= before)
+}
