@@ -29,6 +29,13 @@ pub type Start = started(TrialId) | refused(Refusal)
 
 pub type Refusal = no_changes | no_confirmations | no_time
 
+// What came of a confirmation.
+pub type Receipt =
+  | accepted         // It counted, or it had been counted before.
+  | too_late(Cause)  // The trial has been reverted, and stays so.
+  | not_asked        // The trial has no confirmation of that name.
+  | unknown_trial
+
 // Starts from settings that are known to work.
 pub fn Probation.new(take known_good: Map<Text, Value>) -> Probation<Value> {
   record = Record { verdicts: Map(), unreported: [] }
@@ -71,6 +78,24 @@ fn Probation.refusal(self, proposal: Proposal<Value>, now: Moment) -> Refusal? {
   none
 }
 
+// Gives a trial one of its confirmations. It's promoted once it has them all, and everything that
+// it's built on has been promoted.
+pub fn Probation.confirm(edit self, id: TrialId, name: Str, now: Moment) -> Receipt {
+  @advance(now)
+  trial = @trials.first_where(trial => trial.id == id) else {
+    return match @record.verdicts.get(id) {
+      some(:promoted) => :accepted
+      some(:reverted(cause)) => :too_late(cause)
+      none => :unknown_trial
+    }
+  }
+
+  if not trial.needs.has(name) { return :not_asked }
+  @credit(Set.of([id]), name)
+  @promote()
+  :accepted
+}
+
 // Reverts each trial whose deadline has come before its last confirmation.
 pub fn Probation.advance(edit self, now: Moment) {
   @revert(ids_where(@trials, trial => trial.is_overdue(now)), :expired)
@@ -86,4 +111,22 @@ fn Probation.revert(edit self, culprits: Set<TrialId>, cause: Cause) {
   falling = with_dependents(@trials, culprits, cause)
   for id, reason in falling { @record.add(id, :reverted(reason)) }
   @trials.retain(trial => not falling.has(trial.id))
+}
+
+fn Probation.credit(edit self, ids: Set<TrialId>, name: Str) {
+  for edit trial in @trials {
+    if ids.has(trial.id) { trial.confirmed.add(name) }
+  }
+}
+
+// Moves each trial that has nothing left to wait for into the known good settings.
+fn Probation.promote(edit self) {
+  waiting = still_waiting(@trials)
+  for trial in @trials {
+    if waiting.has(trial.id) { continue }
+    apply(edit @known_good, trial.changes)
+    @record.add(trial.id, :promoted)
+  }
+
+  @trials.retain(trial => waiting.has(trial.id))
 }

@@ -80,3 +80,15 @@ fn with_dependents<Value: Owned>(
 
   falling
 }
+
+// Returns the trials that lack a confirmation, and those that are built on one that does.
+fn still_waiting<Value: Owned>(trials: [Trial<Value>]) -> Set<TrialId> {
+  var waiting = Set<TrialId>()
+  for trial in trials {
+    if not trial.is_confirmed() or trial.builds_on.any(parent => waiting.has(parent)) {
+      waiting.add(trial.id)
+    }
+  }
+
+  waiting
+}
