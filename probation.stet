@@ -27,7 +27,11 @@ pub type Probation<Value: Owned + Copy + Equal> {
 // What came of a proposal.
 pub type Start = started(TrialId) | refused(Refusal)
 
-pub type Refusal = no_changes | no_confirmations | no_time
+pub type Refusal =
+  | no_changes
+  | no_confirmations
+  | no_time
+  | missing_base(TrialId)  // It builds on this trial, which was reverted or is unknown.
 
 // What came of a confirmation.
 pub type Receipt =
@@ -49,12 +53,13 @@ pub fn Probation.settings(self) -> Map<Text, Value> {
   settings
 }
 
-// Puts a change on trial. It builds on each open trial that touches one of the same fields.
+// Puts a change on trial. It builds on the trials that it names, and on each open trial that
+// touches one of the same fields.
 pub fn Probation.begin(edit self, proposal: Proposal<Value>, now: Moment) -> Start {
   @advance(now)
   if @refusal(proposal, now) is some(reason) { return :refused(reason) }
 
-  parents = ids_where(@trials, trial => overlap(proposal.changes, trial.changes))
+  parents = ids_where(@trials, trial => proposal.rests_on(trial))
   id = TrialId(@next_id)
   @next_id += 1
   @trials.push(Trial {
@@ -75,6 +80,10 @@ fn Probation.refusal(self, proposal: Proposal<Value>, now: Moment) -> Refusal? {
   // With nothing to collect, a change would become known good though nobody had confirmed it.
   if proposal.needs.is_empty() { return :no_confirmations }
   if now + proposal.time_limit <= now { return :no_time }
+  for base in proposal.builds_on {
+    if @status(base) is :reverted(_) | :unknown { return :missing_base(base) }
+  }
+
   none
 }
 

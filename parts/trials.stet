@@ -12,6 +12,9 @@ pub data Proposal<Value: Owned> {
   // The names of the confirmations to collect. Every one of them has to arrive in time.
   needs: Set<Text>,
   time_limit: Duration,
+
+  // Earlier trials that it depends on. Those that touch one of its fields needn't be listed.
+  builds_on: List<TrialId> = [],
 }
 
 // Returns a proposal that changes nothing yet. Add to it with `set` and `unset`.
@@ -27,6 +30,15 @@ pub fn Proposal.set(take self, field: Str, take value: Value) -> Proposal<Value>
 pub fn Proposal.unset(take self, field: Str) -> Proposal<Value> {
   @changes[field] = :unset
   self
+}
+
+pub fn Proposal.building_on(take self, base: TrialId) -> Proposal<Value> {
+  @builds_on.push(base)
+  self
+}
+
+fn Proposal.rests_on(self, trial: Trial<Value>) -> Bool {
+  @builds_on.has(trial.id) or overlap(@changes, trial.changes)
 }
 
 // A change that's in effect, but isn't known to be good.

@@ -1,4 +1,4 @@
-import probation { Probation, Proposal }
+import probation { Probation, Proposal, TrialId }
 import ./helpers { at, change, fields, fresh, start }
 
 test "a trial is in effect at once, but isn't known to be good" {
@@ -33,4 +33,29 @@ test "values can be of the caller's own type" {
   expect state.begin(proposal, at(0)) is :started(_)
   expect state.settings()
     == Map.of_pairs([("listen", Option.port(80)), ("allow", :hosts(["gate"]))])
+}
+
+test "a trial can build on one that has other fields" {
+  var state = fresh()
+  base = start(edit state, change("a", 1, 10s))
+  child = start(edit state, change("b", 1).building_on(base))
+  expect state.confirm(child, "operator", at(1)) == :accepted
+  expect state.status(child) == :confirmed
+  state.advance(at(10))
+  expect state.status(child) == :reverted(:built_on(base))
+}
+
+test "a trial can build on a promoted one, but not on a reverted or unknown one" {
+  var state = fresh()
+  kept = start(edit state, change("a", 1))
+  lost = start(edit state, change("b", 1, 10s))
+  expect state.confirm(kept, "operator", at(1)) == :accepted
+
+  missing = each(lost, TrialId(3))
+  expect state.begin(change("c", 1).building_on(missing), at(10))
+    == :refused(:missing_base(missing))
+
+  child = start(edit state, change("c", 1).building_on(kept), at(10))
+  expect state.confirm(child, "operator", at(11)) == :accepted
+  expect state.status(child) == :promoted
 }
