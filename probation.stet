@@ -22,6 +22,9 @@ pub type Probation<Value: Owned + Copy + Equal> {
 
   record: Record,
   next_id: Size,
+
+  // The time that was last passed in, which shows when the clock has been set back.
+  last_time: Moment?,
 }
 
 // What came of a proposal.
@@ -43,7 +46,7 @@ pub type Receipt =
 // Starts from settings that are known to work.
 pub fn Probation.new(take known_good: Map<Text, Value>) -> Probation<Value> {
   record = Record { verdicts: Map(), unreported: [] }
-  Probation { known_good, trials: [], record, next_id: 1 }
+  Probation { known_good, trials: [], record, next_id: 1, last_time: none }
 }
 
 // Returns the settings to run with: the known good ones, with each open trial applied in turn.
@@ -107,7 +110,18 @@ pub fn Probation.confirm(edit self, id: TrialId, name: Str, now: Moment) -> Rece
 
 // Reverts each trial whose deadline has come before its last confirmation.
 pub fn Probation.advance(edit self, now: Moment) {
+  @follow_clock(now)
   @revert(ids_where(@trials, trial => trial.is_overdue(now)), :expired)
+}
+
+// If the clock has been set back, the deadlines go back with it. Otherwise a change that broke the
+// clock, or a device that boots in 1970, could keep a bad trial in effect for years.
+fn Probation.follow_clock(edit self, now: Moment) {
+  if @last_time is some(last) and now < last {
+    for edit trial in @trials { trial.deadline -= last - now }
+  }
+
+  @last_time = now
 }
 
 // Returns when `advance` next has to be called, or none if no trial is open.

@@ -60,3 +60,20 @@ test "old verdicts can be forgotten" {
   expect state.status(first) == :unknown and state.status(TrialId(99)) == :unknown
   expect state.status(open) is :awaiting(_) and state.status(last) == :reverted(:expired)
 }
+
+test "setting the clock back gives a trial no more time" {
+  var state = fresh()
+  id = start(edit state, change("a", 1), at(1_000_000))
+  state.advance(at(1_000_045))
+  state.advance(at(0))
+  expect state.next_deadline() == at(15)
+  expect state.confirm(id, "operator", at(15)) == :too_late(:expired)
+}
+
+test "a visit to the far future doesn't spoil later trials" {
+  var state = fresh()
+  state.advance(at(500_000_000_000))
+  id = start(edit state, change("a", 1), at(0))
+  state.advance(at(59))
+  expect state.status(id) is :awaiting(_) and state.next_deadline() == at(60)
+}
