@@ -108,6 +108,21 @@ pub fn Probation.confirm(edit self, id: TrialId, name: Str, now: Moment) -> Rece
   :accepted
 }
 
+// Reverts a trial because it turned out to be bad, and returns its status. A trial that has already
+// ended stays as it is, so to undo a promoted change, begin a new trial.
+pub fn Probation.reject(edit self, id: TrialId, now: Moment) -> Status {
+  @advance(now)
+  @revert(Set.of([id]), :rejected)
+  @status(id)
+}
+
+// Like `reject`, for a trial that's just no longer wanted.
+pub fn Probation.cancel(edit self, id: TrialId, now: Moment) -> Status {
+  @advance(now)
+  @revert(Set.of([id]), :canceled)
+  @status(id)
+}
+
 // Reverts each trial whose deadline has come before its last confirmation.
 pub fn Probation.advance(edit self, now: Moment) {
   @follow_clock(now)

@@ -3,7 +3,9 @@ part of probation
 
 // Why a trial was reverted.
 pub type Cause =
-  | expired            // Its deadline came before its last confirmation.
+  | expired  // Its deadline came before its last confirmation.
+  | rejected
+  | canceled
   | built_on(TrialId)  // It was built on this trial, which was reverted.
 
 pub type Verdict = promoted | reverted(Cause)
