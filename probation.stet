@@ -8,7 +8,7 @@
 
 pub module
 
-part parts/edits, parts/trials, parts/verdicts
+part parts/edits, parts/trials, parts/verdicts, parts/failures
 
 must only panic explicitly
 
@@ -19,6 +19,9 @@ pub type Probation<Value: Owned + Copy + Equal> {
 
   // The trials that are neither promoted nor reverted, oldest first.
   pub readonly trials: List<Trial<Value>>,
+
+  // The combinations that are refused unless a proposal is marked as a retry, oldest first.
+  pub readonly failures: List<Failure<Value>>,
 
   record: Record,
   next_id: Size,
@@ -34,7 +37,8 @@ pub type Refusal =
   | no_changes
   | no_confirmations
   | no_time
-  | missing_base(TrialId)  // It builds on this trial, which was reverted or is unknown.
+  | missing_base(TrialId)   // It builds on this trial, which was reverted or is unknown.
+  | failed_before(TrialId)  // It would bring back the combination that this trial failed with.
 
 // What came of a confirmation.
 pub type Receipt =
@@ -46,7 +50,7 @@ pub type Receipt =
 // Starts from settings that are known to work.
 pub fn Probation.new(take known_good: Map<Text, Value>) -> Probation<Value> {
   record = Record { verdicts: Map(), unreported: [] }
-  Probation { known_good, trials: [], record, next_id: 1, last_time: none }
+  Probation { known_good, trials: [], failures: [], record, next_id: 1, last_time: none }
 }
 
 // Returns the settings to run with: the known good ones, with each open trial applied in turn.
@@ -71,7 +75,8 @@ pub fn Probation.begin(edit self, proposal: Proposal<Value>, now: Moment) -> Sta
     deadline: now + proposal.time_limit,
     needs: proposal.needs,
     confirmed: Set(),
-    builds_on: parents.into_list(),
+    builds_on: parents.keys(),
+    combination: @combination(proposal.changes, parents),
   })
 
   :started(id)
@@ -85,6 +90,10 @@ fn Probation.refusal(self, proposal: Proposal<Value>, now: Moment) -> Refusal? {
   if now + proposal.time_limit <= now { return :no_time }
   for base in proposal.builds_on {
     if @status(base) is :reverted(_) | :unknown { return :missing_base(base) }
+  }
+
+  if not proposal.is_retry and @failure_repeated_by(proposal.changes) is some(failure) {
+    return :failed_before(failure.trial)
   }
 
   none
@@ -112,11 +121,11 @@ pub fn Probation.confirm(edit self, id: TrialId, name: Str, now: Moment) -> Rece
 // ended stays as it is, so to undo a promoted change, begin a new trial.
 pub fn Probation.reject(edit self, id: TrialId, now: Moment) -> Status {
   @advance(now)
-  @revert(Set.of([id]), :rejected)
+  @revert_failed(Set.of([id]), :rejected, now)
   @status(id)
 }
 
-// Like `reject`, for a trial that's just no longer wanted.
+// Like `reject`, for a trial that's just no longer wanted, and so isn't remembered as a failure.
 pub fn Probation.cancel(edit self, id: TrialId, now: Moment) -> Status {
   @advance(now)
   @revert(Set.of([id]), :canceled)
@@ -126,7 +135,7 @@ pub fn Probation.cancel(edit self, id: TrialId, now: Moment) -> Status {
 // Reverts each trial whose deadline has come before its last confirmation.
 pub fn Probation.advance(edit self, now: Moment) {
   @follow_clock(now)
-  @revert(ids_where(@trials, trial => trial.is_overdue(now)), :expired)
+  @revert_failed(ids_where(@trials, trial => trial.is_overdue(now)), :expired, now)
 }
 
 // If the clock has been set back, the deadlines go back with it. Otherwise a change that broke the
@@ -142,6 +151,12 @@ fn Probation.follow_clock(edit self, now: Moment) {
 // Returns when `advance` next has to be called, or none if no trial is open.
 pub fn Probation.next_deadline(self) -> Moment? {
   @trials.filter_map(trial => if trial.is_confirmed() { none } else { trial.deadline }).min()
+}
+
+// Only the culprits are remembered as failures. What's built on them may be sound.
+fn Probation.revert_failed(edit self, culprits: Set<TrialId>, cause: Cause, now: Moment) {
+  @blame(culprits, cause, now)
+  @revert(culprits, cause)
 }
 
 // Reverts the culprits, and everything that's built on them.
@@ -167,4 +182,5 @@ fn Probation.promote(edit self) {
   }
 
   @trials.retain(trial => waiting.has(trial.id))
+  @pardon()
 }

@@ -16,3 +16,19 @@ fn apply<Value: Owned + Copy>(edit settings: Map<Text, Value>, changes: Map<Text
 fn overlap<Value: Owned>(a: Map<Text, Edit<Value>>, b: Map<Text, Edit<Value>>) -> Bool {
   a.any((field, _) => b.has(field))
 }
+
+// Returns the edit that would give a field the value that it has.
+fn current<Value: Owned + Copy>(settings: Map<Text, Value>, field: Str) -> Edit<Value> {
+  if settings.get(field) is some(value) { :set(value) } else { :unset }
+}
+
+// Whether the settings already are as the changes would make them.
+fn holds<Value: Owned + Copy + Equal>(
+  settings: Map<Text, Value>,
+  changes: Map<Text, Edit<Value>>,
+) -> Bool {
+  changes.all((field, change) => is_same(current(settings, field), change))
+}
+
+// A NaN doesn't equal itself, so with `==` alone, a failed change to one would never be recognized.
+fn is_same<T: Equal>(a: T, b: T) -> Bool { a == b or (a != a and b != b) }

@@ -15,6 +15,9 @@ pub data Proposal<Value: Owned> {
 
   // Earlier trials that it depends on. Those that touch one of its fields needn't be listed.
   builds_on: List<TrialId> = [],
+
+  // Whether to try it even if it has failed before. Set this when a person asks, and not in a loop.
+  is_retry: Bool = false,
 }
 
 // Returns a proposal that changes nothing yet. Add to it with `set` and `unset`.
@@ -37,6 +40,11 @@ pub fn Proposal.building_on(take self, base: TrialId) -> Proposal<Value> {
   self
 }
 
+pub fn Proposal.as_retry(take self) -> Proposal<Value> {
+  @is_retry = true
+  self
+}
+
 fn Proposal.rests_on(self, trial: Trial<Value>) -> Bool {
   @builds_on.has(trial.id) or overlap(@changes, trial.changes)
 }
@@ -53,6 +61,9 @@ pub data Trial<Value: Owned> {
 
   // The trials that it builds on directly. Any of them that's no longer open was promoted.
   builds_on: List<TrialId>,
+
+  // What's remembered if it fails.
+  combination: Map<Text, Edit<Value>>,
 }
 
 // Returns the confirmations that haven't arrived.

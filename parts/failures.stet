@@ -1,0 +1,64 @@
+// The memory of what has failed.
+part of probation
+
+// Settings that were tried together, and didn't work.
+pub data Failure<Value: Owned> {
+  combination: Map<Text, Edit<Value>>,
+
+  // The last trial that failed with them, and why and when it was reverted.
+  trial: TrialId,
+  cause: Cause,
+  at: Moment,
+}
+
+// Lets the matching combinations be tried again, such as those that failed long ago.
+pub fn Probation.forget_failures(edit self, matches: pure fn(Failure<Value>) -> Bool) {
+  @failures.retain(failure => not matches(failure))
+}
+
+// Returns a failure that these changes would bring back. One that they have no field of doesn't
+// count, or a deliberate retry would block every other change while it lasted.
+fn Probation.failure_repeated_by(self, changes: Map<Text, Edit<Value>>) -> read Failure<Value>? {
+  settings = @settings_with(changes)
+  @failures.first_where(
+    failure => overlap(changes, failure.combination) and holds(settings, failure.combination)
+  )
+}
+
+// Returns what a new trial puts to the test: the values, once it's in effect, of its own fields and
+// of those of the trials under it.
+fn Probation.combination(
+  self,
+  changes: Map<Text, Edit<Value>>,
+  parents: Set<TrialId>,
+) -> Map<Text, Edit<Value>> {
+  settings = @settings_with(changes)
+  var combination = copy changes
+  for trial in @trials {
+    if not parents.has(trial.id) { continue }
+    for field, _ in trial.combination { combination[field] = current(settings, field) }
+  }
+
+  combination
+}
+
+fn Probation.settings_with(self, changes: Map<Text, Edit<Value>>) -> Map<Text, Value> {
+  var settings = @settings()
+  apply(edit settings, changes)
+  settings
+}
+
+// Remembers the combinations of these trials as failed.
+fn Probation.blame(edit self, culprits: Set<TrialId>, cause: Cause, now: Moment) {
+  for trial in @trials {
+    // The known good settings are never held against anyone, or there might be no way back to them.
+    if not culprits.has(trial.id) or holds(@known_good, trial.combination) { continue }
+    @failures.retain(failure => failure.combination != trial.combination)
+    @failures.push(Failure { combination: trial.combination, trial: trial.id, cause, at: now })
+  }
+}
+
+// Forgets the failures that have since been confirmed to work.
+fn Probation.pardon(edit self) {
+  @failures.retain(failure => not holds(@known_good, failure.combination))
+}

@@ -1,0 +1,80 @@
+import probation { Failure, Probation, Proposal }
+import ./helpers { at, change, fields, fresh, start }
+
+test "a failed change is refused, alone or with other changes" {
+  var state = fresh()
+  id = start(edit state, change("a", 1))
+  expect state.begin(change("a", 1), at(60)) == :refused(:failed_before(id))
+  expect state.begin(change("a", 1).set("c", 5), at(60)) == :refused(:failed_before(id))
+  expect state.begin(change("a", 2), at(60)) is :started(_)
+  expect state.failures
+    == [Failure { combination: change("a", 1).changes, trial: id, cause: :expired, at: at(60) }]
+}
+
+test "a failed combination can't be put together piece by piece" {
+  var state = fresh()
+  id = start(edit state, change("a", 1).unset("b"))
+  _ = state.reject(id, at(0))
+  half = start(edit state, change("a", 1))
+  if each(true, false) { _ = state.confirm(half, "operator", at(0)) }
+  expect state.begin(change("c", 1).unset("b"), at(0)) == :refused(:failed_before(id))
+}
+
+test "a change that failed on top of another may be tried without it" {
+  var state = fresh()
+  base = start(edit state, change("a", 1))
+  child = start(edit state, change("b", 1).building_on(base))
+  _ = state.reject(child, at(0))
+  expect state.begin(change("b", 1), at(0)) == :refused(:failed_before(child))
+  _ = state.cancel(base, at(0))
+  expect state.begin(change("b", 1), at(0)) is :started(_)
+}
+
+test "a trial that was canceled, or only fell with another, isn't held to have failed" {
+  var state = fresh()
+  base = start(edit state, change("a", 1))
+  _ = start(edit state, change("a", 2))
+  _ = state.cancel(start(edit state, change("b", 1)), at(0))
+  _ = state.reject(base, at(0))
+  expect state.failures.map(failure => failure.trial) == [base]
+}
+
+test "a retry that's confirmed clears the failure, and doesn't block others meanwhile" {
+  var state = fresh()
+  _ = start(edit state, change("a", 1))
+  retry = start(edit state, change("a", 1).as_retry(), at(60))
+  expect state.begin(change("b", 1), at(60)) is :started(_)
+  expect state.confirm(retry, "operator", at(61)) == :accepted
+  expect state.failures.is_empty()
+}
+
+test "a retry that fails is remembered once" {
+  var state = fresh()
+  _ = start(edit state, change("a", 1))
+  retry = start(edit state, change("a", 1).as_retry(), at(60))
+  state.advance(at(120))
+  expect state.failures.map(failure => failure.trial) == [retry]
+}
+
+test "the way back to the known good settings stays open" {
+  var state = fresh()
+  _ = start(edit state, change("a", 0))
+  _ = start(edit state, change("a", 1), at(60))
+  expect state.begin(change("a", 0), at(60)) is :started(_)
+}
+
+test "failures can be forgotten" {
+  var state = fresh()
+  _ = state.reject(start(edit state, change("a", 1)), at(0))
+  _ = state.reject(start(edit state, change("a", 2)), at(10))
+  state.forget_failures(failure => failure.at < at(10))
+  expect state.begin(change("a", 2), at(10)) is :refused(_)
+  expect state.begin(change("a", 1), at(10)) is :started(_)
+}
+
+test "a failed NaN is recognized" {
+  var state = Probation<F64>.new(Map())
+  proposal = Proposal<F64>.new(["operator"], 60s).set("gain", 0.0 / 0.0)
+  expect state.begin(proposal, at(0)) is :started(_)
+  expect state.begin(proposal, at(60)) is :refused(:failed_before(_))
+}
