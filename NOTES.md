@@ -3,7 +3,7 @@
 ## Open questions
 The spec is a short brief. These are the places where it can be read two ways, and what was chosen.
 - **Is a confirmation at the very moment of the deadline in time?** No. A program that sleeps until the deadline then finds the trial over.
-- **When does a trial build on another?** When it says so, and whenever it touches a field of an open trial, whether it says so or not.
+- **When does a trial build on another?** When it says so, and whenever it touches a field of an open trial, whether it says so or not. It also builds on a trial whose revert would leave it part of a failed combination.
 - **Does confirming a later trial confirm the ones under it?** No. It waits for them, and is reverted if they are.
 - **What does a restart do?** It reverts each unconfirmed trial, since the trial may have caused it. A trial can ask to survive some restarts.
 - **Which trials does a health report speak for?** Those that name its check as a confirmation, and were open when the check began.

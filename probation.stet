@@ -60,13 +60,15 @@ pub fn Probation.settings(self) -> Map<Text, Value> {
   settings
 }
 
-// Puts a change on trial. It builds on the trials that it names, and on each open trial that
-// touches one of the same fields.
+// Puts a change on trial. It builds on the trials that it names, on each open trial that touches
+// one of the same fields, and on any that keep it from completing a failed combination.
 pub fn Probation.begin(edit self, proposal: Proposal<Value>, now: Moment) -> Start {
   @advance(now)
   if @refusal(proposal, now) is some(reason) { return :refused(reason) }
 
-  parents = ids_where(@trials, trial => proposal.rests_on(trial))
+  var parents = ids_where(@trials, trial => proposal.rests_on(trial))
+  if not proposal.is_retry { parents.add_all(@shields(proposal.changes)) }
+
   id = TrialId(@next_id)
   @next_id += 1
   @trials.push(Trial {

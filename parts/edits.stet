@@ -17,6 +17,11 @@ fn overlap<Value: Owned>(a: Map<Text, Edit<Value>>, b: Map<Text, Edit<Value>>) -
   a.any((field, _) => b.has(field))
 }
 
+// Whether the two give some field different values.
+fn conflict<Value: Owned + Equal>(a: Map<Text, Edit<Value>>, b: Map<Text, Edit<Value>>) -> Bool {
+  a.any((field, change) => b.get(field) is some(other) and not is_same(change, other))
+}
+
 // Returns the edit that would give a field the value that it has.
 fn current<Value: Owned + Copy>(settings: Map<Text, Value>, field: Str) -> Edit<Value> {
   if settings.get(field) is some(value) { :set(value) } else { :unset }

@@ -25,6 +25,35 @@ fn Probation.failure_repeated_by(self, changes: Map<Text, Edit<Value>>) -> read 
   )
 }
 
+// Returns the open trials that stand between these changes and a failure. Say that a = 1 failed
+// with b = 1, and a trial is now covering a = 1 with a = 2. A change to b = 1 is safe only while
+// that trial stands, so it has to build on it, or a revert would bring the failure back.
+fn Probation.shields(self, changes: Map<Text, Edit<Value>>) -> Set<TrialId> {
+  var shields = Set<TrialId>()
+  for failure in @failures {
+    if @could_complete(changes, failure.combination) {
+      shields.add_all(ids_where(@trials, trial => conflict(trial.changes, failure.combination)))
+    }
+  }
+
+  shields
+}
+
+// Whether the changes supply part of a combination, and reverts might uncover the rest.
+fn Probation.could_complete(
+  self,
+  changes: Map<Text, Edit<Value>>,
+  combination: Map<Text, Edit<Value>>,
+) -> Bool {
+  if not overlap(changes, combination) or conflict(changes, combination) { return false }
+  combination.all((field, wanted) => changes.has(field) or @could_uncover(field, wanted))
+}
+
+fn Probation.could_uncover(self, field: Str, wanted: Edit<Value>) -> Bool {
+  is_same(current(@known_good, field), wanted)
+    or @trials.any(trial => trial.changes.get(field) is some(change) and is_same(change, wanted))
+}
+
 // Returns what a new trial puts to the test: the values, once it's in effect, of its own fields and
 // of those of the trials under it.
 fn Probation.combination(

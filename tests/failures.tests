@@ -78,3 +78,23 @@ test "a failed NaN is recognized" {
   expect state.begin(proposal, at(0)) is :started(_)
   expect state.begin(proposal, at(60)) is :refused(:failed_before(_))
 }
+
+test "a revert doesn't uncover a failed combination" {
+  var state = fresh()
+  _ = state.reject(start(edit state, change("a", 0).set("b", 1)), at(0))
+  shield = start(edit state, change("a", 2))
+  id = start(edit state, change("b", 1))
+  expect state.confirm(id, "operator", at(1)) == :accepted
+  state.advance(at(60))
+  expect state.status(id) == :reverted(:built_on(shield))
+  expect state.settings() == fields([("a", 0), ("b", 0)])
+}
+
+test "a failure that no revert could uncover doesn't tie trials together" {
+  var state = fresh()
+  _ = state.reject(start(edit state, change("a", 1).set("b", 1)), at(0))
+  _ = start(edit state, change("a", 2))
+  id = start(edit state, change("b", 1))
+  expect state.confirm(id, "operator", at(1)) == :accepted
+  expect state.status(id) == :promoted
+}
