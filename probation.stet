@@ -8,7 +8,7 @@
 
 pub module
 
-part parts/edits, parts/trials, parts/verdicts, parts/failures
+part parts/edits, parts/trials, parts/verdicts, parts/failures, parts/health
 
 must only panic explicitly
 
@@ -71,7 +71,7 @@ pub fn Probation.begin(edit self, proposal: Proposal<Value>, now: Moment) -> Sta
 
   id = TrialId(@next_id)
   @next_id += 1
-  @trials.push(Trial {
+  trial = Trial {
     id,
     changes: proposal.changes,
     deadline: now + proposal.time_limit,
@@ -79,7 +79,14 @@ pub fn Probation.begin(edit self, proposal: Proposal<Value>, now: Moment) -> Sta
     confirmed: Set(),
     builds_on: parents.keys(),
     combination: @combination(proposal.changes, parents),
-  })
+    last_overridden_by: none,
+  }
+
+  for edit earlier in @trials {
+    if trial.overrides(earlier) { earlier.last_overridden_by = id }
+  }
+
+  @trials.push(trial)
 
   :started(id)
 }

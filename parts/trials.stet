@@ -64,6 +64,9 @@ pub data Trial<Value: Owned> {
 
   // What's remembered if it fails.
   combination: Map<Text, Edit<Value>>,
+
+  // The latest trial to give one of its fields another value, even if that has been reverted since.
+  last_overridden_by: TrialId?,
 }
 
 // Returns the confirmations that haven't arrived.

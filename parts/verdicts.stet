@@ -3,7 +3,8 @@ part of probation
 
 // Why a trial was reverted.
 pub type Cause =
-  | expired  // Its deadline came before its last confirmation.
+  | expired          // Its deadline came before its last confirmation.
+  | unhealthy(Text)  // The health check of this name failed.
   | rejected
   | canceled
   | built_on(TrialId)  // It was built on this trial, which was reverted.

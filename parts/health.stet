@@ -1,0 +1,55 @@
+// Health reports, which confirm or revert the trials that name their check.
+part of probation
+
+pub type Health = healthy | unhealthy
+
+// One run of a health check. A check takes time, and trials come and go meanwhile, so this records
+// which of them its result says something about. Use it only with the Probation that it came from.
+pub type Probe {
+  check: Text,
+
+  // The first id that hadn't been given out when the check began.
+  next_id: TrialId,
+
+  // The trials that a later one was overriding at that time.
+  overridden: Set<TrialId>,
+}
+
+// Call this once `settings()` are in effect, just before running the check with this name.
+pub fn Probation.start_probe(self, check: Str) -> Probe {
+  overridden = ids_where(@trials, trial => @trials.any(later => later.overrides(trial)))
+  Probe { check, next_id: TrialId(@next_id), overridden }
+}
+
+// Passes in a check's result. It concerns the open trials that need a confirmation of the check's
+// name, and began before the probe did.
+//
+// An unhealthy result reverts them all, even those that were healthy before. A healthy one gives
+// that confirmation to those whose values were in effect throughout. The values of an overridden
+// trial weren't tested, and mustn't become what everything falls back on.
+pub fn Probation.report(edit self, probe: Probe, health: Health, now: Moment) {
+  @advance(now)
+  match health {
+    :healthy => {
+      @credit(ids_where(@trials, trial => probe.vouches_for(trial)), probe.check)
+      @promote()
+    }
+    :unhealthy => {
+      culprits = ids_where(@trials, trial => probe.concerns(trial))
+      @revert_failed(culprits, :unhealthy(probe.check), now)
+    }
+  }
+}
+
+fn Probe.concerns<Value: Owned>(self, trial: Trial<Value>) -> Bool {
+  trial.id < @next_id and trial.needs.has(@check)
+}
+
+fn Probe.vouches_for<Value: Owned>(self, trial: Trial<Value>) -> Bool {
+  was_overridden_since = trial.last_overridden_by is some(later) and later >= @next_id
+  @concerns(trial) and not @overridden.has(trial.id) and not was_overridden_since
+}
+
+fn Trial.overrides<Value: Owned + Equal>(self, other: Trial<Value>) -> Bool {
+  @id > other.id and conflict(@changes, other.changes)
+}
