@@ -75,6 +75,7 @@ pub fn Probation.begin(edit self, proposal: Proposal<Value>, now: Moment) -> Sta
     id,
     changes: proposal.changes,
     deadline: now + proposal.time_limit,
+    restarts_left: proposal.restarts_allowed,
     needs: proposal.needs,
     confirmed: Set(),
     builds_on: parents.keys(),
@@ -155,6 +156,16 @@ fn Probation.follow_clock(edit self, now: Moment) {
   }
 
   @last_time = now
+}
+
+// Call this each time that the program starts again. A trial may be the reason, so each unconfirmed
+// one is reverted and remembered, unless it has a restart to spare.
+pub fn Probation.restart(edit self, now: Moment) {
+  @advance(now)
+  @revert_failed(ids_where(@trials, trial => trial.is_out_of_restarts()), :restarted, now)
+  for edit trial in @trials {
+    if trial.restarts_left > 0 { trial.restarts_left -= 1 }
+  }
 }
 
 // Returns when `advance` next has to be called, or none if no trial is open.

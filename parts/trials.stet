@@ -16,6 +16,10 @@ pub data Proposal<Value: Owned> {
   // Earlier trials that it depends on. Those that touch one of its fields needn't be listed.
   builds_on: List<TrialId> = [],
 
+  // How many restarts it may survive unconfirmed. A change that only takes effect at boot needs
+  // one.
+  restarts_allowed: Size = 0,
+
   // Whether to try it even if it has failed before. Set this when a person asks, and not in a loop.
   is_retry: Bool = false,
 }
@@ -40,6 +44,11 @@ pub fn Proposal.building_on(take self, base: TrialId) -> Proposal<Value> {
   self
 }
 
+pub fn Proposal.allowing_restarts(take self, count: Size) -> Proposal<Value> {
+  @restarts_allowed = count
+  self
+}
+
 pub fn Proposal.as_retry(take self) -> Proposal<Value> {
   @is_retry = true
   self
@@ -56,6 +65,7 @@ pub data Trial<Value: Owned> {
 
   // A confirmation counts only if it arrives before this.
   deadline: Moment,
+  restarts_left: Size,
   needs: Set<Text>,
   confirmed: Set<Text>,
 
@@ -75,6 +85,8 @@ pub fn Trial.awaiting(self) -> List<Text> { @needs.difference(@confirmed).into_l
 pub fn Trial.is_confirmed(self) -> Bool { @confirmed.has_all(@needs) }
 
 fn Trial.is_overdue(self, now: Moment) -> Bool { now >= @deadline and not @is_confirmed() }
+
+fn Trial.is_out_of_restarts(self) -> Bool { @restarts_left == 0 and not @is_confirmed() }
 
 fn ids_where<Value: Owned>(
   trials: [Trial<Value>],

@@ -3,10 +3,11 @@ part of probation
 
 // Why a trial was reverted.
 pub type Cause =
-  | expired          // Its deadline came before its last confirmation.
-  | unhealthy(Text)  // The health check of this name failed.
-  | rejected
-  | canceled
+  | expired            // Its deadline came before its last confirmation.
+  | unhealthy(Text)    // The health check of this name failed.
+  | restarted          // The program restarted more often than the trial allowed.
+  | rejected           // The caller said that it was bad.
+  | canceled           // The caller no longer wanted it.
   | built_on(TrialId)  // It was built on this trial, which was reverted.
 
 pub type Verdict = promoted | reverted(Cause)
