@@ -10,6 +10,8 @@ pub module
 
 part parts/edits, parts/trials, parts/verdicts, parts/failures, parts/health
 
+import json { Json }
+
 must only panic explicitly
 
 // Settings are named fields, whose values are of the caller's type.
@@ -29,6 +31,10 @@ pub type Probation<Value: Owned + Copy + Equal> {
   // The time that was last passed in, which shows when the clock has been set back.
   last_time: Moment?,
 }
+
+// Save the whole of it, with `json.encode`, before acting on what a call did. Its fields have no
+// defaults, so that a damaged file is rejected, and isn't read as having no trials.
+pub Probation<Value: Owned + Copy + Equal + Json> is Json { is_saved = true }
 
 // What came of a proposal.
 pub type Start = started(TrialId) | refused(Refusal)

@@ -22,7 +22,7 @@ pub type Status =
   | reverted(Cause)
   | unknown  // No trial had this id, or its verdict has been forgotten.
 
-type Record { verdicts: Map<TrialId, Verdict>, unreported: List<Event> }
+data Record { verdicts: Map<TrialId, Verdict>, unreported: List<Event> }
 
 fn Record.add(edit self, trial: TrialId, verdict: Verdict) {
   @verdicts[trial] = verdict

@@ -1,0 +1,35 @@
+import json
+import probation { Probation, Proposal }
+import ./helpers { at, change, fresh, start }
+
+// Has a promoted trial, a failed one, and two open ones that overlap.
+fn busy() -> Probation<Int> {
+  var state = fresh()
+  _ = state.confirm(start(edit state, change("a", 1)), "operator", at(0))
+  _ = state.reject(start(edit state, change("a", 2)), at(0))
+  base = start(edit state, Proposal<Int>.new(["ann", "bo"], 60s).unset("b").allowing_restarts(1))
+  _ = state.confirm(base, "ann", at(1))
+  _ = start(edit state, change("b", 3), at(2))
+  state
+}
+
+test "a loaded state carries on where the saved one left off" {
+  var state = busy()
+  var loaded = json.decode<Probation<Int>>(json.encode(state))
+  expect loaded.settings() == state.settings() and loaded.failures == state.failures
+  expect loaded.take_events() == state.take_events()
+  expect loaded.begin(change("c", 1), at(3)) == state.begin(change("c", 1), at(3))
+
+  loaded.restart(at(4))
+  expect loaded.confirm(state.trials[0].id, "bo", at(5)) == :accepted
+  expect loaded.known_good.keys() == ["a"]
+}
+
+test "a file that's cut short is rejected" {
+  saved = json.encode(busy())
+  for size in 0..saved.size {
+    expect json.try_decode<Probation<Int>>(saved[..size]) is none
+  }
+
+  expect json.try_decode<Probation<Int>>(`{"known_good":{}}`) is none
+}
