@@ -1,0 +1,208 @@
+// Runs histories of calls through the package and the model, and compares them after each call.
+import json
+import probation { Edit, Probation, Probe, Proposal, TrialId }
+import random
+import ./helpers { at, fields }
+import ./model { Attempt, Field, Model, Name, Stage, Values, includes }
+
+type Few = Int where 0 <= it <= 2
+type Seconds = Int where -100 <= it <= 100
+
+// Picks a trial by counting back from the next one to begin.
+type Pick = Int where 0 <= it <= 4
+
+data Plan {
+  changes: List<(Field, Few)>,
+  needs: List<Name>,
+  seconds: Seconds,
+  restarts: Few,
+  base: Pick?,
+  is_retry: Bool,
+}
+
+type Step =
+  | begin(Plan)
+  | confirm(Pick, Name)
+  | reject(Pick)
+  | cancel(Pick)
+  | start_probe(Name)
+  | report(Bool)
+  | restart
+  | reload
+  | advance
+
+data Run {
+  state: Probation<Int> = Probation.new(fields([("a", 1), ("b", 1)])),
+  model: Model = Model {},
+  probe: Probe? = none,
+  now: Moment = at(0),
+  ended: Set<TrialId> = Set(),
+}
+
+fn Run.index(self, pick: Pick) -> Int { max(@model.attempts.size - pick, 0) }
+
+// Moves the clock, which may go backward, and then takes the step.
+fn Run.step(edit self, seconds: Int, step: Step) {
+  if step is not :start_probe(_) | :reload and not (step is :report(_) and @probe is none) {
+    @now += seconds * 1s
+    @model.wait(seconds)
+  }
+
+  match step {
+    :begin(plan) => @begin(plan)
+    :confirm(pick, name) => {
+      _ = @state.confirm(TrialId(@index(pick) + 1), name.name, @now)
+      @model.confirm(@index(pick), name)
+    }
+    :reject(pick) => {
+      _ = @state.reject(TrialId(@index(pick) + 1), @now)
+      @model.stop(@index(pick), is_blamed: true)
+    }
+    :cancel(pick) => {
+      _ = @state.cancel(TrialId(@index(pick) + 1), @now)
+      @model.stop(@index(pick), is_blamed: false)
+    }
+    :start_probe(name) => {
+      @probe = @state.start_probe(name.name)
+      @model.start_check(name)
+    }
+    :report(is_healthy) => if @probe.take() is some(probe) {
+      @state.report(probe, if is_healthy { :healthy } else { :unhealthy }, @now)
+      @model.finish_check(is_healthy)
+    }
+    :restart => {
+      @state.restart(@now)
+      @model.restart()
+    }
+    :reload =>
+      @state = json.try_decode<Probation<Int>>(json.encode(@state)) else panic("unreadable")
+    :advance => @state.advance(@now)
+  }
+
+  @compare()
+}
+
+fn Run.begin(edit self, plan: Plan) {
+  parents: List<Int> = if plan.base is some(pick) { [@index(pick)] } else { [] }
+  var proposal = Proposal<Int>.new(plan.needs.map(name => name.name), plan.seconds * 1s)
+  var changes: Values = Map()
+  for (field, value) in plan.changes {
+    proposal = if value == 0 { proposal.unset(field.name) } else { proposal.set(field.name, value) }
+    changes[field] = value
+  }
+
+  proposal.builds_on = parents.map(i => TrialId(i + 1))
+  proposal.restarts_allowed = plan.restarts
+  proposal.is_retry = plan.is_retry
+
+  attempt = Attempt {
+    changes,
+    needs: plan.needs,
+    seconds_left: plan.seconds,
+    restarts_left: plan.restarts,
+    parents,
+  }
+
+  is_allowed = @model.begin(attempt, plan.is_retry)
+  expect (@state.begin(proposal, @now) == :started(TrialId(@model.attempts.size))) == is_allowed
+}
+
+fn Run.compare(edit self) {
+  expect as_values(@state.known_good) == @model.values([:promoted])
+  expect as_values(@state.settings()) == @model.values([:promoted, :open])
+
+  failed = @state.failures.map(failure => as_part(failure.combination))
+  expect failed.size == @model.failed.size and failed.all(bad => @model.failed.has(bad))
+
+  unconfirmed = @model.attempts.filter(attempt => attempt.stage == :open and not attempt.has_all())
+  expect @state.next_deadline()
+    == unconfirmed.map(attempt => @now + attempt.seconds_left * 1s).min()
+
+  // Each trial that ends is reported exactly once.
+  for event in @state.take_events() { expect @ended.add(event.trial) }
+  for i, attempt in @model.attempts {
+    stage: Stage = match @state.status(TrialId(i + 1)) {
+      :awaiting(_) | :confirmed => :open
+      :promoted => :promoted
+      :reverted(_) => :reverted
+      :unknown => panic("a trial was lost")
+    }
+
+    expect stage == attempt.stage and @ended.has(TrialId(i + 1)) == (stage != :open)
+  }
+}
+
+fn as_values(settings: Map<Text, Int>) -> Values {
+  Map.of(Field.all, field => (field, settings.get(field.name) else 0))
+}
+
+fn as_part(changes: Map<Text, Edit<Int>>) -> Values {
+  var part: Values = Map()
+  for field in Field.all {
+    if changes.get(field.name) is some(change) {
+      part[field] = if change is :set(n) { n } else { 0 }
+    }
+  }
+
+  part
+}
+
+// Generated steps are mostly refused, so these are weighted toward trials that overlap and last.
+fn likely_step(edit rng: random.Rng, may_retry: Bool) -> Step {
+  name = Name.all[rng.below(2)]
+  match rng.below(20) {
+    0..=6 => :begin(likely_plan(edit rng, may_retry))
+    7..=11 => :confirm(1 + rng.below(4), name)
+    12 => :reject(1 + rng.below(4))
+    13 => :cancel(1 + rng.below(4))
+    14 | 15 => :start_probe(name)
+    16 | 17 => :report(rng.below(4) > 0)
+    18 => if rng.below(2) == 0 { :restart } else { :advance }
+    else => :reload
+  }
+}
+
+fn likely_plan(edit rng: random.Rng, may_retry: Bool) -> Plan {
+  Plan {
+    changes: List.filled_by(1 + rng.below(2), _ => (Field.all[rng.below(3)], Few(rng.below(3)))),
+    needs: List.filled_by(1 + rng.below(2), _ => Name.all[rng.below(2)]),
+    seconds: 1 + rng.below(20),
+    restarts: rng.below(3),
+    base: if rng.below(5) == 0 { Pick(1 + rng.below(4)) } else { none },
+    is_retry: may_retry and rng.below(4) == 0,
+  }
+}
+
+test "it agrees with the model on any steps" (steps: List<(Seconds, Step)>) {
+  var run = Run {}
+  for (seconds, step) in steps { run.step(seconds, step) }
+}
+
+test "it agrees with the model on busy histories" (seed: u32) {
+  var run = Run {}, rng = random.new(seed)
+  for _ in 0..60 {
+    run.step(rng.below(4) - 1, likely_step(edit rng, may_retry: true))
+  }
+}
+
+test "without a retry, nothing brings a failed combination back" (seed: u32) {
+  var run = Run {}, rng = random.new(seed)
+  changes: List<(Field, Few)> = [(:a, rng.below(3)), (:b, 2)]
+  run.step(0, :begin(Plan {
+    changes,
+    needs: [:ping],
+    seconds: 1,
+    restarts: 0,
+    base: none,
+    is_retry: false,
+  }))
+
+  run.step(1, :advance)
+
+  bad = as_part(run.state.failures[0].combination)
+  for _ in 0..60 {
+    run.step(rng.below(4) - 1, likely_step(edit rng, may_retry: false))
+    expect not includes(as_values(run.state.settings()), bad)
+    expect not includes(as_values(run.state.known_good), bad)
+  }
+}
