@@ -8,7 +8,7 @@
 
 pub module
 
-part parts/edits, parts/trials, parts/verdicts, parts/failures, parts/health
+part parts/edits, parts/trials, parts/verdicts, parts/failures, parts/health, parts/terms
 
 import json { Json }
 
@@ -31,6 +31,28 @@ pub type Probation<Value: Owned + Copy + Equal> {
   // The time that was last passed in, which shows when the clock has been set back.
   last_time: Moment?,
 }
+  // allow(slow-guard): Few trials are open at once, and the state comes from the program's own file.
+  claim every j in 0..@trials.size {
+    every i in 0..j { @trials[i].id < @trials[j].id }
+  }
+  claim every trial in @trials {
+    every parent in trial.builds_on { parent < trial.id }
+  }
+  claim every trial in @trials {
+    Int(trial.id) < @next_id and not @record.verdicts.has(trial.id)
+  }
+  claim every id, _ in @record.verdicts { Int(id) < @next_id }
+
+  // Nothing that's built on a reverted trial is still in effect.
+  claim every trial in @trials {
+    every parent in trial.builds_on { not @record.is_reverted(parent) }
+  }
+
+  // No unconfirmed trial has outlived its deadline.
+  claim every trial in @trials {
+    @last_time is some(last)
+      and (last < trial.deadline or every name in trial.needs { trial.confirmed.has(name) })
+  }
 
 // Save the whole of it, with `json.encode`, before acting on what a call did. Its fields have no
 // defaults, so that a damaged file is rejected, and isn't read as having no trials.
@@ -72,12 +94,9 @@ pub fn Probation.begin(edit self, proposal: Proposal<Value>, now: Moment) -> Sta
   @advance(now)
   if @refusal(proposal, now) is some(reason) { return :refused(reason) }
 
-  var parents = ids_where(@trials, trial => proposal.rests_on(trial))
-  if not proposal.is_retry { parents.add_all(@shields(proposal.changes)) }
-
+  parents = @parents_for(proposal)
   id = TrialId(@next_id)
-  @next_id += 1
-  trial = Trial {
+  @open(Trial {
     id,
     changes: proposal.changes,
     deadline: now + proposal.time_limit,
@@ -87,15 +106,33 @@ pub fn Probation.begin(edit self, proposal: Proposal<Value>, now: Moment) -> Sta
     builds_on: parents.keys(),
     combination: @combination(proposal.changes, parents),
     last_overridden_by: none,
-  }
+  })
+
+  :started(id)
+}
+
+fn Probation.parents_for(self, proposal: Proposal<Value>) -> Set<TrialId> {
+  claim every id in result { is_open(@trials, id) }
+
+  near_misses = @near_misses(proposal)
+  ids_where(
+    @trials,
+    trial => proposal.rests_on(trial)
+      or near_misses.any(failure => conflict(trial.changes, failure.combination)),
+  )
+}
+
+fn Probation.open(edit self, take trial: Trial<Value>) {
+  proved require Int(trial.id) == @next_id
+    and every parent in trial.builds_on { is_open(@trials, parent) }
+  proved require @last_time is some(last) and last < trial.deadline
 
   for edit earlier in @trials {
-    if trial.overrides(earlier) { earlier.last_overridden_by = id }
+    if trial.overrides(earlier) { earlier.last_overridden_by = trial.id }
   }
 
   @trials.push(trial)
-
-  :started(id)
+  @next_id += 1
 }
 
 fn Probation.refusal(self, proposal: Proposal<Value>, now: Moment) -> Refusal? {
@@ -136,6 +173,11 @@ pub fn Probation.confirm(edit self, id: TrialId, name: Str, now: Moment) -> Rece
 // Reverts a trial because it turned out to be bad, and returns its status. A trial that has already
 // ended stays as it is, so to undo a promoted change, begin a new trial.
 pub fn Probation.reject(edit self, id: TrialId, now: Moment) -> Status {
+  claim only_reverted(old self, self)
+  claim every trial in old @trials {
+    @record.is_fair_to(trial, trial.id == id or is_late(trial, now))
+  }
+
   @advance(now)
   @revert_failed(Set.of([id]), :rejected, now)
   @status(id)
@@ -143,6 +185,11 @@ pub fn Probation.reject(edit self, id: TrialId, now: Moment) -> Status {
 
 // Like `reject`, for a trial that's just no longer wanted, and so isn't remembered as a failure.
 pub fn Probation.cancel(edit self, id: TrialId, now: Moment) -> Status {
+  claim only_reverted(old self, self)
+  claim every trial in old @trials {
+    @record.is_fair_to(trial, trial.id == id or is_late(trial, now))
+  }
+
   @advance(now)
   @revert(Set.of([id]), :canceled)
   @status(id)
@@ -150,13 +197,21 @@ pub fn Probation.cancel(edit self, id: TrialId, now: Moment) -> Status {
 
 // Reverts each trial whose deadline has come before its last confirmation.
 pub fn Probation.advance(edit self, now: Moment) {
-  @follow_clock(now)
+  claim only_reverted(old self, self) and @last_time == now
+  claim every trial in old @trials { @record.is_fair_to(trial, is_late(trial, now)) }
+
   @revert_failed(ids_where(@trials, trial => trial.is_overdue(now)), :expired, now)
+  @follow_clock(now)
 }
 
 // If the clock has been set back, the deadlines go back with it. Otherwise a change that broke the
 // clock, or a device that boots in 1970, could keep a bad trial in effect for years.
 fn Probation.follow_clock(edit self, now: Moment) {
+  proved require every trial in @trials { not is_late(trial, now) }
+  claim identical(self, Probation { ..old self, trials: @trials, last_time: now })
+  claim @trials.size == old @trials.size
+  claim every i, trial in @trials { is_untouched((old @trials)[i], trial) }
+
   if @last_time is some(last) and now < last {
     for edit trial in @trials { trial.deadline -= last - now }
   }
@@ -167,6 +222,20 @@ fn Probation.follow_clock(edit self, now: Moment) {
 // Call this each time that the program starts again. A trial may be the reason, so each unconfirmed
 // one is reverted and remembered, unless it has a restart to spare.
 pub fn Probation.restart(edit self, now: Moment) {
+  claim identical(@known_good, old @known_good)
+  claim every trial in old @trials {
+    @record.is_fair_to(
+      trial,
+      is_late(trial, now) or (lacks_confirmation(trial) and trial.restarts_left == 0),
+    )
+  }
+
+  claim every trial in @trials {
+    any was in old @trials {
+      was.id == trial.id and trial.restarts_left == max(was.restarts_left - 1, 0)
+    }
+  }
+
   @advance(now)
   @revert_failed(ids_where(@trials, trial => trial.is_out_of_restarts()), :restarted, now)
   for edit trial in @trials {
@@ -181,14 +250,29 @@ pub fn Probation.next_deadline(self) -> Moment? {
 
 // Only the culprits are remembered as failures. What's built on them may be sound.
 fn Probation.revert_failed(edit self, culprits: Set<TrialId>, cause: Cause, now: Moment) {
+  claim only_reverted(old self, self) and @last_time == old @last_time
+  claim every trial in @trials {
+    any was in old @trials { identical(trial, was) }
+  }
+
+  claim every trial in old @trials { @record.is_fair_to(trial, culprits.has(trial.id)) }
+
   @blame(culprits, cause, now)
   @revert(culprits, cause)
 }
 
 // Reverts the culprits, and everything that's built on them.
 fn Probation.revert(edit self, culprits: Set<TrialId>, cause: Cause) {
+  claim only_reverted(old self, self) and @last_time == old @last_time
+  claim identical(@failures, old @failures)
+  claim every trial in @trials {
+    any was in old @trials { identical(trial, was) }
+  }
+
+  claim every trial in old @trials { @record.is_fair_to(trial, culprits.has(trial.id)) }
+
   falling = with_dependents(@trials, culprits, cause)
-  for id, reason in falling { @record.add(id, :reverted(reason)) }
+  @record.add_reverts(falling)
   @trials.retain(trial => not falling.has(trial.id))
 }
 
@@ -201,7 +285,15 @@ fn Probation.credit(edit self, ids: Set<TrialId>, name: Str) {
 // Moves each trial that has nothing left to wait for into the known good settings.
 fn Probation.promote(edit self) {
   waiting = still_waiting(@trials)
-  for trial in @trials {
+  for at, trial in @trials {
+    invariant every id: TrialId {
+      if is_open(@trials[..at], id) and not waiting.has(id) {
+        @record.is_promoted(id)
+      } else {
+        @record.verdicts.get(id) == (old @record.verdicts).get(id)
+      }
+    }
+
     if waiting.has(trial.id) { continue }
     apply(edit @known_good, trial.changes)
     @record.add(trial.id, :promoted)

@@ -25,18 +25,12 @@ fn Probation.failure_repeated_by(self, changes: Map<Text, Edit<Value>>) -> read 
   )
 }
 
-// Returns the open trials that stand between these changes and a failure. Say that a = 1 failed
-// with b = 1, and a trial is now covering a = 1 with a = 2. A change to b = 1 is safe only while
-// that trial stands, so it has to build on it, or a revert would bring the failure back.
-fn Probation.shields(self, changes: Map<Text, Edit<Value>>) -> Set<TrialId> {
-  var shields = Set<TrialId>()
-  for failure in @failures {
-    if @could_complete(changes, failure.combination) {
-      shields.add_all(ids_where(@trials, trial => conflict(trial.changes, failure.combination)))
-    }
-  }
-
-  shields
+// Returns the failures that a proposal would complete if some open trials were reverted. Say that
+// a = 1 failed with b = 1, and a trial is now covering a = 1 with a = 2. A change to b = 1 is safe
+// only while that trial stands, so it has to build on it.
+fn Probation.near_misses(self, proposal: Proposal<Value>) -> List<Failure<Value>> {
+  if proposal.is_retry { return [] }
+  @failures.filter(failure => @could_complete(proposal.changes, failure.combination))
 }
 
 // Whether the changes supply part of a combination, and reverts might uncover the rest.
@@ -79,6 +73,8 @@ fn Probation.settings_with(self, changes: Map<Text, Edit<Value>>) -> Map<Text, V
 
 // Remembers the combinations of these trials as failed.
 fn Probation.blame(edit self, culprits: Set<TrialId>, cause: Cause, now: Moment) {
+  claim identical(self, Probation { ..old self, failures: @failures })
+
   for trial in @trials {
     // The known good settings are never held against anyone, or there might be no way back to them.
     if not culprits.has(trial.id) or holds(@known_good, trial.combination) { continue }

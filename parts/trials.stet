@@ -92,6 +92,10 @@ fn ids_where<Value: Owned>(
   trials: [Trial<Value>],
   matches: pure fn(Trial<Value>) -> Bool,
 ) -> Set<TrialId> {
+  claim every id: TrialId {
+    result.has(id) == any trial in trials { trial.id == id and matches(trial) }
+  }
+
   var ids = Set<TrialId>()
   for trial in trials {
     if matches(trial) { ids.add(trial.id) }
@@ -107,8 +111,29 @@ fn with_dependents<Value: Owned>(
   culprits: Set<TrialId>,
   cause: Cause,
 ) -> Map<TrialId, Cause> {
+  proved require is_in_order(trials)
+  claim every id, _ in result { is_open(trials, id) }
+  claim every trial in trials {
+    result.has(trial.id)
+      == (culprits.has(trial.id) or any parent in trial.builds_on { result.has(parent) })
+  }
+
+  claim every trial in trials {
+    if culprits.has(trial.id) { result.get(trial.id) == cause }
+  }
+
   var falling = Map<TrialId, Cause>()
-  for trial in trials {
+  for at, trial in trials {
+    invariant every id, _ in falling { is_open(trials[..at], id) }
+    invariant every done in trials[..at] {
+      falling.has(done.id)
+        == (culprits.has(done.id) or any parent in done.builds_on { falling.has(parent) })
+    }
+
+    invariant every done in trials[..at] {
+      if culprits.has(done.id) { falling.get(done.id) == cause }
+    }
+
     if culprits.has(trial.id) {
       falling[trial.id] = cause
     } else if trial.builds_on.first_where(parent => falling.has(parent)) is some(parent) {
@@ -121,8 +146,21 @@ fn with_dependents<Value: Owned>(
 
 // Returns the trials that lack a confirmation, and those that are built on one that does.
 fn still_waiting<Value: Owned>(trials: [Trial<Value>]) -> Set<TrialId> {
+  proved require is_in_order(trials)
+  claim every id in result { is_open(trials, id) }
+  claim every trial in trials {
+    result.has(trial.id)
+      == (lacks_confirmation(trial) or any parent in trial.builds_on { result.has(parent) })
+  }
+
   var waiting = Set<TrialId>()
-  for trial in trials {
+  for at, trial in trials {
+    invariant every id in waiting { is_open(trials[..at], id) }
+    invariant every done in trials[..at] {
+      waiting.has(done.id)
+        == (lacks_confirmation(done) or any parent in done.builds_on { waiting.has(parent) })
+    }
+
     if not trial.is_confirmed() or trial.builds_on.any(parent => waiting.has(parent)) {
       waiting.add(trial.id)
     }

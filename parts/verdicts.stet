@@ -29,6 +29,18 @@ fn Record.add(edit self, trial: TrialId, verdict: Verdict) {
   @unreported.push(Event { trial, verdict })
 }
 
+fn Record.add_reverts(edit self, causes: Map<TrialId, Cause>) {
+  claim every id: TrialId {
+    if causes.get(id) is some(cause) {
+      @verdicts.get(id) == Verdict.reverted(cause)
+    } else {
+      @verdicts.get(id) == (old @verdicts).get(id)
+    }
+  }
+
+  for id, cause in causes { @add(id, :reverted(cause)) }
+}
+
 // Returns where a trial stood at the end of the last call.
 pub fn Probation.status(self, id: TrialId) -> Status {
   if @trials.first_where(trial => trial.id == id) is some(trial) {
