@@ -155,7 +155,40 @@ fn Probation.refusal(self, proposal: Proposal<Value>, now: Moment) -> Refusal? {
 // Gives a trial one of its confirmations. It's promoted once it has them all, and everything that
 // it's built on has been promoted.
 pub fn Probation.confirm(edit self, id: TrialId, name: Str, now: Moment) -> Receipt {
+  spec is_asked = any trial in old @trials { trial.id == id and trial.needs.has(name) }
+
+  claim gained_promoted(old @known_good, @known_good, old @trials, @record)
+  claim every trial in old @trials { @record.is_fair_to(trial, is_late(trial, now)) }
+  claim every trial in @trials {
+    any was in old @trials {
+      is_credited(was, trial, name, was.id == id and was.needs.has(name))
+    }
+  }
+
+  claim every trial in old @trials {
+    if @record.is_promoted(trial.id) {
+      has_all(trial, name, trial.id == id and now < trial.deadline) and @is_clear_under(trial)
+    }
+  }
+
+  claim if is_asked and not @record.is_reverted(id) {
+    result == :accepted and every trial in old @trials {
+      if has_all(trial, name, trial.id == id and now < trial.deadline) and @is_clear_under(trial) {
+        @record.is_promoted(trial.id)
+      }
+    }
+  }
+
+  // A confirmation for a reverted trial is turned away, and does nothing.
+  claim (result is :too_late(_)) == @record.is_reverted(id)
+  claim if result is not :accepted { only_reverted(old self, self) }
+
   @advance(now)
+  spec advanced = self
+  prove every was in old @trials {
+    @record.is_reverted(was.id) or any trial in @trials { is_untouched(was, trial) }
+  }
+
   trial = @trials.first_where(trial => trial.id == id) else {
     return match @record.verdicts.get(id) {
       some(:promoted) => :accepted
@@ -165,8 +198,17 @@ pub fn Probation.confirm(edit self, id: TrialId, name: Str, now: Moment) -> Rece
   }
 
   if not trial.needs.has(name) { return :not_asked }
-  @credit(Set.of([id]), name)
-  @promote()
+  @accept(Set.of([id]), name)
+  prove every other: TrialId {
+    @record.is_reverted(other) == advanced.record.is_reverted(other)
+  }
+
+  prove every was in old @trials {
+    if @record.is_promoted(was.id) {
+      any kept in advanced.trials { is_untouched(was, kept) }
+    }
+  }
+
   :accepted
 }
 
@@ -276,7 +318,35 @@ fn Probation.revert(edit self, culprits: Set<TrialId>, cause: Cause) {
   @trials.retain(trial => not falling.has(trial.id))
 }
 
+// Gives these trials a confirmation, and promotes whatever that makes ready.
+fn Probation.accept(edit self, ids: Set<TrialId>, name: Str) {
+  claim @next_id == old @next_id
+  claim gained_promoted(old @known_good, @known_good, old @trials, @record)
+  claim every trial in @trials {
+    any was in old @trials { is_credited(was, trial, name, ids.has(was.id)) }
+  }
+
+  claim every trial in old @trials {
+    @record.is_promoted(trial.id)
+      == (has_all(trial, name, ids.has(trial.id)) and @is_clear_under(trial))
+  }
+
+  claim every trial in old @trials { is_open(@trials, trial.id) != @record.is_promoted(trial.id) }
+  claim every id: TrialId {
+    is_open(old @trials, id) or @record.verdicts.get(id) == (old @record.verdicts).get(id)
+  }
+
+  @credit(ids, name)
+  @promote()
+}
+
 fn Probation.credit(edit self, ids: Set<TrialId>, name: Str) {
+  claim identical(self, Probation { ..old self, trials: @trials })
+    and @trials.size == old @trials.size
+  claim every i, trial in @trials {
+    is_credited((old @trials)[i], trial, name, ids.has(trial.id))
+  }
+
   for edit trial in @trials {
     if ids.has(trial.id) { trial.confirmed.add(name) }
   }
@@ -284,6 +354,21 @@ fn Probation.credit(edit self, ids: Set<TrialId>, name: Str) {
 
 // Moves each trial that has nothing left to wait for into the known good settings.
 fn Probation.promote(edit self) {
+  claim @next_id == old @next_id
+  claim gained_promoted(old @known_good, @known_good, old @trials, @record)
+  claim every trial in @trials {
+    any was in old @trials { identical(trial, was) }
+  }
+
+  claim every trial in old @trials {
+    @record.is_promoted(trial.id) == (not lacks_confirmation(trial) and @is_clear_under(trial))
+  }
+
+  claim every trial in old @trials { is_open(@trials, trial.id) != @record.is_promoted(trial.id) }
+  claim every id: TrialId {
+    is_open(old @trials, id) or @record.verdicts.get(id) == (old @record.verdicts).get(id)
+  }
+
   waiting = still_waiting(@trials)
   for at, trial in @trials {
     invariant every id: TrialId {
@@ -293,6 +378,8 @@ fn Probation.promote(edit self) {
         @record.verdicts.get(id) == (old @record.verdicts).get(id)
       }
     }
+
+    invariant gained_promoted(old @known_good, @known_good, @trials[..at], @record)
 
     if waiting.has(trial.id) { continue }
     apply(edit @known_good, trial.changes)

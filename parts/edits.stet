@@ -5,6 +5,11 @@ part of probation
 pub type Edit<Value: Owned> = set(Value) | unset
 
 fn apply<Value: Owned + Copy>(edit settings: Map<Text, Value>, changes: Map<Text, Edit<Value>>) {
+  claim every field, change in changes { shows(settings, field, change) }
+  claim every field: Text {
+    changes.has(field) or identical(settings.get(field), (old settings).get(field))
+  }
+
   for field, change in changes {
     match change {
       :set(value) => settings[field] = value

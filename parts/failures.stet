@@ -85,5 +85,7 @@ fn Probation.blame(edit self, culprits: Set<TrialId>, cause: Cause, now: Moment)
 
 // Forgets the failures that have since been confirmed to work.
 fn Probation.pardon(edit self) {
+  claim identical(self, Probation { ..old self, failures: @failures })
+
   @failures.retain(failure => not holds(@known_good, failure.combination))
 }

@@ -28,11 +28,46 @@ pub fn Probation.start_probe(self, check: Str) -> Probe {
 // that confirmation to those whose values were in effect throughout. The values of an overridden
 // trial weren't tested, and mustn't become what everything falls back on.
 pub fn Probation.report(edit self, probe: Probe, health: Health, now: Moment) {
+  spec is_healthy = health == :healthy
+
+  claim gained_promoted(old @known_good, @known_good, old @trials, @record)
+  claim every trial in old @trials {
+    @record.is_fair_to(trial, is_late(trial, now) or (not is_healthy and probe.concerns(trial)))
+  }
+
+  claim every trial in @trials {
+    any was in old @trials {
+      is_credited(was, trial, probe.check, is_healthy and probe.vouches_for(was))
+    }
+  }
+
+  claim every trial in old @trials {
+    @record.is_promoted(trial.id)
+      == (is_healthy
+        and has_all(trial, probe.check, probe.vouches_for(trial) and now < trial.deadline)
+        and @is_clear_under(trial))
+  }
+
   @advance(now)
+  spec advanced = self
+  prove every was in old @trials {
+    @record.is_reverted(was.id) or any trial in @trials { is_untouched(was, trial) }
+  }
+
   match health {
     :healthy => {
-      @credit(ids_where(@trials, trial => probe.vouches_for(trial)), probe.check)
-      @promote()
+      vouched = ids_where(@trials, trial => probe.vouches_for(trial))
+      prove every was in old @trials {
+        vouched.has(was.id) == (is_open(@trials, was.id) and probe.vouches_for(was))
+      }
+
+      @accept(vouched, probe.check)
+      prove every id: TrialId { @record.is_reverted(id) == advanced.record.is_reverted(id) }
+      prove every was in old @trials {
+        if @record.is_promoted(was.id) {
+          any trial in advanced.trials { is_untouched(was, trial) }
+        }
+      }
     }
     :unhealthy => {
       culprits = ids_where(@trials, trial => probe.concerns(trial))

@@ -53,3 +53,58 @@ spec fn is_untouched<Value: Owned>(before: Trial<Value>, after: Trial<Value>) ->
   identical(after, Trial { ..before, deadline: after.deadline })
     and after.deadline <= before.deadline
 }
+
+// Whether a field is as an edit would leave it.
+spec fn shows<Value: Owned>(settings: Map<Text, Value>, field: Text, change: Edit<Value>) -> Bool {
+  match change {
+    :set(value) => settings.get(field) is some(found) and identical(found, value)
+    :unset => not settings.has(field)
+  }
+}
+
+// Whether the known good settings have gained the changes of those trials that are now promoted,
+// and nothing else. Where several of them touch a field, the latest wins.
+spec fn gained_promoted<Value: Owned>(
+  before: Map<Text, Value>,
+  after: Map<Text, Value>,
+  trials: [Trial<Value>],
+  record: Record,
+) -> Bool {
+  (every field: Text {
+    identical(after.get(field), before.get(field))
+      or any trial in trials { record.is_promoted(trial.id) and trial.changes.has(field) }
+  })
+    and every trial in trials {
+      every field, change in trial.changes {
+        not record.is_promoted(trial.id) or shows(after, field, change) or any later in trials {
+          later.id > trial.id and record.is_promoted(later.id) and later.changes.has(field)
+        }
+      }
+    }
+}
+
+// Whether a trial has all its confirmations, counting this one if it's given.
+spec fn has_all<Value: Owned>(trial: Trial<Value>, name: Str, is_given: Bool) -> Bool {
+  every needed in trial.needs { trial.confirmed.has(needed) or (is_given and needed == name) }
+}
+
+// Whether none of the trials that this one is built on is open or reverted.
+spec fn Probation.is_clear_under(self, trial: Trial<Value>) -> Bool {
+  every parent in trial.builds_on {
+    not is_open(@trials, parent) and not @record.is_reverted(parent)
+  }
+}
+
+// Whether a trial has gained this confirmation if it's given, and no other.
+spec fn is_credited<Value: Owned>(
+  before: Trial<Value>,
+  after: Trial<Value>,
+  name: Str,
+  is_given: Bool,
+) -> Bool {
+  identical(after, Trial { ..before, deadline: after.deadline, confirmed: after.confirmed })
+    and after.deadline <= before.deadline
+    and every other: Text {
+      after.confirmed.has(other) == (before.confirmed.has(other) or (is_given and other == name))
+    }
+}
