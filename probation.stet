@@ -8,7 +8,14 @@
 
 pub module
 
-part parts/edits, parts/trials, parts/verdicts, parts/failures, parts/health, parts/terms
+part parts/edits
+part parts/trials
+part parts/starting
+part parts/ending
+part parts/verdicts
+part parts/failures
+part parts/health
+part parts/terms
 
 import json { Json }
 
@@ -111,47 +118,6 @@ pub fn Probation.begin(edit self, proposal: Proposal<Value>, now: Moment) -> Sta
   :started(id)
 }
 
-fn Probation.parents_for(self, proposal: Proposal<Value>) -> Set<TrialId> {
-  claim every id in result { is_open(@trials, id) }
-
-  near_misses = @near_misses(proposal)
-  ids_where(
-    @trials,
-    trial => proposal.rests_on(trial)
-      or near_misses.any(failure => conflict(trial.changes, failure.combination)),
-  )
-}
-
-fn Probation.open(edit self, take trial: Trial<Value>) {
-  proved require Int(trial.id) == @next_id
-    and every parent in trial.builds_on { is_open(@trials, parent) }
-  proved require @last_time is some(last) and last < trial.deadline
-
-  for edit earlier in @trials {
-    if trial.overrides(earlier) { earlier.last_overridden_by = trial.id }
-  }
-
-  @trials.push(trial)
-  @next_id += 1
-}
-
-fn Probation.refusal(self, proposal: Proposal<Value>, now: Moment) -> Refusal? {
-  if proposal.changes.is_empty() { return :no_changes }
-
-  // With nothing to collect, a change would become known good though nobody had confirmed it.
-  if proposal.needs.is_empty() { return :no_confirmations }
-  if now + proposal.time_limit <= now { return :no_time }
-  for base in proposal.builds_on {
-    if @status(base) is :reverted(_) | :unknown { return :missing_base(base) }
-  }
-
-  if not proposal.is_retry and @failure_repeated_by(proposal.changes) is some(failure) {
-    return :failed_before(failure.trial)
-  }
-
-  none
-}
-
 // Gives a trial one of its confirmations. It's promoted once it has them all, and everything that
 // it's built on has been promoted.
 pub fn Probation.confirm(edit self, id: TrialId, name: Str, now: Moment) -> Receipt {
@@ -246,21 +212,6 @@ pub fn Probation.advance(edit self, now: Moment) {
   @follow_clock(now)
 }
 
-// If the clock has been set back, the deadlines go back with it. Otherwise a change that broke the
-// clock, or a device that boots in 1970, could keep a bad trial in effect for years.
-fn Probation.follow_clock(edit self, now: Moment) {
-  proved require every trial in @trials { not is_late(trial, now) }
-  claim identical(self, Probation { ..old self, trials: @trials, last_time: now })
-  claim @trials.size == old @trials.size
-  claim every i, trial in @trials { is_untouched((old @trials)[i], trial) }
-
-  if @last_time is some(last) and now < last {
-    for edit trial in @trials { trial.deadline -= last - now }
-  }
-
-  @last_time = now
-}
-
 // Call this each time that the program starts again. A trial may be the reason, so each unconfirmed
 // one is reverted and remembered, unless it has a restart to spare.
 pub fn Probation.restart(edit self, now: Moment) {
@@ -288,104 +239,4 @@ pub fn Probation.restart(edit self, now: Moment) {
 // Returns when `advance` next has to be called, or none if no trial is open.
 pub fn Probation.next_deadline(self) -> Moment? {
   @trials.filter_map(trial => if trial.is_confirmed() { none } else { trial.deadline }).min()
-}
-
-// Only the culprits are remembered as failures. What's built on them may be sound.
-fn Probation.revert_failed(edit self, culprits: Set<TrialId>, cause: Cause, now: Moment) {
-  claim only_reverted(old self, self) and @last_time == old @last_time
-  claim every trial in @trials {
-    any was in old @trials { identical(trial, was) }
-  }
-
-  claim every trial in old @trials { @record.is_fair_to(trial, culprits.has(trial.id)) }
-
-  @blame(culprits, cause, now)
-  @revert(culprits, cause)
-}
-
-// Reverts the culprits, and everything that's built on them.
-fn Probation.revert(edit self, culprits: Set<TrialId>, cause: Cause) {
-  claim only_reverted(old self, self) and @last_time == old @last_time
-  claim identical(@failures, old @failures)
-  claim every trial in @trials {
-    any was in old @trials { identical(trial, was) }
-  }
-
-  claim every trial in old @trials { @record.is_fair_to(trial, culprits.has(trial.id)) }
-
-  falling = with_dependents(@trials, culprits, cause)
-  @record.add_reverts(falling)
-  @trials.retain(trial => not falling.has(trial.id))
-}
-
-// Gives these trials a confirmation, and promotes whatever that makes ready.
-fn Probation.accept(edit self, ids: Set<TrialId>, name: Str) {
-  claim @next_id == old @next_id
-  claim gained_promoted(old @known_good, @known_good, old @trials, @record)
-  claim every trial in @trials {
-    any was in old @trials { is_credited(was, trial, name, ids.has(was.id)) }
-  }
-
-  claim every trial in old @trials {
-    @record.is_promoted(trial.id)
-      == (has_all(trial, name, ids.has(trial.id)) and @is_clear_under(trial))
-  }
-
-  claim every trial in old @trials { is_open(@trials, trial.id) != @record.is_promoted(trial.id) }
-  claim every id: TrialId {
-    is_open(old @trials, id) or @record.verdicts.get(id) == (old @record.verdicts).get(id)
-  }
-
-  @credit(ids, name)
-  @promote()
-}
-
-fn Probation.credit(edit self, ids: Set<TrialId>, name: Str) {
-  claim identical(self, Probation { ..old self, trials: @trials })
-    and @trials.size == old @trials.size
-  claim every i, trial in @trials {
-    is_credited((old @trials)[i], trial, name, ids.has(trial.id))
-  }
-
-  for edit trial in @trials {
-    if ids.has(trial.id) { trial.confirmed.add(name) }
-  }
-}
-
-// Moves each trial that has nothing left to wait for into the known good settings.
-fn Probation.promote(edit self) {
-  claim @next_id == old @next_id
-  claim gained_promoted(old @known_good, @known_good, old @trials, @record)
-  claim every trial in @trials {
-    any was in old @trials { identical(trial, was) }
-  }
-
-  claim every trial in old @trials {
-    @record.is_promoted(trial.id) == (not lacks_confirmation(trial) and @is_clear_under(trial))
-  }
-
-  claim every trial in old @trials { is_open(@trials, trial.id) != @record.is_promoted(trial.id) }
-  claim every id: TrialId {
-    is_open(old @trials, id) or @record.verdicts.get(id) == (old @record.verdicts).get(id)
-  }
-
-  waiting = still_waiting(@trials)
-  for at, trial in @trials {
-    invariant every id: TrialId {
-      if is_open(@trials[..at], id) and not waiting.has(id) {
-        @record.is_promoted(id)
-      } else {
-        @record.verdicts.get(id) == (old @record.verdicts).get(id)
-      }
-    }
-
-    invariant gained_promoted(old @known_good, @known_good, @trials[..at], @record)
-
-    if waiting.has(trial.id) { continue }
-    apply(edit @known_good, trial.changes)
-    @record.add(trial.id, :promoted)
-  }
-
-  @trials.retain(trial => waiting.has(trial.id))
-  @pardon()
 }

@@ -1,0 +1,117 @@
+// The steps that bring trials to an end, by a revert or a promotion.
+part of probation
+
+// If the clock has been set back, the deadlines go back with it. Otherwise a change that broke the
+// clock, or a device that boots in 1970, could keep a bad trial in effect for years.
+fn Probation.follow_clock(edit self, now: Moment) {
+  proved require every trial in @trials { not is_late(trial, now) }
+  claim identical(self, Probation { ..old self, trials: @trials, last_time: now })
+  claim @trials.size == old @trials.size
+  claim every i, trial in @trials { is_untouched((old @trials)[i], trial) }
+
+  if @last_time is some(last) and now < last {
+    for edit trial in @trials { trial.deadline -= last - now }
+  }
+
+  @last_time = now
+}
+
+// Only the culprits are remembered as failures. What's built on them may be sound.
+fn Probation.revert_failed(edit self, culprits: Set<TrialId>, cause: Cause, now: Moment) {
+  claim only_reverted(old self, self) and @last_time == old @last_time
+  claim every trial in @trials {
+    any was in old @trials { identical(trial, was) }
+  }
+
+  claim every trial in old @trials { @record.is_fair_to(trial, culprits.has(trial.id)) }
+
+  @blame(culprits, cause, now)
+  @revert(culprits, cause)
+}
+
+// Reverts the culprits, and everything that's built on them.
+fn Probation.revert(edit self, culprits: Set<TrialId>, cause: Cause) {
+  claim only_reverted(old self, self) and @last_time == old @last_time
+  claim identical(@failures, old @failures)
+  claim every trial in @trials {
+    any was in old @trials { identical(trial, was) }
+  }
+
+  claim every trial in old @trials { @record.is_fair_to(trial, culprits.has(trial.id)) }
+
+  falling = with_dependents(@trials, culprits, cause)
+  @record.add_reverts(falling)
+  @trials.retain(trial => not falling.has(trial.id))
+}
+
+// Gives these trials a confirmation, and promotes whatever that makes ready.
+fn Probation.accept(edit self, ids: Set<TrialId>, name: Str) {
+  claim @next_id == old @next_id
+  claim gained_promoted(old @known_good, @known_good, old @trials, @record)
+  claim every trial in @trials {
+    any was in old @trials { is_credited(was, trial, name, ids.has(was.id)) }
+  }
+
+  claim every trial in old @trials {
+    @record.is_promoted(trial.id)
+      == (has_all(trial, name, ids.has(trial.id)) and @is_clear_under(trial))
+  }
+
+  claim every trial in old @trials { is_open(@trials, trial.id) != @record.is_promoted(trial.id) }
+  claim every id: TrialId {
+    is_open(old @trials, id) or @record.verdicts.get(id) == (old @record.verdicts).get(id)
+  }
+
+  @credit(ids, name)
+  @promote()
+}
+
+fn Probation.credit(edit self, ids: Set<TrialId>, name: Str) {
+  claim identical(self, Probation { ..old self, trials: @trials })
+    and @trials.size == old @trials.size
+  claim every i, trial in @trials {
+    is_credited((old @trials)[i], trial, name, ids.has(trial.id))
+  }
+
+  for edit trial in @trials {
+    if ids.has(trial.id) { trial.confirmed.add(name) }
+  }
+}
+
+// Moves each trial that has nothing left to wait for into the known good settings.
+fn Probation.promote(edit self) {
+  claim @next_id == old @next_id
+  claim gained_promoted(old @known_good, @known_good, old @trials, @record)
+  claim every trial in @trials {
+    any was in old @trials { identical(trial, was) }
+  }
+
+  claim every trial in old @trials {
+    @record.is_promoted(trial.id) == (not lacks_confirmation(trial) and @is_clear_under(trial))
+  }
+
+  claim every trial in old @trials { is_open(@trials, trial.id) != @record.is_promoted(trial.id) }
+  claim every id: TrialId {
+    is_open(old @trials, id) or @record.verdicts.get(id) == (old @record.verdicts).get(id)
+  }
+
+  waiting = still_waiting(@trials)
+  for at, trial in @trials {
+    invariant every id: TrialId {
+      if is_open(@trials[..at], id) and not waiting.has(id) {
+        @record.is_promoted(id)
+      } else {
+        @record.verdicts.get(id) == (old @record.verdicts).get(id)
+      }
+    }
+
+    invariant gained_promoted(old @known_good, @known_good, @trials[..at], @record)
+
+    if waiting.has(trial.id) { continue }
+    apply(edit @known_good, trial.changes)
+    @record.add(trial.id, :promoted)
+  }
+
+  @trials.retain(trial => waiting.has(trial.id))
+  @pardon()
+}

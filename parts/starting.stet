@@ -1,0 +1,43 @@
+// The steps that turn a proposal into a trial.
+part of probation
+
+fn Probation.refusal(self, proposal: Proposal<Value>, now: Moment) -> Refusal? {
+  if proposal.changes.is_empty() { return :no_changes }
+
+  // With nothing to collect, a change would become known good though nobody had confirmed it.
+  if proposal.needs.is_empty() { return :no_confirmations }
+  if now + proposal.time_limit <= now { return :no_time }
+  for base in proposal.builds_on {
+    if @status(base) is :reverted(_) | :unknown { return :missing_base(base) }
+  }
+
+  if not proposal.is_retry and @failure_repeated_by(proposal.changes) is some(failure) {
+    return :failed_before(failure.trial)
+  }
+
+  none
+}
+
+fn Probation.parents_for(self, proposal: Proposal<Value>) -> Set<TrialId> {
+  claim every id in result { is_open(@trials, id) }
+
+  near_misses = @near_misses(proposal)
+  ids_where(
+    @trials,
+    trial => proposal.rests_on(trial)
+      or near_misses.any(failure => conflict(trial.changes, failure.combination)),
+  )
+}
+
+fn Probation.open(edit self, take trial: Trial<Value>) {
+  proved require Int(trial.id) == @next_id
+    and every parent in trial.builds_on { is_open(@trials, parent) }
+  proved require @last_time is some(last) and last < trial.deadline
+
+  for edit earlier in @trials {
+    if trial.overrides(earlier) { earlier.last_overridden_by = trial.id }
+  }
+
+  @trials.push(trial)
+  @next_id += 1
+}
