@@ -61,6 +61,14 @@ pub type Probation<Value: Owned + Copy + Equal> {
       and (last < trial.deadline or every name in trial.needs { trial.confirmed.has(name) })
   }
 
+  // Only a confirmation or a health report can change the known good settings, or confirm anything.
+  claim every pub method except [confirm, report] {
+    identical(@known_good, old @known_good) and confirms_nothing(old @trials, @trials)
+  }
+
+  claim every pub method { keeps_terms(old self, self) }
+  claim every pub method { revives_nothing(old self, self) }
+
 // Save the whole of it, with `json.encode`, before acting on what a call did. Its fields have no
 // defaults, so that a damaged file is rejected, and isn't read as having no trials.
 pub Probation<Value: Owned + Copy + Equal + Json> is Json { is_saved = true }
@@ -98,6 +106,15 @@ pub fn Probation.settings(self) -> Map<Text, Value> {
 // Puts a change on trial. It builds on the trials that it names, on each open trial that touches
 // one of the same fields, and on any that keep it from completing a failed combination.
 pub fn Probation.begin(edit self, proposal: Proposal<Value>, now: Moment) -> Start {
+  claim every trial in old @trials { @record.is_fair_to(trial, is_late(trial, now)) }
+  claim if result is :refused(_) { only_reverted(old self, self) }
+  claim if result is :started(id) {
+    Int(id) == old @next_id
+      and @trials.last() is some(trial)
+      and trial.id == id
+      and is_trial_of(trial, proposal, now)
+  }
+
   @advance(now)
   if @refusal(proposal, now) is some(reason) { return :refused(reason) }
 

@@ -34,6 +34,13 @@ fn Probation.open(edit self, take trial: Trial<Value>) {
     and every parent in trial.builds_on { is_open(@trials, parent) }
   proved require @last_time is some(last) and last < trial.deadline
 
+  claim identical(self, Probation { ..old self, trials: @trials, next_id: @next_id })
+  claim @next_id == old @next_id + 1 and @trials.size == old @trials.size + 1
+  claim identical(@trials[@trials.size - 1], old trial)
+  claim every i, was in old @trials {
+    identical(@trials[i], Trial { ..was, last_overridden_by: @trials[i].last_overridden_by })
+  }
+
   for edit earlier in @trials {
     if trial.overrides(earlier) { earlier.last_overridden_by = trial.id }
   }

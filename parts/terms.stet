@@ -108,3 +108,58 @@ spec fn is_credited<Value: Owned>(
       after.confirmed.has(other) == (before.confirmed.has(other) or (is_given and other == name))
     }
 }
+
+spec fn confirms_nothing<Value: Owned>(before: [Trial<Value>], after: [Trial<Value>]) -> Bool {
+  every trial in after {
+    trial.confirmed.is_empty() or any was in before {
+      was.id == trial.id and identical(was.confirmed, trial.confirmed)
+    }
+  }
+}
+
+// Whether each trial that's still open has the same change and terms, and no more time or restarts.
+spec fn keeps_terms<Value: Owned + Copy + Equal>(
+  before: Probation<Value>,
+  after: Probation<Value>,
+) -> Bool {
+  every trial in after.trials {
+    Int(trial.id) >= before.next_id or any was in before.trials { has_same_terms(was, trial) }
+  }
+}
+
+spec fn has_same_terms<Value: Owned>(before: Trial<Value>, after: Trial<Value>) -> Bool {
+  after.id == before.id
+    and identical(after.changes, before.changes)
+    and identical(after.needs, before.needs)
+    and identical(after.builds_on, before.builds_on)
+    and after.deadline <= before.deadline
+    and after.restarts_left <= before.restarts_left
+}
+
+// Whether each trial that had ended is still over, with the same verdict unless that's forgotten.
+spec fn revives_nothing<Value: Owned + Copy + Equal>(
+  before: Probation<Value>,
+  after: Probation<Value>,
+) -> Bool {
+  after.next_id >= before.next_id and every id: TrialId {
+    if Int(id) < before.next_id and not is_open(before.trials, id) {
+      not is_open(after.trials, id)
+        and (not after.record.verdicts.has(id)
+          or after.record.verdicts.get(id) == before.record.verdicts.get(id))
+    }
+  }
+}
+
+// Whether a new trial is what was proposed, and has at least one confirmation to wait for.
+spec fn is_trial_of<Value: Owned>(
+  trial: Trial<Value>,
+  proposal: Proposal<Value>,
+  now: Moment,
+) -> Bool {
+  identical(trial.changes, proposal.changes)
+    and identical(trial.needs, proposal.needs)
+    and not trial.needs.is_empty()
+    and trial.confirmed.is_empty()
+    and trial.deadline == now + proposal.time_limit
+    and trial.restarts_left == proposal.restarts_allowed
+}
