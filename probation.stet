@@ -68,6 +68,9 @@ pub type Probation<Value: Owned + Copy + Equal> {
 
   claim every pub method { keeps_terms(old self, self) }
   claim every pub method { revives_nothing(old self, self) }
+  claim every pub method except [forget_verdicts] {
+    every id, verdict in old @record.verdicts { @record.verdicts.get(id) == verdict }
+  }
 
 // Save the whole of it, with `json.encode`, before acting on what a call did. Its fields have no
 // defaults, so that a damaged file is rejected, and isn't read as having no trials.
@@ -98,8 +101,15 @@ pub fn Probation.new(take known_good: Map<Text, Value>) -> Probation<Value> {
 
 // Returns the settings to run with: the known good ones, with each open trial applied in turn.
 pub fn Probation.settings(self) -> Map<Text, Value> {
+  claim is_layered(result, @known_good, @trials)
+
   var settings = copy @known_good
-  for trial in @trials { apply(edit settings, trial.changes) }
+  for at, trial in @trials {
+    invariant is_layered(settings, @known_good, @trials[..at])
+
+    apply(edit settings, trial.changes)
+  }
+
   settings
 }
 
@@ -113,6 +123,28 @@ pub fn Probation.begin(edit self, proposal: Proposal<Value>, now: Moment) -> Sta
       and @trials.last() is some(trial)
       and trial.id == id
       and is_trial_of(trial, proposal, now)
+  }
+
+  claim if result is :started(_) {
+    @trials.last() is some(trial)
+      and @are_parents(trial.builds_on, proposal, @trials[..@trials.size - 1])
+  }
+
+  claim if result is :started(_) {
+    every base in proposal.builds_on { is_open(@trials, base) or @record.is_promoted(base) }
+  }
+
+  // A proposal is only refused for a reason that's true.
+  claim match result {
+    :started(_) => true
+    :refused(:no_changes) => proposal.changes.is_empty()
+    :refused(:no_confirmations) => proposal.needs.is_empty()
+    :refused(:no_time) => now + proposal.time_limit <= now
+    :refused(:missing_base(base)) =>
+      proposal.builds_on.has(base) and not is_open(@trials, base) and not @record.is_promoted(base)
+    :refused(:failed_before(culprit)) => not proposal.is_retry and any failure in @failures {
+      failure.trial == culprit and shares_field(proposal.changes, failure.combination)
+    }
   }
 
   @advance(now)
@@ -255,5 +287,13 @@ pub fn Probation.restart(edit self, now: Moment) {
 
 // Returns when `advance` next has to be called, or none if no trial is open.
 pub fn Probation.next_deadline(self) -> Moment? {
+  claim every trial in @trials {
+    if lacks_confirmation(trial) { result is some(next) and next <= trial.deadline }
+  }
+
+  claim if result is some(next) {
+    any trial in @trials { lacks_confirmation(trial) and trial.deadline == next }
+  }
+
   @trials.filter_map(trial => if trial.is_confirmed() { none } else { trial.deadline }).min()
 }

@@ -20,6 +20,7 @@ fn Probation.refusal(self, proposal: Proposal<Value>, now: Moment) -> Refusal? {
 
 fn Probation.parents_for(self, proposal: Proposal<Value>) -> Set<TrialId> {
   claim every id in result { is_open(@trials, id) }
+  claim @are_parents(result.keys(), proposal, @trials)
 
   near_misses = @near_misses(proposal)
   ids_where(

@@ -163,3 +163,46 @@ spec fn is_trial_of<Value: Owned>(
     and trial.deadline == now + proposal.time_limit
     and trial.restarts_left == proposal.restarts_allowed
 }
+
+// Whether the settings are the known good ones, except in fields that an open trial touches, where
+// the latest such trial decides.
+spec fn is_layered<Value: Owned>(
+  settings: Map<Text, Value>,
+  known_good: Map<Text, Value>,
+  trials: [Trial<Value>],
+) -> Bool {
+  (every field: Text {
+    identical(settings.get(field), known_good.get(field))
+      or any trial in trials { trial.changes.has(field) }
+  })
+    and every trial in trials {
+      every field, change in trial.changes {
+        shows(settings, field, change)
+          or any later in trials { later.id > trial.id and later.changes.has(field) }
+      }
+    }
+}
+
+spec fn shares_field<Value: Owned>(a: Map<Text, Edit<Value>>, b: Map<Text, Edit<Value>>) -> Bool {
+  any field, _ in a { b.has(field) }
+}
+
+// Whether these are the parents that a proposal should have. They include the open trials that it
+// names or overlaps, and no others unless one stands in the way of a remembered failure.
+spec fn Probation.are_parents(
+  self,
+  parents: [TrialId],
+  proposal: Proposal<Value>,
+  trials: [Trial<Value>],
+) -> Bool {
+  every trial in trials {
+    if proposal.builds_on.has(trial.id) or shares_field(proposal.changes, trial.changes) {
+      parents.has(trial.id)
+    } else {
+      not parents.has(trial.id) or any failure in @failures {
+        shares_field(proposal.changes, failure.combination)
+          and shares_field(trial.changes, failure.combination)
+      }
+    }
+  }
+}

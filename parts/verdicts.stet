@@ -43,6 +43,10 @@ fn Record.add_reverts(edit self, causes: Map<TrialId, Cause>) {
 
 // Returns where a trial stood at the end of the last call.
 pub fn Probation.status(self, id: TrialId) -> Status {
+  claim (result is :promoted) == @record.is_promoted(id)
+  claim (result is :reverted(_)) == @record.is_reverted(id)
+  claim (result is :awaiting(_) | :confirmed) == is_open(@trials, id)
+
   if @trials.first_where(trial => trial.id == id) is some(trial) {
     return if trial.is_confirmed() { :confirmed } else { :awaiting(trial.awaiting()) }
   }
