@@ -134,6 +134,13 @@ pub fn Probation.begin(edit self, proposal: Proposal<Value>, now: Moment) -> Sta
     every base in proposal.builds_on { is_open(@trials, base) or @record.is_promoted(base) }
   }
 
+  // What has failed isn't started again, unless that's asked for.
+  claim if result is :started(_) and not proposal.is_retry {
+    every failure in @failures {
+      not @would_repeat(@trials[..@trials.size - 1], proposal.changes, failure)
+    }
+  }
+
   // A proposal is only refused for a reason that's true.
   claim match result {
     :started(_) => true

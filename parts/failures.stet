@@ -19,6 +19,15 @@ pub fn Probation.forget_failures(edit self, matches: pure fn(Failure<Value>) -> 
 // Returns a failure that these changes would bring back. One that they have no field of doesn't
 // count, or a deliberate retry would block every other change while it lasted.
 fn Probation.failure_repeated_by(self, changes: Map<Text, Edit<Value>>) -> read Failure<Value>? {
+  claim if result is some(found) {
+    shares_field(changes, found.combination)
+      and any failure in @failures { identical(failure, found) }
+  }
+
+  claim if result is none {
+    every failure in @failures { not @would_repeat(@trials, changes, failure) }
+  }
+
   settings = @settings_with(changes)
   @failures.first_where(
     failure => overlap(changes, failure.combination) and holds(settings, failure.combination)

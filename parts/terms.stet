@@ -206,3 +206,36 @@ spec fn Probation.are_parents(
     }
   }
 }
+
+// Whether a field is as an edit would leave it, with these trials in effect over these settings.
+spec fn is_in_effect<Value: Owned>(
+  known_good: Map<Text, Value>,
+  trials: [Trial<Value>],
+  field: Text,
+  change: Edit<Value>,
+) -> Bool {
+  if every trial in trials { not trial.changes.has(field) } {
+    return shows(known_good, field, change)
+  }
+
+  any trial in trials {
+    identical(trial.changes.get(field), some(change))
+      and every later in trials { later.id <= trial.id or not later.changes.has(field) }
+  }
+}
+
+// Whether making these changes would leave every field of a failure as it was when it failed.
+spec fn Probation.would_repeat(
+  self,
+  trials: [Trial<Value>],
+  changes: Map<Text, Edit<Value>>,
+  failure: Failure<Value>,
+) -> Bool {
+  shares_field(changes, failure.combination) and every field, bad in failure.combination {
+    if changes.get(field) is some(change) {
+      identical(change, bad)
+    } else {
+      is_in_effect(@known_good, trials, field, bad)
+    }
+  }
+}
