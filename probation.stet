@@ -15,7 +15,7 @@ part parts/ending
 part parts/verdicts
 part parts/failures
 part parts/health
-part parts/terms
+part parts/messages, parts/terms
 
 import json { Json }
 

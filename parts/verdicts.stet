@@ -15,6 +15,11 @@ pub type Verdict = promoted | reverted(Cause)
 // Says that a trial has ended.
 pub data Event { trial: TrialId, verdict: Verdict }
 
+// These are saved as their parts, and not as their messages.
+pub Cause is Json
+pub Verdict is Json
+pub Event is Json
+
 pub type Status =
   | awaiting(List<Text>)  // It still needs these confirmations.
   | confirmed             // It has them all, and is waiting for a trial that it's built on.
