@@ -33,3 +33,31 @@ test "a file that's cut short is rejected" {
 
   expect json.try_decode<Probation<Int>>(`{"known_good":{}}`) is none
 }
+
+test "a file that breaks the rules is rejected" {
+  saved = json.encode(busy())
+  (sound, damaged) = each(
+    (`"next_id":5`, `"next_id":4`),
+    (`"builds_on":[3]`, `"builds_on":[2]`),
+    (`"builds_on":[3]`, `"builds_on":[4]`),
+    (`"id":4`, `"id":3`),
+    (`"deadline":"1970-01-01T00:01:00.000Z"`, `"deadline":"1970-01-01T00:00:00.000Z"`),
+  )
+
+  expect saved.contains(sound)
+  expect json.try_decode<Probation<Int>>(saved.replace(sound, damaged)) is none
+}
+
+test "any time and any time limit can be saved" (now: Moment, time_limit: Duration, later: Moment) {
+  var state = fresh()
+  _ = state.begin(change("a", 1, time_limit), now)
+  state.advance(later)
+  loaded = json.decode<Probation<Int>>(json.encode(state))
+  expect loaded.trials == state.trials and loaded.failures == state.failures
+}
+
+test "a field that's set to none isn't read back as unset" {
+  var state = Probation<Int?>.new(Map())
+  expect state.begin(Proposal<Int?>.new(["operator"], 60s).set("a", none), at(0)) is :started(_)
+  expect json.decode<Probation<Int?>>(json.encode(state)).settings().has("a")
+}
