@@ -39,6 +39,9 @@ fn Probation.revert(edit self, culprits: Set<TrialId>, cause: Cause) {
 
   claim every trial in old @trials { @record.is_fair_to(trial, culprits.has(trial.id)) }
 
+  // Every call comes through here, and most have nothing to revert.
+  if culprits.is_empty() { return }
+
   falling = with_dependents(@trials, culprits, cause)
   @record.add_reverts(falling)
   @trials.retain(trial => not falling.has(trial.id))
