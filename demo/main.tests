@@ -1,0 +1,47 @@
+import server/scenarios { check_all_or_nothing, check_concurrent, run_command }
+
+fn with_router(scene: fn()) { scenarios.run(main, autostart: false, scene) }
+
+test "a change that locks the operator out is taken back" with scenarios {
+  with_router(() => {
+    expect run_command("try mtu 1400 60").stdout
+      == "trial 1 has begun\nsettings: mtu=1400 port=22\n"
+    expect run_command("try port 0 5").stdout == "trial 2 has begun\nsettings: mtu=1400 port=0\n"
+    expect run_command("confirm 1").stdout
+      == "accepted\ntrial 1 was promoted\nsettings: mtu=1400 port=0\n"
+    expect run_command("watch").stdout
+      == "trial 2 was reverted because it wasn't confirmed in time\nsettings: mtu=1400 port=22\n"
+    expect run_command("confirm 2").stdout.starts_with("too late")
+    expect run_command("try port 0 5").stdout
+      .starts_with("refused, because it repeats what failed in trial 2")
+  })
+}
+
+test "a boot takes back what wasn't confirmed" with scenarios {
+  with_router(() => {
+    _ = run_command("try port 0 60")
+    expect run_command("boot").stdout
+      == "trial 1 was reverted because the program restarted\nsettings: mtu=1500 port=22\n"
+  })
+}
+
+table Command | arguments: Str {
+  change      | "try port 1 600"
+  confirm     | "confirm 1"
+  boot        | "boot"
+}
+
+test "two commands at once act as if one ran after the other" (first: Command, second: Command)
+    with scenarios {
+  with_router(() => {
+    _ = run_command("try port 0 600")
+    check_concurrent(first.arguments, second.arguments, reads: ["confirm 2"])
+  })
+}
+
+test "a crash leaves a trial either promoted or open" with scenarios {
+  with_router(() => {
+    _ = run_command("try port 0 600")
+    check_all_or_nothing("confirm 1", reads: ["boot"])
+  })
+}
