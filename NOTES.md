@@ -7,6 +7,7 @@ The spec is a short brief. These are the places where it can be read two ways, a
 - **Does confirming a later trial confirm the ones under it?** No. It waits for them, and is reverted if they are.
 - **What does a restart do?** It reverts each unconfirmed trial, since the trial may have caused it. A trial can ask to survive some restarts.
 - **Which trials does a health report speak for?** Those that name its check as a confirmation, and were open when the check began.
+- **Does a healthy report count for a trial whose values a later one overrides?** No, or values that were never tested could become the fallback. The cost is that such a trial expires, is remembered as failed and takes the later one with it, unless the caller confirms it by its id.
 - **What is a failed combination?** The values of the failed trial's fields, and of the fields of the trials that it was built on. A change that would bring all of them back is refused, even if it changes other fields too.
 
 ## Rules that must always hold
@@ -17,3 +18,14 @@ The spec is a short brief. These are the places where it can be read two ways, a
 5. A combination that failed isn't tried again unless I ask for that.
 6. A change that I confirmed in time is kept, once those under it are.
 7. Saving and loading loses nothing.
+
+## Other rules
+- A proposal with no changes, no confirmations or no time is refused. So is one that builds on a reverted or unknown trial.
+- A trial that has all its confirmations no longer has a deadline or a limit on restarts. An unhealthy report can still revert it while it waits for an earlier trial.
+- Confirmations last through the restarts that a trial allows. A change that takes effect at boot should need one that's only given after the boot.
+- A repeated confirmation is accepted and does nothing, and so is any confirmation of a promoted trial.
+- A promoted change is final. Only a new trial undoes it.
+- `now` is the time of the call. If it's earlier than the last one, the clock is taken to have been set back, and each trial keeps the time that it had left at the last call.
+- A trial that only fell with another isn't remembered as failed, but one that was overdue itself is.
+- A combination that the known good settings have is never remembered as failed, so confirming a retry clears its failure.
+- A failure doesn't affect trials that were already open when it happened.
