@@ -46,7 +46,7 @@ A proposal is built with `set`, `unset`, `building_on(id)`, `allowing_restarts(c
 - **A failure is remembered** when a trial expires, is unhealthy, is rejected or runs out of restarts. A proposal that would bring that combination of values back is refused, unless it's `as_retry()`.
 - **A healthy report doesn't count for a trial whose values a later one overrides,** since they weren't tested. So to replace a trial that's waiting for a health check, cancel it first.
 
-It's meant for up to hundreds of trials open at once. A thousand on one field take about 0.1 s to begin, and 2 MB to save.
+It's meant for up to hundreds of trials open at once. A thousand on one field take about 40 ms to begin, and 2 MB to save.
 
 ## The demo
 demo/main.stet keeps a router's settings in router.json, and is a good program to start from. Build it with `stet build demo/main.stet -o tmp/router`, and then:
@@ -61,7 +61,7 @@ demo/main.stet keeps a router's settings in router.json, and is a good program t
 ## What's proved
 The proofs are checked with Int for the values.
 - The known good settings change only by gaining the changes of promoted trials. A trial is promoted only when it has had every confirmation before its deadline, and nothing that it's built on is open or reverted. An accepted confirmation or a healthy report promotes every trial that it makes ready.
-- Each call reverts exactly the trials that are overdue, those that it's aimed at or that are out of restarts, and those built on a reverted one.
+- A call that takes the time reverts exactly the trials that are overdue, those that it's aimed at or that are out of restarts, and those built on a reverted one. No trial disappears without a verdict.
 - After any call that takes the time, no unconfirmed trial is open past its deadline, and no call moves a deadline later.
 - A trial that has ended is never open again. One that's confirmed too late stays reverted, whatever calls and times follow.
 - `settings()` are the known good ones with just the open trials on top, and the latest trial wins a field.

@@ -66,6 +66,14 @@ pub type Probation<Value: Owned + Copy + Equal> {
     identical(@known_good, old @known_good) and confirms_nothing(old @trials, @trials)
   }
 
+  // No trial disappears without a verdict.
+  claim every pub method {
+    every was in old @trials { is_open(@trials, was.id) or @record.verdicts.has(was.id) }
+  }
+  claim every pub method except [confirm, report] {
+    every was in old @trials { not @record.is_promoted(was.id) }
+  }
+
   claim every pub method { keeps_terms(old self, self) }
   claim every pub method { revives_nothing(old self, self) }
   claim every pub method except [forget_verdicts] {
