@@ -26,6 +26,7 @@ The spec is a short brief. These are the places where it can be read two ways, a
 - A repeated confirmation is accepted and does nothing, and so is any confirmation of a promoted trial.
 - A promoted change is final. Only a new trial undoes it.
 - `now` is the time of the call. If it's earlier than the last one, the clock is taken to have been set back, and each trial keeps the time that it had left at the last call.
+- If several trials directly under one are reverted together, it names the earliest as its cause. Trials that end together are reported oldest first, after any that the same call found overdue.
 - A trial that only fell with another isn't remembered as failed, but one that was overdue itself is.
 - A combination that the known good settings have is never remembered as failed, so confirming a retry clears its failure.
 - A failure doesn't affect trials that were already open when it happened.

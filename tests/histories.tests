@@ -1,9 +1,9 @@
 // Runs histories of calls through the package and the model, and compares them after each call.
 import json
-import probation { Edit, Probation, Probe, Proposal, TrialId }
+import probation { Edit, Probation, Probe, Proposal, Status }
 import random
-import ./helpers { at, fields }
-import ./model { Attempt, Field, Model, Name, Stage, Values, includes }
+import ./helpers { fields }
+import ./model { Attempt, Field, Mishap, Model, Name, Values, id_of, includes }
 
 type Few = Int where 0 <= it <= 2
 type Seconds = Int where -100 <= it <= 100
@@ -29,54 +29,51 @@ type Step =
   | report(Bool)
   | restart
   | reload
+  | take_events
   | advance
 
 data Run {
   state: Probation<Int> = Probation.new(fields([("a", 1), ("b", 1)])),
   model: Model = Model {},
   probe: Probe? = none,
-  now: Moment = at(0),
-  ended: Set<TrialId> = Set(),
 }
 
 fn Run.index(self, pick: Pick) -> Int { max(@model.attempts.size - pick, 0) }
 
 // Moves the clock, which may go backward, and then takes the step.
 fn Run.step(edit self, seconds: Int, step: Step) {
-  if step is not :start_probe(_) | :reload and not (step is :report(_) and @probe is none) {
-    @now += seconds * 1s
+  if step is not :start_probe(_) | :reload | :take_events
+      and not (step is :report(_) and @probe is none) {
     @model.wait(seconds)
   }
 
+  now = @model.now
   match step {
     :begin(plan) => @begin(plan)
     :confirm(pick, name) => {
-      _ = @state.confirm(TrialId(@index(pick) + 1), name.name, @now)
-      @model.confirm(@index(pick), name)
+      i = @index(pick)
+      expect @state.confirm(id_of(i), name.name, now) == @model.confirm(i, name)
     }
-    :reject(pick) => {
-      _ = @state.reject(TrialId(@index(pick) + 1), @now)
-      @model.stop(@index(pick), is_blamed: true)
-    }
-    :cancel(pick) => {
-      _ = @state.cancel(TrialId(@index(pick) + 1), @now)
-      @model.stop(@index(pick), is_blamed: false)
-    }
+    :reject(pick) =>
+      expect @state.reject(id_of(@index(pick)), now) == @model.stop(@index(pick), :rejected)
+    :cancel(pick) =>
+      expect @state.cancel(id_of(@index(pick)), now) == @model.stop(@index(pick), :canceled)
     :start_probe(name) => {
       @probe = @state.start_probe(name.name)
       @model.start_check(name)
     }
     :report(is_healthy) => if @probe.take() is some(probe) {
-      @state.report(probe, if is_healthy { :healthy } else { :unhealthy }, @now)
+      @state.report(probe, if is_healthy { :healthy } else { :unhealthy }, now)
       @model.finish_check(is_healthy)
     }
     :restart => {
-      @state.restart(@now)
+      @state.restart(now)
       @model.restart()
     }
     :reload =>
       @state = json.try_decode<Probation<Int>>(json.encode(@state)) else panic("unreadable")
-    :advance => @state.advance(@now)
+    :take_events => expect @state.take_events() == @model.take_events()
+    :advance => @state.advance(now)
   }
 
   @compare()
@@ -91,7 +88,7 @@ fn Run.begin(edit self, plan: Plan) {
     changes[field] = value
   }
 
-  proposal.builds_on = parents.map(i => TrialId(i + 1))
+  proposal.builds_on = parents.map(i => id_of(i))
   proposal.restarts_allowed = plan.restarts
   proposal.is_retry = plan.is_retry
 
@@ -103,33 +100,32 @@ fn Run.begin(edit self, plan: Plan) {
     parents,
   }
 
-  is_allowed = @model.begin(attempt, plan.is_retry)
-  expect (@state.begin(proposal, @now) == :started(TrialId(@model.attempts.size))) == is_allowed
+  expect @state.begin(proposal, @model.now) == @model.begin(attempt, plan.is_retry)
 }
 
-fn Run.compare(edit self) {
+fn Run.compare(self) {
   expect as_values(@state.known_good) == @model.values([:promoted])
   expect as_values(@state.settings()) == @model.values([:promoted, :open])
-
-  failed = @state.failures.map(failure => as_part(failure.combination))
-  expect failed.size == @model.failed.size and failed.all(bad => @model.failed.has(bad))
+  expect @model.failed == @state.failures.map(failure => Mishap {
+    values: as_part(failure.combination),
+    trial: failure.trial,
+    cause: failure.cause,
+    at: failure.at,
+  })
 
   unconfirmed = @model.attempts.filter(attempt => attempt.stage == :open and not attempt.has_all())
   expect @state.next_deadline()
-    == unconfirmed.map(attempt => @now + attempt.seconds_left * 1s).min()
+    == unconfirmed.map(attempt => @model.now + attempt.seconds_left * 1s).min()
 
-  // Each trial that ends is reported exactly once.
-  for event in @state.take_events() { expect @ended.add(event.trial) }
-  for i, attempt in @model.attempts {
-    stage: Stage = match @state.status(TrialId(i + 1)) {
-      :awaiting(_) | :confirmed => :open
-      :promoted => :promoted
-      :reverted(_) => :reverted
-      :unknown => panic("a trial was lost")
-    }
+  for i in 0..=@model.attempts.size { expect sorted(@state.status(id_of(i))) == @model.status(i) }
 
-    expect stage == attempt.stage and @ended.has(TrialId(i + 1)) == (stage != :open)
-  }
+  // Taking the events from copies lets them pile up, and be saved, until a step takes them.
+  var state = copy @state, model = copy @model
+  expect state.take_events() == model.take_events()
+}
+
+fn sorted(status: Status) -> Status {
+  if status is :awaiting(names) { :awaiting(names.sorted()) } else { status }
 }
 
 fn as_values(settings: Map<Text, Int>) -> Values {
@@ -158,7 +154,7 @@ fn likely_step(edit rng: random.Rng, may_retry: Bool) -> Step {
     14 | 15 => :start_probe(name)
     16 | 17 => :report(rng.below(4) > 0)
     18 => if rng.below(2) == 0 { :restart } else { :advance }
-    else => :reload
+    else => if rng.below(3) == 0 { :take_events } else { :reload }
   }
 }
 

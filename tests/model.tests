@@ -1,5 +1,8 @@
-// A slow, plain model of the rules, which shares no code with the package. It keeps every trial for
-// good, counts down each one's seconds, and works the settings out from the start each time.
+// A slow, plain model of the rules, which shares only the types of its answers with the package. It
+// keeps every trial for good, counts down each one's seconds, and works the settings out from the
+// start each time.
+import probation { Cause, Event, Receipt, Start, Status, TrialId }
+import ./helpers { at }
 
 pub type Field = a | b | c
 pub type Name = operator | ping
@@ -17,13 +20,27 @@ pub data Attempt {
   parents: List<Int>,
   got: List<Name> = [],
   stage: Stage = :open,
+  cause: Cause? = none,
   combination: Values = Map(),
 }
 
 // A health check that's running, with the attempts that it has seen and those that were covered up.
 pub data Check { name: Name, seen: Int, hidden: List<Int> }
 
-pub data Model { attempts: List<Attempt> = [], failed: List<Values> = [], running: Check? = none }
+pub data Mishap { values: Values, trial: TrialId, cause: Cause, at: Moment }
+
+pub data Model {
+  now: Moment = at(0),
+  attempts: List<Attempt> = [],
+  failed: List<Mishap> = [],
+  running: Check? = none,
+
+  // Every attempt that has ended, in order, and how many of those the caller has been told about.
+  ended: List<Int> = [],
+  told: Int = 0,
+}
+
+pub fn id_of(i: Int) -> TrialId { TrialId(i + 1) }
 
 pub fn Attempt.has_all(self) -> Bool { @needs.all(name => @got.has(name)) }
 
@@ -55,22 +72,40 @@ fn Model.open(self) -> List<Int> {
   List.filled_by(@attempts.size, i => i).filter(i => @attempts[i].stage == :open)
 }
 
-// Returns whether the attempt was allowed.
-pub fn Model.begin(edit self, take attempt: Attempt, is_retry: Bool) -> Bool {
-  if attempt.changes.is_empty() or attempt.needs.is_empty() or attempt.seconds_left <= 0 {
-    return false
-  }
+pub fn Model.status(self, i: Int) -> Status {
+  attempt = @attempts.get(i) else return :unknown
+  if attempt.cause is some(cause) { return :reverted(cause) }
+  if attempt.stage == :promoted { return :promoted }
 
-  if attempt.parents.any(i => i >= @attempts.size or @attempts[i].stage == :reverted) {
-    return false
+  missing = Name.all.filter(name => attempt.needs.has(name) and not attempt.got.has(name))
+  if missing.is_empty() { :confirmed } else { :awaiting(missing.map(name => Text(name.name))) }
+}
+
+pub fn Model.take_events(edit self) -> List<Event> {
+  news = @ended[replace(edit @told, @ended.size)..]
+  news.map(i => Event {
+    trial: id_of(i),
+    verdict: if @attempts[i].cause is some(cause) { :reverted(cause) } else { :promoted },
+  })
+}
+
+pub fn Model.begin(edit self, take attempt: Attempt, is_retry: Bool) -> Start {
+  if attempt.changes.is_empty() { return :refused(:no_changes) }
+  if attempt.needs.is_empty() { return :refused(:no_confirmations) }
+  if attempt.seconds_left <= 0 { return :refused(:no_time) }
+  for i in attempt.parents {
+    if @status(i) is :unknown | :reverted(_) { return :refused(:missing_base(id_of(i))) }
   }
 
   after = overlaid(@values([:promoted, :open]), attempt.changes)
-  risks = @failed.filter(bad => not is_retry and touches(bad, attempt.changes))
-  if risks.any(bad => includes(after, bad)) { return false }
+  risks = @failed.filter(bad => not is_retry and touches(bad.values, attempt.changes))
+  for bad in risks {
+    if includes(after, bad.values) { return :refused(:failed_before(bad.trial)) }
+  }
 
-  near_misses =
-    risks.filter(bad => bad.all((field, value) => @may_get(attempt.changes, field, value)))
+  near_misses = risks
+    .map(bad => bad.values)
+    .filter(bad => bad.all((field, value) => @may_get(attempt.changes, field, value)))
   attempt.combination = attempt.changes
   for i in @open() {
     earlier = @attempts[i]
@@ -89,7 +124,7 @@ pub fn Model.begin(edit self, take attempt: Attempt, is_retry: Bool) -> Bool {
   }
 
   @attempts.push(attempt)
-  true
+  :started(id_of(@attempts.size - 1))
 }
 
 fn Model.may_get(self, changes: Values, field: Field, value: Int) -> Bool {
@@ -98,32 +133,38 @@ fn Model.may_get(self, changes: Values, field: Field, value: Int) -> Bool {
 }
 
 pub fn Model.wait(edit self, seconds: Int) {
+  @now += seconds * 1s
   for i in @open() {
     @attempts[i].seconds_left -= max(seconds, 0)
-    if @attempts[i].seconds_left <= 0 and not @attempts[i].has_all() {
-      @give_up(i, is_blamed: true)
-    }
+    if @attempts[i].seconds_left <= 0 and not @attempts[i].has_all() { @give_up(i, :expired) }
   }
 
   @settle()
 }
 
-pub fn Model.confirm(edit self, i: Int, name: Name) {
-  if @open().has(i) { @attempts[i].got.push(name) }
+pub fn Model.confirm(edit self, i: Int, name: Name) -> Receipt {
+  match @status(i) {
+    :unknown => return :unknown_trial
+    :reverted(cause) => return :too_late(cause)
+    :promoted => return :accepted
+    :awaiting(_) | :confirmed => if not @attempts[i].needs.has(name) { return :not_asked }
+  }
+
+  @attempts[i].got.push(name)
   @settle()
+  :accepted
 }
 
-pub fn Model.stop(edit self, i: Int, is_blamed: Bool) {
-  if @open().has(i) { @give_up(i, is_blamed) }
+pub fn Model.stop(edit self, i: Int, cause: Cause) -> Status {
+  if @open().has(i) { @give_up(i, cause) }
   @settle()
+  @status(i)
 }
 
 pub fn Model.restart(edit self) {
   for i in @open() {
     @attempts[i].restarts_left -= 1
-    if @attempts[i].restarts_left < 0 and not @attempts[i].has_all() {
-      @give_up(i, is_blamed: true)
-    }
+    if @attempts[i].restarts_left < 0 and not @attempts[i].has_all() { @give_up(i, :restarted) }
   }
 
   @settle()
@@ -141,7 +182,7 @@ pub fn Model.finish_check(edit self, is_healthy: Bool) {
   for i in @open() {
     if i >= running.seen or not @attempts[i].needs.has(running.name) { continue }
     if not is_healthy {
-      @give_up(i, is_blamed: true)
+      @give_up(i, :unhealthy(running.name.name))
     } else if not running.hidden.has(i) {
       @attempts[i].got.push(running.name)
     }
@@ -150,24 +191,33 @@ pub fn Model.finish_check(edit self, is_healthy: Bool) {
   @settle()
 }
 
-fn Model.give_up(edit self, i: Int, is_blamed: Bool) {
+fn Model.give_up(edit self, i: Int, cause: Cause) {
   @attempts[i].stage = :reverted
-  if is_blamed { @failed.push_unique(@attempts[i].combination) }
+  @attempts[i].cause = cause
+  if cause is :canceled | :built_on(_) { return }
+
+  values = @attempts[i].combination
+  @failed.retain(bad => bad.values != values)
+  @failed.push(Mishap { values, trial: id_of(i), cause, at: @now })
 }
 
 // Applies the two rules about parents until neither has anything left to do.
 fn Model.settle(edit self) {
   for _ in 0..@open().size {
-    for i in reverse @open() {
-      stages = @attempts[i].parents.map(parent => @attempts[parent].stage)
-      if stages.has(:reverted) {
-        @attempts[i].stage = :reverted
-      } else if @attempts[i].has_all() and not stages.has(:open) {
+    for i in @open() {
+      parents = @attempts[i].parents.sorted()
+      if parents.first_where(parent => @attempts[parent].stage == :reverted) is some(parent) {
+        @give_up(i, :built_on(id_of(parent)))
+      } else if @attempts[i].has_all() and not parents.any(parent => @open().has(parent)) {
         @attempts[i].stage = :promoted
       }
     }
   }
 
+  for i, attempt in @attempts {
+    if attempt.stage != :open { @ended.push_unique(i) }
+  }
+
   good = @values([:promoted])
-  @failed.retain(bad => not includes(good, bad))
+  @failed.retain(bad => not includes(good, bad.values))
 }
