@@ -26,27 +26,36 @@ type Step =
   | reject(Pick)
   | cancel(Pick)
   | start_probe(Name)
-  | report(Bool)
+  | report(Few, Bool)  // Counts back from the latest probe, which may have reported before.
   | restart
   | reload
   | take_events
+  | forget_verdicts(Pick)
+  | forget_failures(Field)
   | advance
 
 data Run {
   state: Probation<Int> = Probation.new(fields([("a", 1), ("b", 1)])),
   model: Model = Model {},
-  probe: Probe? = none,
+  probes: List<Probe> = [],
 }
 
 fn Run.index(self, pick: Pick) -> Int { max(@model.attempts.size - pick, 0) }
 
+fn Run.passes_time(self, step: Step) -> Bool {
+  match step {
+    :begin(_) | :confirm(_, _) | :reject(_) | :cancel(_) | :restart | :advance => true
+    :report(_, _) => not @probes.is_empty()
+    :start_probe(_) | :reload | :take_events | :forget_verdicts(_) | :forget_failures(_) => false
+  }
+}
+
+// Returns the position of the probe that a report is for.
+fn Run.probe_index(self, age: Few) -> Int { max(@probes.size - 1 - age, 0) }
+
 // Moves the clock, which may go backward, and then takes the step.
 fn Run.step(edit self, seconds: Int, step: Step) {
-  if step is not :start_probe(_) | :reload | :take_events
-      and not (step is :report(_) and @probe is none) {
-    @model.wait(seconds)
-  }
-
+  if @passes_time(step) { @model.wait(seconds) }
   now = @model.now
   match step {
     :begin(plan) => @begin(plan)
@@ -59,20 +68,31 @@ fn Run.step(edit self, seconds: Int, step: Step) {
     :cancel(pick) =>
       expect @state.cancel(id_of(@index(pick)), now) == @model.stop(@index(pick), :canceled)
     :start_probe(name) => {
-      @probe = @state.start_probe(name.name)
+      @probes.push(@state.start_probe(name.name))
       @model.start_check(name)
     }
-    :report(is_healthy) => if @probe.take() is some(probe) {
+    :report(age, is_healthy) => if @probes.get(@probe_index(age)) is some(probe) {
       @state.report(probe, if is_healthy { :healthy } else { :unhealthy }, now)
-      @model.finish_check(is_healthy)
+      @model.finish_check(@probe_index(age), is_healthy)
     }
     :restart => {
       @state.restart(now)
       @model.restart()
     }
-    :reload =>
-      @state = json.try_decode<Probation<Int>>(json.encode(@state)) else panic("unreadable")
+    :reload => {
+      saved = json.encode(@state)
+      @state = json.try_decode<Probation<Int>>(saved) else panic("unreadable")
+      expect json.encode(@state) == saved
+    }
     :take_events => expect @state.take_events() == @model.take_events()
+    :forget_verdicts(pick) => {
+      @state.forget_verdicts(before: id_of(@index(pick)))
+      @model.forget_verdicts(before: @index(pick))
+    }
+    :forget_failures(field) => {
+      @state.forget_failures(failure => failure.combination.has(field.name))
+      @model.forget_failures(field)
+    }
     :advance => @state.advance(now)
   }
 
@@ -144,28 +164,34 @@ fn as_part(changes: Map<Text, Edit<Int>>) -> Values {
 }
 
 // Generated steps are mostly refused, so these are weighted toward trials that overlap and last.
-fn likely_step(edit rng: random.Rng, may_retry: Bool) -> Step {
+// Only with `may_repeat` do they ask for a failure to be tried again or forgotten.
+fn likely_step(edit rng: random.Rng, may_repeat: Bool) -> Step {
   name = Name.all[rng.below(2)]
-  match rng.below(20) {
-    0..=6 => :begin(likely_plan(edit rng, may_retry))
+  match rng.below(22) {
+    0..=6 => :begin(likely_plan(edit rng, may_repeat))
     7..=11 => :confirm(1 + rng.below(4), name)
     12 => :reject(1 + rng.below(4))
     13 => :cancel(1 + rng.below(4))
     14 | 15 => :start_probe(name)
-    16 | 17 => :report(rng.below(4) > 0)
-    18 => if rng.below(2) == 0 { :restart } else { :advance }
-    else => if rng.below(3) == 0 { :take_events } else { :reload }
+    16..=18 => :report(rng.below(3), rng.below(4) > 0)
+    19 => if rng.below(2) == 0 { :restart } else { :advance }
+    20 => :reload
+    else => match rng.below(3) {
+      0 if may_repeat => :forget_failures(Field.all[rng.below(3)])
+      1 => :forget_verdicts(rng.below(5))
+      else => :take_events
+    }
   }
 }
 
-fn likely_plan(edit rng: random.Rng, may_retry: Bool) -> Plan {
+fn likely_plan(edit rng: random.Rng, may_repeat: Bool) -> Plan {
   Plan {
     changes: List.filled_by(1 + rng.below(2), _ => (Field.all[rng.below(3)], Few(rng.below(3)))),
     needs: List.filled_by(1 + rng.below(2), _ => Name.all[rng.below(2)]),
     seconds: 1 + rng.below(20),
     restarts: rng.below(3),
     base: if rng.below(5) == 0 { Pick(1 + rng.below(4)) } else { none },
-    is_retry: may_retry and rng.below(4) == 0,
+    is_retry: may_repeat and rng.below(4) == 0,
   }
 }
 
@@ -177,7 +203,7 @@ test "it agrees with the model on any steps" (steps: List<(Seconds, Step)>) {
 test "it agrees with the model on busy histories" (seed: u32) {
   var run = Run {}, rng = random.new(seed)
   for _ in 0..60 {
-    run.step(rng.below(4) - 1, likely_step(edit rng, may_retry: true))
+    run.step(rng.below(4) - 1, likely_step(edit rng, may_repeat: true))
   }
 }
 
@@ -197,7 +223,7 @@ test "without a retry, nothing brings a failed combination back" (seed: u32) {
 
   bad = as_part(run.state.failures[0].combination)
   for _ in 0..60 {
-    run.step(rng.below(4) - 1, likely_step(edit rng, may_retry: false))
+    run.step(rng.below(4) - 1, likely_step(edit rng, may_repeat: false))
     expect not includes(as_values(run.state.settings()), bad)
     expect not includes(as_values(run.state.known_good), bad)
   }

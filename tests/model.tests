@@ -21,10 +21,11 @@ pub data Attempt {
   got: List<Name> = [],
   stage: Stage = :open,
   cause: Cause? = none,
+  is_forgotten: Bool = false,
   combination: Values = Map(),
 }
 
-// A health check that's running, with the attempts that it has seen and those that were covered up.
+// A health check that has begun, with the attempts that it has seen and those that were covered up.
 pub data Check { name: Name, seen: Int, hidden: List<Int> }
 
 pub data Mishap { values: Values, trial: TrialId, cause: Cause, at: Moment }
@@ -33,7 +34,7 @@ pub data Model {
   now: Moment = at(0),
   attempts: List<Attempt> = [],
   failed: List<Mishap> = [],
-  running: Check? = none,
+  checks: List<Check> = [],
 
   // Every attempt that has ended, in order, and how many of those the caller has been told about.
   ended: List<Int> = [],
@@ -74,6 +75,7 @@ fn Model.open(self) -> List<Int> {
 
 pub fn Model.status(self, i: Int) -> Status {
   attempt = @attempts.get(i) else return :unknown
+  if attempt.is_forgotten { return :unknown }
   if attempt.cause is some(cause) { return :reverted(cause) }
   if attempt.stage == :promoted { return :promoted }
 
@@ -118,8 +120,8 @@ pub fn Model.begin(edit self, take attempt: Attempt, is_retry: Bool) -> Start {
       for field, _ in earlier.combination { attempt.combination[field] = after[field] }
     }
 
-    if differs(earlier.changes, attempt.changes) and edit @running is some(running) {
-      running.hidden.push(i)
+    if differs(earlier.changes, attempt.changes) {
+      for edit check in @checks { check.hidden.push(i) }
     }
   }
 
@@ -174,11 +176,11 @@ pub fn Model.start_check(edit self, name: Name) {
   open = @open()
   hidden =
     open.filter(i => open.any(j => j > i and differs(@attempts[i].changes, @attempts[j].changes)))
-  @running = Check { name, seen: @attempts.size, hidden }
+  @checks.push(Check { name, seen: @attempts.size, hidden })
 }
 
-pub fn Model.finish_check(edit self, is_healthy: Bool) {
-  running = @running.take() else return
+pub fn Model.finish_check(edit self, which: Int, is_healthy: Bool) {
+  running = @checks[which]
   for i in @open() {
     if i >= running.seen or not @attempts[i].needs.has(running.name) { continue }
     if not is_healthy {
@@ -189,6 +191,16 @@ pub fn Model.finish_check(edit self, is_healthy: Bool) {
   }
 
   @settle()
+}
+
+pub fn Model.forget_verdicts(edit self, before: Int) {
+  for i in @ended {
+    if i < before { @attempts[i].is_forgotten = true }
+  }
+}
+
+pub fn Model.forget_failures(edit self, field: Field) {
+  @failed.retain(bad => not bad.values.has(field))
 }
 
 fn Model.give_up(edit self, i: Int, cause: Cause) {
