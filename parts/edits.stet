@@ -32,6 +32,16 @@ fn current<Value: Owned + Copy>(settings: Map<Text, Value>, field: Str) -> Edit<
   if settings.get(field) is some(value) { :set(value) } else { :unset }
 }
 
+// Returns the values that the settings have in the fields of these changes.
+fn values_in<Value: Owned + Copy>(
+  settings: Map<Text, Value>,
+  changes: Map<Text, Edit<Value>>,
+) -> Map<Text, Edit<Value>> {
+  var values = Map<Text, Edit<Value>>()
+  for field, _ in changes { values[field] = current(settings, field) }
+  values
+}
+
 // Whether the settings already are as the changes would make them.
 fn holds<Value: Owned + Copy + Equal>(
   settings: Map<Text, Value>,

@@ -84,12 +84,32 @@ fn Probation.settings_with(self, changes: Map<Text, Edit<Value>>) -> Map<Text, V
 fn Probation.blame(edit self, culprits: Set<TrialId>, cause: Cause, now: Moment) {
   claim identical(self, Probation { ..old self, failures: @failures })
 
+  if culprits.is_empty() { return }
+
+  settings = @settings()
   for trial in @trials {
-    // The known good settings are never held against anyone, or there might be no way back to them.
-    if not culprits.has(trial.id) or holds(@known_good, trial.combination) { continue }
-    @failures.retain(failure => failure.combination != trial.combination)
-    @failures.push(Failure { combination: trial.combination, trial: trial.id, cause, at: now })
+    if not culprits.has(trial.id) { continue }
+    failure = Failure { combination: trial.combination, trial: trial.id, cause, at: now }
+    remember(edit @failures, failure, @known_good)
+
+    // Other trials may have changed the fields under it since it began. Either set of values may be
+    // the one at fault, and proposing the same change again would bring back the newer.
+    if holds(settings, trial.changes) and not holds(settings, trial.combination) {
+      latest = Failure { ..failure, combination: values_in(settings, trial.combination) }
+      remember(edit @failures, latest, @known_good)
+    }
   }
+}
+
+fn remember<Value: Owned + Copy + Equal>(
+  edit failures: List<Failure<Value>>,
+  failure: Failure<Value>,
+  known_good: Map<Text, Value>,
+) {
+  // The known good settings are never held against anyone, or there might be no way back to them.
+  if holds(known_good, failure.combination) { return }
+  failures.retain(earlier => earlier.combination != failure.combination)
+  failures.push(failure)
 }
 
 // Forgets the failures that have since been confirmed to work.

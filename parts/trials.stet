@@ -72,7 +72,8 @@ pub data Trial<Value: Owned> {
   // The trials that it builds on directly. Any of them that's no longer open was promoted.
   builds_on: List<TrialId>,
 
-  // What's remembered if it fails.
+  // Its own fields and those of the trials under it, as they were when it began. This is remembered
+  // if it fails.
   combination: Map<Text, Edit<Value>>,
 
   // The latest trial to give one of its fields another value, even if that has been reverted since.

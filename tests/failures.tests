@@ -30,6 +30,30 @@ test "a change that failed on top of another may be tried without it" {
   expect state.begin(change("b", 1), at(0)) is :started(_)
 }
 
+test "a failed change is refused though a field under it changed while it was on trial" {
+  var state = fresh()
+  base = start(edit state, change("a", 1))
+  proposal = change("b", 1).building_on(base)
+  id = start(edit state, proposal)
+  cover = start(edit state, change("a", 2))
+  _ = state.reject(id, at(1))
+  expect state.begin(proposal, at(1)) == :refused(:failed_before(id))
+
+  // It ran with the earlier value too.
+  _ = state.cancel(cover, at(2))
+  expect state.begin(proposal, at(2)) == :refused(:failed_before(id))
+}
+
+test "a failed change is refused though a revert uncovered a field under it" {
+  var state = fresh()
+  base = start(edit state, change("a", 1))
+  _ = start(edit state, change("a", 2, 5s))
+  proposal = change("b", 1, 10s).building_on(base)
+  id = start(edit state, proposal)
+  state.advance(at(5))
+  expect state.begin(proposal, at(10)) == :refused(:failed_before(id))
+}
+
 test "a trial that was canceled, or only fell with another, isn't held to have failed" {
   var state = fresh()
   base = start(edit state, change("a", 1))

@@ -11,7 +11,7 @@ type Seconds = Int where -100 <= it <= 100
 // Picks a trial by counting back from the next one to begin.
 type Pick = Int where 0 <= it <= 4
 
-data Plan {
+pub data Plan {
   changes: List<(Field, Few)>,
   needs: List<Name>,
   seconds: Seconds,
@@ -20,7 +20,7 @@ data Plan {
   is_retry: Bool,
 }
 
-type Step =
+pub type Step =
   | begin(Plan)
   | confirm(Pick, Name)
   | reject(Pick)
@@ -34,7 +34,7 @@ type Step =
   | forget_failures(Field)
   | advance
 
-data Run {
+pub data Run {
   state: Probation<Int> = Probation.new(fields([("a", 1), ("b", 1)])),
   model: Model = Model {},
   probes: List<Probe> = [],
@@ -54,7 +54,7 @@ fn Run.passes_time(self, step: Step) -> Bool {
 fn Run.probe_index(self, age: Few) -> Int { max(@probes.size - 1 - age, 0) }
 
 // Moves the clock, which may go backward, and then takes the step.
-fn Run.step(edit self, seconds: Int, step: Step) {
+pub fn Run.step(edit self, seconds: Int, step: Step) {
   if @passes_time(step) { @model.wait(seconds) }
   now = @model.now
   match step {
@@ -165,7 +165,7 @@ fn as_part(changes: Map<Text, Edit<Int>>) -> Values {
 
 // Generated steps are mostly refused, so these are weighted toward trials that overlap and last.
 // Only with `may_repeat` do they ask for a failure to be tried again or forgotten.
-fn likely_step(edit rng: random.Rng, may_repeat: Bool) -> Step {
+pub fn likely_step(edit rng: random.Rng, may_repeat: Bool) -> Step {
   name = Name.all[rng.below(2)]
   match rng.below(22) {
     0..=6 => :begin(likely_plan(edit rng, may_repeat))

@@ -22,7 +22,7 @@ pub data Attempt {
   stage: Stage = :open,
   cause: Cause? = none,
   is_forgotten: Bool = false,
-  combination: Values = Map(),
+  began_with: Values = Map(),
 }
 
 // A health check that has begun, with the attempts that it has seen and those that were covered up.
@@ -73,6 +73,8 @@ fn Model.open(self) -> List<Int> {
   List.filled_by(@attempts.size, i => i).filter(i => @attempts[i].stage == :open)
 }
 
+fn Model.unconfirmed(self) -> List<Int> { @open().filter(i => not @attempts[i].has_all()) }
+
 pub fn Model.status(self, i: Int) -> Status {
   attempt = @attempts.get(i) else return :unknown
   if attempt.is_forgotten { return :unknown }
@@ -108,16 +110,13 @@ pub fn Model.begin(edit self, take attempt: Attempt, is_retry: Bool) -> Start {
   near_misses = risks
     .map(bad => bad.values)
     .filter(bad => bad.all((field, value) => @may_get(attempt.changes, field, value)))
-  attempt.combination = attempt.changes
+  attempt.began_with = after
+  attempt.parents.retain(i => @open().has(i))
   for i in @open() {
     earlier = @attempts[i]
     if touches(earlier.changes, attempt.changes)
         or near_misses.any(bad => differs(bad, earlier.changes)) {
       attempt.parents.push(i)
-    }
-
-    if attempt.parents.has(i) {
-      for field, _ in earlier.combination { attempt.combination[field] = after[field] }
     }
 
     if differs(earlier.changes, attempt.changes) {
@@ -136,12 +135,8 @@ fn Model.may_get(self, changes: Values, field: Field, value: Int) -> Bool {
 
 pub fn Model.wait(edit self, seconds: Int) {
   @now += seconds * 1s
-  for i in @open() {
-    @attempts[i].seconds_left -= max(seconds, 0)
-    if @attempts[i].seconds_left <= 0 and not @attempts[i].has_all() { @give_up(i, :expired) }
-  }
-
-  @settle()
+  for i in @open() { @attempts[i].seconds_left -= max(seconds, 0) }
+  @give_up(@unconfirmed().filter(i => @attempts[i].seconds_left <= 0), :expired)
 }
 
 pub fn Model.confirm(edit self, i: Int, name: Name) -> Receipt {
@@ -158,18 +153,13 @@ pub fn Model.confirm(edit self, i: Int, name: Name) -> Receipt {
 }
 
 pub fn Model.stop(edit self, i: Int, cause: Cause) -> Status {
-  if @open().has(i) { @give_up(i, cause) }
-  @settle()
+  @give_up(@open().filter(other => other == i), cause)
   @status(i)
 }
 
 pub fn Model.restart(edit self) {
-  for i in @open() {
-    @attempts[i].restarts_left -= 1
-    if @attempts[i].restarts_left < 0 and not @attempts[i].has_all() { @give_up(i, :restarted) }
-  }
-
-  @settle()
+  for i in @open() { @attempts[i].restarts_left -= 1 }
+  @give_up(@unconfirmed().filter(i => @attempts[i].restarts_left < 0), :restarted)
 }
 
 pub fn Model.start_check(edit self, name: Name) {
@@ -181,13 +171,10 @@ pub fn Model.start_check(edit self, name: Name) {
 
 pub fn Model.finish_check(edit self, which: Int, is_healthy: Bool) {
   running = @checks[which]
-  for i in @open() {
-    if i >= running.seen or not @attempts[i].needs.has(running.name) { continue }
-    if not is_healthy {
-      @give_up(i, :unhealthy(running.name.name))
-    } else if not running.hidden.has(i) {
-      @attempts[i].got.push(running.name)
-    }
+  asking = @open().filter(i => i < running.seen and @attempts[i].needs.has(running.name))
+  if not is_healthy { return @give_up(asking, :unhealthy(running.name.name)) }
+  for i in asking {
+    if not running.hidden.has(i) { @attempts[i].got.push(running.name) }
   }
 
   @settle()
@@ -203,14 +190,30 @@ pub fn Model.forget_failures(edit self, field: Field) {
   @failed.retain(bad => not bad.values.has(field))
 }
 
-fn Model.give_up(edit self, i: Int, cause: Cause) {
-  @attempts[i].stage = :reverted
-  @attempts[i].cause = cause
-  if cause is :canceled | :built_on(_) { return }
+fn Model.give_up(edit self, culprits: List<Int>, cause: Cause) {
+  ended_with = @values([:promoted, :open])
+  for i in culprits {
+    @attempts[i].stage = :reverted
+    @attempts[i].cause = cause
+    for settings in [copy @attempts[i].began_with, ended_with] {
+      if cause == :canceled or not includes(settings, @attempts[i].changes) { continue }
+      values = Map.of(@fields_under(i), field => (field, settings[field]))
+      @failed.retain(bad => bad.values != values)
+      @failed.push(Mishap { values, trial: id_of(i), cause, at: @now })
+    }
+  }
 
-  values = @attempts[i].combination
-  @failed.retain(bad => bad.values != values)
-  @failed.push(Mishap { values, trial: id_of(i), cause, at: @now })
+  @settle()
+}
+
+// Returns the fields of an attempt, and of all that it was built on, directly or not.
+fn Model.fields_under(self, top: Int) -> List<Field> {
+  var under = Set.of([top])
+  for i in reverse 0..=top {
+    if under.has(i) { under.extend(@attempts[i].parents) }
+  }
+
+  Field.all.filter(field => under.any(i => @attempts[i].changes.has(field)))
 }
 
 // Applies the two rules about parents until neither has anything left to do.
@@ -219,7 +222,8 @@ fn Model.settle(edit self) {
     for i in @open() {
       parents = @attempts[i].parents.sorted()
       if parents.first_where(parent => @attempts[parent].stage == :reverted) is some(parent) {
-        @give_up(i, :built_on(id_of(parent)))
+        @attempts[i].stage = :reverted
+        @attempts[i].cause = :built_on(id_of(parent))
       } else if @attempts[i].has_all() and not parents.any(parent => @open().has(parent)) {
         @attempts[i].stage = :promoted
       }

@@ -1,0 +1,112 @@
+// Watches random histories for what would hurt a user. These go by the settings that were really in
+// effect, and not by combinations or dependencies, so they don't share the model's idea of those.
+import probation { Edit, Probation, Proposal, TrialId }
+import random
+import ./helpers { fields }
+import ./histories { Run, Step, likely_step }
+import ./model { Field }
+
+type Settings = Map<Text, Int>
+type Changes = Map<Text, Edit<Int>>
+
+// One call, with the state on either side of it.
+data Scene { before: Probation<Int>, step: Step, after: Probation<Int>, now: Moment }
+
+// The clock moves in calls of its own, so that each scene has one reason for what it changes.
+fn history(seed: u32) -> List<Scene> {
+  var run = Run {}, rng = random.new(seed), scenes = List<Scene>()
+  for _ in 0..40 {
+    seconds = rng.below(4) - 1
+    for (wait, step) in [(seconds, Step.advance), (0, likely_step(edit rng, may_repeat: true))] {
+      before = copy run.state
+      run.step(wait, step)
+      scenes.push(Scene { before, step, after: run.state, now: run.model.now })
+    }
+  }
+
+  scenes
+}
+
+fn shows(settings: Settings, changes: Changes) -> Bool {
+  changes.all((field, change) => settings.get(field) == if change is :set(n) { n } else { none })
+}
+
+fn has_failed(state: Probation<Int>, id: TrialId) -> Bool {
+  state.status(id) is :reverted(:expired | :unhealthy(_) | :rejected | :restarted)
+}
+
+// Whether a proposal that sets every field like this is refused as a repeat.
+fn is_barred(take state: Probation<Int>, settings: Settings, now: Moment) -> Bool {
+  var proposal = Proposal<Int>.new(["operator"], 60s)
+  for field in Field.all {
+    proposal = match settings.get(field.name) {
+      some(value) => proposal.set(field.name, value)
+      none => proposal.unset(field.name)
+    }
+  }
+
+  state.begin(proposal, now) is :refused(:failed_before(_))
+}
+
+test "the settings that a trial began with or failed with aren't tried again" (seed: u32) {
+  var at_start = Map<TrialId, Settings>(), bad = List<(Changes, Settings)>()
+  for scene in history(seed) {
+    for trial in scene.after.trials { _ = at_start.get_or_insert(trial.id, scene.after.settings()) }
+    for trial in scene.before.trials {
+      if not has_failed(scene.after, trial.id) { continue }
+      for settings in [at_start[trial.id], scene.before.settings()] {
+        if shows(settings, trial.changes) { bad.push((trial.changes, settings)) }
+      }
+    }
+
+    if scene.step is :forget_failures(_) { bad.clear() }
+    bad.retain(((changes, _)) => not shows(scene.after.known_good, changes))
+    for (_, settings) in bad { expect is_barred(scene.after, settings, scene.now) }
+  }
+}
+
+test "settings are only refused if they bring back all of a change that failed" (seed: u32) {
+  var failed = List<Changes>(), rng = random.new(seed)
+  for scene in history(seed) {
+    for trial in scene.before.trials {
+      if has_failed(scene.after, trial.id) { failed.push(trial.changes) }
+    }
+
+    settings = fields(Field.all.map(field => (Text(field.name), 1 + rng.below(2))))
+    if is_barred(scene.after, settings, scene.now) {
+      expect failed.any(changes => shows(settings, changes))
+    }
+
+    expect not is_barred(scene.after, scene.after.known_good, scene.now)
+  }
+}
+
+test "a healthy report only counts for values that were in effect throughout the check" (
+  seed: u32,
+) {
+  scenes = history(seed)
+  var starts = List<Int>()
+  for end, scene in scenes {
+    if scene.step is :start_probe(_) { starts.push(end) }
+    :report(age, true) = scene.step else continue
+    start = starts.get(max(starts.size - 1 - age, 0)) else continue
+    for trial in scene.before.trials {
+      if scene.after.status(trial.id) == scene.before.status(trial.id) or trial.is_confirmed() {
+        continue
+      }
+
+      for during in scenes[start..=end] {
+        expect during.before.status(trial.id) is :awaiting(_)
+        expect shows(during.before.settings(), trial.changes)
+      }
+    }
+  }
+}
+
+test "good news never changes the settings in effect" (seed: u32) {
+  for scene in history(seed) {
+    if scene.step is :confirm(_, _) | :report(_, true) {
+      expect scene.after.settings() == scene.before.settings()
+    }
+  }
+}
