@@ -30,3 +30,4 @@ The spec is a short brief. These are the places where it can be read two ways, a
 - A trial that only fell with another isn't remembered as failed, but one that was overdue itself is.
 - A combination that the known good settings have is never remembered as failed, so confirming a retry clears its failure.
 - A failure doesn't affect trials that were already open when it happened.
+- Values are compared with `==`, and all those that don't equal themselves count as one value. So a NaN is recognized, but two records or lists that each hold a NaN can't be told apart.

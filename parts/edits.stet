@@ -27,6 +27,12 @@ fn conflict<Value: Owned + Equal>(a: Map<Text, Edit<Value>>, b: Map<Text, Edit<V
   a.any((field, change) => b.get(field) is some(other) and not is_same(change, other))
 }
 
+// Whether the two give the same values to the same fields.
+fn are_same<Value: Owned + Equal>(a: Map<Text, Edit<Value>>, b: Map<Text, Edit<Value>>) -> Bool {
+  a.all((field, change) => b.get(field) is some(other) and is_same(change, other))
+    and b.all((field, _) => a.has(field))
+}
+
 // Returns the edit that would give a field the value that it has.
 fn current<Value: Owned + Copy>(settings: Map<Text, Value>, field: Str) -> Edit<Value> {
   if settings.get(field) is some(value) { :set(value) } else { :unset }

@@ -108,7 +108,7 @@ fn remember<Value: Owned + Copy + Equal>(
 ) {
   // The known good settings are never held against anyone, or there might be no way back to them.
   if holds(known_good, failure.combination) { return }
-  failures.retain(earlier => earlier.combination != failure.combination)
+  failures.retain(earlier => not are_same(earlier.combination, failure.combination))
   failures.push(failure)
 }
 

@@ -61,3 +61,14 @@ test "a field that's set to none isn't read back as unset" {
   expect state.begin(Proposal<Int?>.new(["operator"], 60s).set("a", none), at(0)) is :started(_)
   expect json.decode<Probation<Int?>>(json.encode(state)).settings().has("a")
 }
+
+test "any float can be saved, and is still known to have failed" {
+  var state = Probation<F64>.new(Map())
+  gain = each(0.0 / 0.0, F64.infinity(), F64.max_value(), 0.1 + 0.2)
+  proposal = Proposal<F64>.new(["operator"], 60s).set("gain", gain)
+  expect state.begin(proposal, at(0)) is :started(_)
+  state.advance(at(60))
+
+  var loaded = json.decode<Probation<F64>>(json.encode(state))
+  expect loaded.begin(proposal, at(60)) is :refused(:failed_before(_))
+}
