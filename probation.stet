@@ -75,6 +75,8 @@ pub type Probation<Value: Owned + Copy + Equal> {
   }
 
   claim every pub method { keeps_terms(old self, self) }
+  claim every pub method except [restart] { spends_no_restart(old @trials, @trials) }
+  claim every pub method except [begin] { @next_id == old @next_id }
   claim every pub method { revives_nothing(old self, self) }
   claim every pub method except [forget_verdicts] {
     every id, verdict in old @record.verdicts { @record.verdicts.get(id) == verdict }
@@ -124,6 +126,7 @@ pub fn Probation.settings(self) -> Map<Text, Value> {
 // Puts a change on trial. It builds on the trials that it names, on each open trial that touches
 // one of the same fields, and on any that keep it from completing a failed combination.
 pub fn Probation.begin(edit self, proposal: Proposal<Value>, now: Moment) -> Start {
+  claim @last_time == now
   claim every trial in old @trials { @record.is_fair_to(trial, is_late(trial, now)) }
   claim if result is :refused(_) { only_reverted(old self, self) }
   claim if result is :started(id) {
@@ -187,6 +190,7 @@ pub fn Probation.begin(edit self, proposal: Proposal<Value>, now: Moment) -> Sta
 pub fn Probation.confirm(edit self, id: TrialId, name: Str, now: Moment) -> Receipt {
   spec is_asked = any trial in old @trials { trial.id == id and trial.needs.has(name) }
 
+  claim @last_time == now
   claim gained_promoted(old @known_good, @known_good, old @trials, @record)
   claim every trial in old @trials { @record.is_fair_to(trial, is_late(trial, now)) }
   claim every trial in @trials {
@@ -245,7 +249,7 @@ pub fn Probation.confirm(edit self, id: TrialId, name: Str, now: Moment) -> Rece
 // Reverts a trial because it turned out to be bad, and returns its status. A trial that has already
 // ended stays as it is, so to undo a promoted change, begin a new trial.
 pub fn Probation.reject(edit self, id: TrialId, now: Moment) -> Status {
-  claim only_reverted(old self, self)
+  claim only_reverted(old self, self) and @last_time == now
   claim every trial in old @trials {
     @record.is_fair_to(trial, trial.id == id or is_late(trial, now))
   }
@@ -257,7 +261,7 @@ pub fn Probation.reject(edit self, id: TrialId, now: Moment) -> Status {
 
 // Like `reject`, for a trial that's just no longer wanted, and so isn't remembered as a failure.
 pub fn Probation.cancel(edit self, id: TrialId, now: Moment) -> Status {
-  claim only_reverted(old self, self)
+  claim only_reverted(old self, self) and @last_time == now
   claim every trial in old @trials {
     @record.is_fair_to(trial, trial.id == id or is_late(trial, now))
   }
@@ -279,7 +283,7 @@ pub fn Probation.advance(edit self, now: Moment) {
 // Call this each time that the program starts again. A trial may be the reason, so each unconfirmed
 // one is reverted and remembered, unless it has a restart to spare.
 pub fn Probation.restart(edit self, now: Moment) {
-  claim identical(@known_good, old @known_good)
+  claim identical(@known_good, old @known_good) and @last_time == now
   claim every trial in old @trials {
     @record.is_fair_to(
       trial,
@@ -294,7 +298,17 @@ pub fn Probation.restart(edit self, now: Moment) {
   }
 
   @advance(now)
-  @revert_failed(ids_where(@trials, trial => trial.is_out_of_restarts()), :restarted, now)
+  prove every was in old @trials {
+    @record.is_reverted(was.id) or any trial in @trials { is_untouched(was, trial) }
+  }
+
+  culprits = ids_where(@trials, trial => trial.is_out_of_restarts())
+  prove every was in old @trials {
+    culprits.has(was.id)
+      == (is_open(@trials, was.id) and lacks_confirmation(was) and was.restarts_left == 0)
+  }
+
+  @revert_failed(culprits, :restarted, now)
   for edit trial in @trials {
     if trial.restarts_left > 0 { trial.restarts_left -= 1 }
   }

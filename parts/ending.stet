@@ -8,6 +8,9 @@ fn Probation.follow_clock(edit self, now: Moment) {
   claim identical(self, Probation { ..old self, trials: @trials, last_time: now })
   claim @trials.size == old @trials.size
   claim every i, trial in @trials { is_untouched((old @trials)[i], trial) }
+  claim every i, trial in @trials {
+    trial.deadline == (old @trials)[i].deadline - setback(old @last_time, now)
+  }
 
   if @last_time is some(last) and now < last {
     for edit trial in @trials { trial.deadline -= last - now }
@@ -49,10 +52,12 @@ fn Probation.revert(edit self, culprits: Set<TrialId>, cause: Cause) {
 
 // Gives these trials a confirmation, and promotes whatever that makes ready.
 fn Probation.accept(edit self, ids: Set<TrialId>, name: Str) {
-  claim @next_id == old @next_id
+  claim @next_id == old @next_id and @last_time == old @last_time
   claim gained_promoted(old @known_good, @known_good, old @trials, @record)
   claim every trial in @trials {
-    any was in old @trials { is_credited(was, trial, name, ids.has(was.id)) }
+    any was in old @trials {
+      is_credited(was, trial, name, ids.has(was.id)) and trial.deadline == was.deadline
+    }
   }
 
   claim every trial in old @trials {
@@ -74,6 +79,7 @@ fn Probation.credit(edit self, ids: Set<TrialId>, name: Str) {
     and @trials.size == old @trials.size
   claim every i, trial in @trials {
     is_credited((old @trials)[i], trial, name, ids.has(trial.id))
+      and trial.deadline == (old @trials)[i].deadline
   }
 
   for edit trial in @trials {
@@ -83,7 +89,7 @@ fn Probation.credit(edit self, ids: Set<TrialId>, name: Str) {
 
 // Moves each trial that has nothing left to wait for into the known good settings.
 fn Probation.promote(edit self) {
-  claim @next_id == old @next_id
+  claim @next_id == old @next_id and @last_time == old @last_time
   claim gained_promoted(old @known_good, @known_good, old @trials, @record)
   claim every trial in @trials {
     any was in old @trials { identical(trial, was) }

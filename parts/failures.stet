@@ -13,6 +13,8 @@ pub data Failure<Value: Owned> {
 
 // Lets the matching combinations be tried again, such as those that failed long ago.
 pub fn Probation.forget_failures(edit self, matches: pure fn(Failure<Value>) -> Bool) {
+  claim identical(self, Probation { ..old self, failures: @failures })
+
   @failures.retain(failure => not matches(failure))
 }
 

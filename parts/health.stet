@@ -30,6 +30,7 @@ pub fn Probation.start_probe(self, check: Str) -> Probe {
 pub fn Probation.report(edit self, probe: Probe, health: Health, now: Moment) {
   spec is_healthy = health == :healthy
 
+  claim @last_time == now
   claim gained_promoted(old @known_good, @known_good, old @trials, @record)
   claim every trial in old @trials {
     @record.is_fair_to(trial, is_late(trial, now) or (not is_healthy and probe.concerns(trial)))

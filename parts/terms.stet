@@ -117,13 +117,22 @@ spec fn confirms_nothing<Value: Owned>(before: [Trial<Value>], after: [Trial<Val
   }
 }
 
-// Whether each trial that's still open has the same change and terms, and no more time or restarts.
+// How far the clock was set back between two readings.
+spec fn setback(earlier: Moment?, later: Moment?) -> Duration {
+  if earlier is some(from) and later is some(to) and to < from { from - to } else { 0s }
+}
+
+// Whether each trial that's still open has the same change and terms, and has lost no confirmation.
+// Its deadline has gone back just as far as the clock has, and otherwise hasn't moved.
 spec fn keeps_terms<Value: Owned + Copy + Equal>(
   before: Probation<Value>,
   after: Probation<Value>,
 ) -> Bool {
   every trial in after.trials {
-    Int(trial.id) >= before.next_id or any was in before.trials { has_same_terms(was, trial) }
+    Int(trial.id) >= before.next_id or any was in before.trials {
+      has_same_terms(was, trial)
+        and trial.deadline == was.deadline - setback(before.last_time, after.last_time)
+    }
   }
 }
 
@@ -132,8 +141,18 @@ spec fn has_same_terms<Value: Owned>(before: Trial<Value>, after: Trial<Value>) 
     and identical(after.changes, before.changes)
     and identical(after.needs, before.needs)
     and identical(after.builds_on, before.builds_on)
+    and identical(after.combination, before.combination)
     and after.deadline <= before.deadline
     and after.restarts_left <= before.restarts_left
+    and every name in before.confirmed { after.confirmed.has(name) }
+}
+
+spec fn spends_no_restart<Value: Owned>(before: [Trial<Value>], after: [Trial<Value>]) -> Bool {
+  every trial in after {
+    every was in before {
+      was.id != trial.id or was.restarts_left == trial.restarts_left
+    }
+  }
 }
 
 // Whether each trial that had ended is still over, with the same verdict unless that's forgotten.

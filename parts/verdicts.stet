@@ -64,10 +64,22 @@ pub fn Probation.status(self, id: TrialId) -> Status {
 }
 
 // Returns an event for each trial that has ended since this was last called, in order.
-pub fn Probation.take_events(edit self) -> List<Event> { replace(edit @record.unreported, []) }
+pub fn Probation.take_events(edit self) -> List<Event> {
+  claim identical(self, Probation { ..old self, record: @record })
+  claim identical(@record.verdicts, old @record.verdicts)
+  claim result == old @record.unreported and @record.unreported.is_empty()
+
+  replace(edit @record.unreported, [])
+}
 
 // Frees the verdicts on trials that began before this one, which are otherwise kept for good. Their
 // status becomes `:unknown`. Open trials aren't affected.
 pub fn Probation.forget_verdicts(edit self, before: TrialId) {
+  claim identical(self, Probation { ..old self, record: @record })
+  claim @record.unreported == old @record.unreported
+  claim every id: TrialId {
+    @record.verdicts.get(id) == if id < before { none } else { (old @record.verdicts).get(id) }
+  }
+
   @record.verdicts.retain((id, _) => id >= before)
 }
