@@ -1,42 +1,109 @@
-// A law about several calls, which is only here for its proof. Users can't import this file.
+// Laws about several calls, which are only here for their proofs. Users can't import this file.
 import ./probation { Health, Probation, Probe, Proposal, TrialId }
 
+// Each call that can change the state.
 pub type Call =
-  | begin(Proposal<Int>)
-  | confirm(TrialId, Text)
-  | report(Probe, Health)
-  | reject(TrialId)
-  | cancel(TrialId)
-  | restart
-  | advance
+  | begin(Proposal<Int>, Moment)
+  | confirm(TrialId, Text, Moment)
+  | report(Probe, Health, Moment)
+  | reject(TrialId, Moment)
+  | cancel(TrialId, Moment)
+  | restart(Moment)
+  | advance(Moment)
+  | take_events
+  | forget_verdicts(TrialId)
+  | forget_failures(Moment)  // Forgets those from before this time.
+
+inline fn make(edit state: Probation<Int>, call: Call) {
+  match call {
+    :begin(proposal, now) => _ = state.begin(proposal, now)
+    :confirm(id, name, now) => _ = state.confirm(id, name, now)
+    :report(probe, health, now) => state.report(probe, health, now)
+    :reject(id, now) => _ = state.reject(id, now)
+    :cancel(id, now) => _ = state.cancel(id, now)
+    :restart(now) => state.restart(now)
+    :advance(now) => state.advance(now)
+    :take_events => _ = state.take_events()
+    :forget_verdicts(before) => state.forget_verdicts(before)
+    :forget_failures(before) => state.forget_failures(failure => failure.at < before)
+  }
+}
+
+fn Call.time(self) -> Moment? {
+  match self {
+    :begin(_, now) | :confirm(_, _, now) | :report(_, _, now) => now
+    :reject(_, now) | :cancel(_, now) | :restart(now) | :advance(now) => now
+    :take_events | :forget_verdicts(_) | :forget_failures(_) => none
+  }
+}
 
 // Once a trial's deadline has been reached with a confirmation missing, it stays reverted whatever
-// is called afterward, and whatever times are passed in.
+// is called afterward, and whatever times are passed in. All that can happen is that the caller
+// forgets its verdict.
 pub fn confirm_too_late(
   edit state: Probation<Int>,
   id: TrialId,
   name: Str,
   now: Moment,
-  calls: [(Call, Moment)],
+  calls: [Call],
 ) {
   require state.trials.any(
     trial => trial.id == id and not trial.is_confirmed() and now >= trial.deadline
   )
 
-  claim state.status(id) is :reverted(_)
+  claim state.status(id) is :reverted(_) | :unknown
+  claim state.status(id) is :reverted(_) or calls.any(call => call is :forget_verdicts(_))
 
   _ = state.confirm(id, name, now)
-  for (call, time) in calls {
+  for at, call in calls {
+    invariant state.has_begun(id) and state.status(id) is :reverted(_) | :unknown
     invariant state.status(id) is :reverted(_)
+      or calls[..at].any(call => call is :forget_verdicts(_))
 
-    match call {
-      :begin(proposal) => _ = state.begin(proposal, time)
-      :confirm(other, other_name) => _ = state.confirm(other, other_name, time)
-      :report(probe, health) => state.report(probe, health, time)
-      :reject(other) => _ = state.reject(other, time)
-      :cancel(other) => _ = state.cancel(other, time)
-      :restart => state.restart(time)
-      :advance => state.advance(time)
+    make(edit state, call)
+  }
+}
+
+// Adds up the steps that the clock takes forward, and ignores those that it takes back.
+pub data Stopwatch { now: Moment, elapsed: Duration = 0s }
+
+// However the clock jumps, and however often the program restarts, an unconfirmed trial has exactly
+// its time limit less the time that has gone by, and isn't open once that's used up.
+pub fn count_down(
+  edit state: Probation<Int>,
+  proposal: Proposal<Int>,
+  start: Moment,
+  calls: [Call],
+) -> (TrialId, Stopwatch)? {
+  // This is the proposal's limit, unless that reaches past the last Moment.
+  spec limit = (start + proposal.time_limit) - start
+
+  claim if result is some((id, watch)) { is_counting_down(state, id, limit, watch) }
+
+  :started(id) = state.begin(proposal, start) else return none
+  var watch = Stopwatch { now: start }
+  for call in calls {
+    invariant state.has_begun(id) and state.was_last_told(watch.now) and watch.elapsed >= 0s
+    invariant is_counting_down(state, id, limit, watch)
+
+    make(edit state, call)
+    if call.time() is some(now) {
+      watch = Stopwatch { now, elapsed: watch.elapsed + max(now - watch.now, 0s) }
+    }
+  }
+
+  (id, watch)
+}
+
+spec fn is_counting_down(
+  state: Probation<Int>,
+  id: TrialId,
+  limit: Duration,
+  watch: Stopwatch,
+) -> Bool {
+  every trial in state.trials {
+    if trial.id == id and any name in trial.needs { not trial.confirmed.has(name) } {
+      watch.elapsed < limit and trial.deadline - watch.now == limit - watch.elapsed
     }
   }
 }

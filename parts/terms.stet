@@ -258,3 +258,8 @@ spec fn Probation.would_repeat(
     }
   }
 }
+
+// These let the laws in proved.stet speak of private fields.
+internal spec fn Probation.has_begun(self, id: TrialId) -> Bool { Int(id) < @next_id }
+
+internal spec fn Probation.was_last_told(self, now: Moment) -> Bool { @last_time == now }
