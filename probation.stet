@@ -112,10 +112,16 @@ pub fn Probation.new(take known_good: Map<Text, Value>) -> Probation<Value> {
 // Returns the settings to run with: the known good ones, with each open trial applied in turn.
 pub fn Probation.settings(self) -> Map<Text, Value> {
   claim is_layered(result, @known_good, @trials)
+  claim every field: Text {
+    is_in_effect(@known_good, @trials, field, value_of(result, field))
+  }
 
   var settings = copy @known_good
   for at, trial in @trials {
     invariant is_layered(settings, @known_good, @trials[..at])
+    invariant every field: Text {
+      is_in_effect(@known_good, @trials[..at], field, value_of(settings, field))
+    }
 
     apply(edit settings, trial.changes)
   }
@@ -161,7 +167,7 @@ pub fn Probation.begin(edit self, proposal: Proposal<Value>, now: Moment) -> Sta
     :refused(:missing_base(base)) =>
       proposal.builds_on.has(base) and not is_open(@trials, base) and not @record.is_promoted(base)
     :refused(:failed_before(culprit)) => not proposal.is_retry and any failure in @failures {
-      failure.trial == culprit and shares_field(proposal.changes, failure.combination)
+      failure.trial == culprit and @would_repeat(@trials, proposal.changes, failure)
     }
   }
 

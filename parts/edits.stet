@@ -53,6 +53,8 @@ fn holds<Value: Owned + Copy + Equal>(
   settings: Map<Text, Value>,
   changes: Map<Text, Edit<Value>>,
 ) -> Bool {
+  claim result == shows_all(settings, changes)
+
   changes.all((field, change) => is_same(current(settings, field), change))
 }
 

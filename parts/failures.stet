@@ -22,7 +22,7 @@ pub fn Probation.forget_failures(edit self, matches: pure fn(Failure<Value>) -> 
 // count, or a deliberate retry would block every other change while it lasted.
 fn Probation.failure_repeated_by(self, changes: Map<Text, Edit<Value>>) -> read Failure<Value>? {
   claim if result is some(found) {
-    shares_field(changes, found.combination)
+    @would_repeat(@trials, changes, found)
       and any failure in @failures { identical(failure, found) }
   }
 
@@ -77,6 +77,11 @@ fn Probation.combination(
 }
 
 fn Probation.settings_with(self, changes: Map<Text, Edit<Value>>) -> Map<Text, Value> {
+  claim every field, change in changes { shows(result, field, change) }
+  claim every field: Text {
+    changes.has(field) or is_in_effect(@known_good, @trials, field, value_of(result, field))
+  }
+
   var settings = @settings()
   apply(edit settings, changes)
   settings

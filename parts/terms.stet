@@ -62,6 +62,17 @@ spec fn shows<Value: Owned>(settings: Map<Text, Value>, field: Text, change: Edi
   }
 }
 
+spec fn shows_all<Value: Owned>(
+  settings: Map<Text, Value>,
+  changes: Map<Text, Edit<Value>>,
+) -> Bool {
+  every field, change in changes { shows(settings, field, change) }
+}
+
+spec fn value_of<Value: Owned>(settings: Map<Text, Value>, field: Text) -> Edit<Value> {
+  if settings.get(field) is some(value) { :set(value) } else { :unset }
+}
+
 // Whether the known good settings have gained the changes of those trials that are now promoted,
 // and nothing else. Where several of them touch a field, the latest wins.
 spec fn gained_promoted<Value: Owned>(
