@@ -134,6 +134,7 @@ pub fn Probation.settings(self) -> Map<Text, Value> {
 pub fn Probation.begin(edit self, proposal: Proposal<Value>, now: Moment) -> Start {
   claim @last_time == now
   claim every trial in old @trials { @record.is_fair_to(trial, is_late(trial, now)) }
+  claim every trial in old @trials { @record.has_true_cause(trial, old @trials, now, none) }
   claim if result is :refused(_) { only_reverted(old self, self) }
   claim if result is :started(id) {
     Int(id) == old @next_id
@@ -199,6 +200,7 @@ pub fn Probation.confirm(edit self, id: TrialId, name: Str, now: Moment) -> Rece
   claim @last_time == now
   claim gained_promoted(old @known_good, @known_good, old @trials, @record)
   claim every trial in old @trials { @record.is_fair_to(trial, is_late(trial, now)) }
+  claim every trial in old @trials { @record.has_true_cause(trial, old @trials, now, none) }
   claim every trial in @trials {
     any was in old @trials {
       is_credited(was, trial, name, was.id == id and was.needs.has(name))
@@ -260,6 +262,10 @@ pub fn Probation.reject(edit self, id: TrialId, now: Moment) -> Status {
     @record.is_fair_to(trial, trial.id == id or is_late(trial, now))
   }
 
+  claim every trial in old @trials {
+    @record.has_true_cause(trial, old @trials, now, if trial.id == id { :rejected } else { none })
+  }
+
   @advance(now)
   @revert_failed(Set.of([id]), :rejected, now)
   @status(id)
@@ -272,6 +278,10 @@ pub fn Probation.cancel(edit self, id: TrialId, now: Moment) -> Status {
     @record.is_fair_to(trial, trial.id == id or is_late(trial, now))
   }
 
+  claim every trial in old @trials {
+    @record.has_true_cause(trial, old @trials, now, if trial.id == id { :canceled } else { none })
+  }
+
   @advance(now)
   @revert(Set.of([id]), :canceled)
   @status(id)
@@ -281,6 +291,9 @@ pub fn Probation.cancel(edit self, id: TrialId, now: Moment) -> Status {
 pub fn Probation.advance(edit self, now: Moment) {
   claim only_reverted(old self, self) and @last_time == now
   claim every trial in old @trials { @record.is_fair_to(trial, is_late(trial, now)) }
+  claim every trial in old @trials { @record.has_true_cause(trial, old @trials, now, none) }
+  claim any trial in old @trials { is_late(trial, now) }
+    or every trial in old @trials { not @record.is_reverted(trial.id) }
 
   @revert_failed(ids_where(@trials, trial => trial.is_overdue(now)), :expired, now)
   @follow_clock(now)
@@ -294,6 +307,15 @@ pub fn Probation.restart(edit self, now: Moment) {
     @record.is_fair_to(
       trial,
       is_late(trial, now) or (lacks_confirmation(trial) and trial.restarts_left == 0),
+    )
+  }
+
+  claim every trial in old @trials {
+    @record.has_true_cause(
+      trial,
+      old @trials,
+      now,
+      if lacks_confirmation(trial) and trial.restarts_left == 0 { :restarted } else { none },
     )
   }
 

@@ -26,7 +26,15 @@ fn Probation.revert_failed(edit self, culprits: Set<TrialId>, cause: Cause, now:
     any was in old @trials { identical(trial, was) }
   }
 
+  claim if culprits.is_empty() { identical(self, old self) }
   claim every trial in old @trials { @record.is_fair_to(trial, culprits.has(trial.id)) }
+  claim every trial in old @trials {
+    if culprits.has(trial.id) {
+      @record.cause_of(trial.id) == cause
+    } else {
+      not @record.is_reverted(trial.id) or @record.has_fallen(trial)
+    }
+  }
 
   @blame(culprits, cause, now)
   @revert(culprits, cause)
@@ -40,7 +48,15 @@ fn Probation.revert(edit self, culprits: Set<TrialId>, cause: Cause) {
     any was in old @trials { identical(trial, was) }
   }
 
+  claim if culprits.is_empty() { identical(self, old self) }
   claim every trial in old @trials { @record.is_fair_to(trial, culprits.has(trial.id)) }
+  claim every trial in old @trials {
+    if culprits.has(trial.id) {
+      @record.cause_of(trial.id) == cause
+    } else {
+      not @record.is_reverted(trial.id) or @record.has_fallen(trial)
+    }
+  }
 
   // Every call comes through here, and most have nothing to revert.
   if culprits.is_empty() { return }

@@ -36,6 +36,15 @@ pub fn Probation.report(edit self, probe: Probe, health: Health, now: Moment) {
     @record.is_fair_to(trial, is_late(trial, now) or (not is_healthy and probe.concerns(trial)))
   }
 
+  claim every trial in old @trials {
+    @record.has_true_cause(
+      trial,
+      old @trials,
+      now,
+      if not is_healthy and probe.concerns(trial) { :unhealthy(probe.check) } else { none },
+    )
+  }
+
   claim every trial in @trials {
     any was in old @trials {
       is_credited(was, trial, probe.check, is_healthy and probe.vouches_for(was))

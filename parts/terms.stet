@@ -31,6 +31,32 @@ spec fn Record.is_fair_to<Value: Owned>(self, trial: Trial<Value>, is_at_fault: 
   @is_reverted(trial.id) == (is_at_fault or any parent in trial.builds_on { @is_reverted(parent) })
 }
 
+spec fn Record.cause_of(self, id: TrialId) -> Cause? {
+  if @verdicts.get(id) is some(:reverted(cause)) { cause } else { none }
+}
+
+// Whether a trial is recorded as having fallen with one that it's really built on.
+spec fn Record.has_fallen<Value: Owned>(self, trial: Trial<Value>) -> Bool {
+  @cause_of(trial.id) is some(:built_on(parent))
+    and trial.builds_on.has(parent)
+    and @is_reverted(parent)
+}
+
+// Whether a trial has the right cause, if it was reverted. `aim` is the cause that the call has for
+// it, if any. Overdue trials go first, and may take it with them before the call gets that far.
+spec fn Record.has_true_cause<Value: Owned>(
+  self,
+  trial: Trial<Value>,
+  trials: [Trial<Value>],
+  now: Moment,
+  aim: Cause?,
+) -> Bool {
+  if is_late(trial, now) { return @cause_of(trial.id) == Cause.expired }
+
+  @cause_of(trial.id) == aim
+    or (@has_fallen(trial) and (aim is none or any other in trials { is_late(other, now) }))
+}
+
 // Whether the only change to the open trials is that some were reverted.
 spec fn only_reverted<Value: Owned + Copy + Equal>(
   before: Probation<Value>,

@@ -120,7 +120,13 @@ fn with_dependents<Value: Owned>(
   }
 
   claim every trial in trials {
-    if culprits.has(trial.id) { result.get(trial.id) == cause }
+    if result.get(trial.id) is some(given) {
+      if culprits.has(trial.id) {
+        given == cause
+      } else {
+        given is :built_on(parent) and trial.builds_on.has(parent) and result.has(parent)
+      }
+    }
   }
 
   var falling = Map<TrialId, Cause>()
@@ -132,7 +138,13 @@ fn with_dependents<Value: Owned>(
     }
 
     invariant every done in trials[..at] {
-      if culprits.has(done.id) { falling.get(done.id) == cause }
+      if falling.get(done.id) is some(given) {
+        if culprits.has(done.id) {
+          given == cause
+        } else {
+          given is :built_on(parent) and done.builds_on.has(parent) and falling.has(parent)
+        }
+      }
     }
 
     if culprits.has(trial.id) {
