@@ -15,7 +15,8 @@ part parts/ending
 part parts/verdicts
 part parts/failures
 part parts/health
-part parts/messages, parts/terms
+part parts/messages
+part parts/terms, parts/failure_terms
 
 import json { Json }
 
@@ -82,6 +83,21 @@ pub type Probation<Value: Owned + Copy + Equal> {
     every id, verdict in old @record.verdicts { @record.verdicts.get(id) == verdict }
   }
 
+  // A trial that fails is remembered, unless its combination is known to be good.
+  claim every pub method {
+    every was in old @trials {
+      if @record.has_failed(was.id) {
+        @accounts_for(was.combination) or shows_all(old @known_good, was.combination)
+      }
+    }
+  }
+
+  // A failure is remembered until it's forgotten or confirmed to work, and no longer.
+  claim every pub method except [forget_failures] { @accounts_for_all(old @failures) }
+  claim every pub method {
+    if (old self).spares_known_good() { @spares_known_good() }
+  }
+
 // Save the whole of it, with `json.encode`, before acting on what a call did. Its fields have no
 // defaults, so that a damaged file is rejected, and isn't read as having no trials.
 pub Probation<Value: Owned + Copy + Equal + Json> is Json { is_saved = true }
@@ -105,6 +121,9 @@ pub type Receipt =
 
 // Starts from settings that are known to work.
 pub fn Probation.new(take known_good: Map<Text, Value>) -> Probation<Value> {
+  claim identical(result.known_good, old known_good)
+  claim result.trials.is_empty() and result.failures.is_empty()
+
   record = Record { verdicts: Map(), unreported: [] }
   Probation { known_good, trials: [], failures: [], record, next_id: 1, last_time: none }
 }
@@ -294,6 +313,8 @@ pub fn Probation.advance(edit self, now: Moment) {
   claim every trial in old @trials { @record.has_true_cause(trial, old @trials, now, none) }
   claim any trial in old @trials { is_late(trial, now) }
     or every trial in old @trials { not @record.is_reverted(trial.id) }
+
+  claim forgets_nothing(old @failures, @failures)
 
   @revert_failed(ids_where(@trials, trial => trial.is_overdue(now)), :expired, now)
   @follow_clock(now)

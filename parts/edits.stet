@@ -29,6 +29,8 @@ fn conflict<Value: Owned + Equal>(a: Map<Text, Edit<Value>>, b: Map<Text, Edit<V
 
 // Whether the two give the same values to the same fields.
 fn are_same<Value: Owned + Equal>(a: Map<Text, Edit<Value>>, b: Map<Text, Edit<Value>>) -> Bool {
+  claim result == has_same_values(a, b)
+
   a.all((field, change) => b.get(field) is some(other) and is_same(change, other))
     and b.all((field, _) => a.has(field))
 }

@@ -36,6 +36,12 @@ fn Probation.revert_failed(edit self, culprits: Set<TrialId>, cause: Cause, now:
     }
   }
 
+  claim forgets_nothing(old @failures, @failures)
+  claim if (old self).spares_known_good() { @spares_known_good() }
+  claim every trial in old @trials {
+    if culprits.has(trial.id) { @accounts_for(trial.combination) }
+  }
+
   @blame(culprits, cause, now)
   @revert(culprits, cause)
 }
@@ -70,6 +76,7 @@ fn Probation.revert(edit self, culprits: Set<TrialId>, cause: Cause) {
 fn Probation.accept(edit self, ids: Set<TrialId>, name: Str) {
   claim @next_id == old @next_id and @last_time == old @last_time
   claim gained_promoted(old @known_good, @known_good, old @trials, @record)
+  claim @spares_known_good() and @accounts_for_all(old @failures)
   claim every trial in @trials {
     any was in old @trials {
       is_credited(was, trial, name, ids.has(was.id)) and trial.deadline == was.deadline
@@ -107,6 +114,7 @@ fn Probation.credit(edit self, ids: Set<TrialId>, name: Str) {
 fn Probation.promote(edit self) {
   claim @next_id == old @next_id and @last_time == old @last_time
   claim gained_promoted(old @known_good, @known_good, old @trials, @record)
+  claim @spares_known_good() and @accounts_for_all(old @failures)
   claim every trial in @trials {
     any was in old @trials { identical(trial, was) }
   }

@@ -14,6 +14,7 @@ pub data Failure<Value: Owned> {
 // Lets the matching combinations be tried again, such as those that failed long ago.
 pub fn Probation.forget_failures(edit self, matches: pure fn(Failure<Value>) -> Bool) {
   claim identical(self, Probation { ..old self, failures: @failures })
+  claim identical(@failures, (old @failures).filter(failure => not matches(failure)))
 
   @failures.retain(failure => not matches(failure))
 }
@@ -90,11 +91,22 @@ fn Probation.settings_with(self, changes: Map<Text, Edit<Value>>) -> Map<Text, V
 // Remembers the combinations of these trials as failed.
 fn Probation.blame(edit self, culprits: Set<TrialId>, cause: Cause, now: Moment) {
   claim identical(self, Probation { ..old self, failures: @failures })
+  claim forgets_nothing(old @failures, @failures)
+  claim if (old self).spares_known_good() { @spares_known_good() }
+  claim every trial in @trials {
+    if culprits.has(trial.id) { @accounts_for(trial.combination) }
+  }
 
   if culprits.is_empty() { return }
 
   settings = @settings()
-  for trial in @trials {
+  for at, trial in @trials {
+    invariant forgets_nothing(old @failures, @failures)
+    invariant if (old self).spares_known_good() { @spares_known_good() }
+    invariant every done in @trials[..at] {
+      if culprits.has(done.id) { @accounts_for(done.combination) }
+    }
+
     if not culprits.has(trial.id) { continue }
     failure = Failure { combination: trial.combination, trial: trial.id, cause, at: now }
     remember(edit @failures, failure, @known_good)
@@ -113,6 +125,13 @@ fn remember<Value: Owned + Copy + Equal>(
   failure: Failure<Value>,
   known_good: Map<Text, Value>,
 ) {
+  claim is_remembered(failures, failure.combination) or shows_all(known_good, failure.combination)
+  claim forgets_nothing(old failures, failures)
+  claim every kept in failures {
+    (identical(kept, failure) and not shows_all(known_good, failure.combination))
+      or any earlier in old failures { identical(kept, earlier) }
+  }
+
   // The known good settings are never held against anyone, or there might be no way back to them.
   if holds(known_good, failure.combination) { return }
   failures.retain(earlier => not are_same(earlier.combination, failure.combination))
@@ -122,6 +141,8 @@ fn remember<Value: Owned + Copy + Equal>(
 // Forgets the failures that have since been confirmed to work.
 fn Probation.pardon(edit self) {
   claim identical(self, Probation { ..old self, failures: @failures })
+  claim @spares_known_good()
+  claim @accounts_for_all(old @failures)
 
   @failures.retain(failure => not holds(@known_good, failure.combination))
 }
