@@ -97,6 +97,7 @@ pub type Probation<Value: Owned + Copy + Equal> {
   claim every pub method {
     if (old self).spares_known_good() { @spares_known_good() }
   }
+  claim every pub method { invents_no_failure(old self, self) }
 
 // Save the whole of it, with `json.encode`, before acting on what a call did. Its fields have no
 // defaults, so that a damaged file is rejected, and isn't read as having no trials.
@@ -165,6 +166,16 @@ pub fn Probation.begin(edit self, proposal: Proposal<Value>, now: Moment) -> Sta
   claim if result is :started(_) {
     @trials.last() is some(trial)
       and @are_parents(trial.builds_on, proposal, @trials[..@trials.size - 1])
+  }
+
+  claim if result is :started(_) {
+    @trials.last() is some(trial)
+      and @is_combination_of(
+        trial.combination,
+        trial.changes,
+        trial.builds_on,
+        @trials[..@trials.size - 1],
+      )
   }
 
   claim if result is :started(_) {

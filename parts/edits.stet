@@ -45,6 +45,8 @@ fn values_in<Value: Owned + Copy>(
   settings: Map<Text, Value>,
   changes: Map<Text, Edit<Value>>,
 ) -> Map<Text, Edit<Value>> {
+  claim has_same_fields(result, changes) and shows_all(settings, result)
+
   var values = Map<Text, Edit<Value>>()
   for field, _ in changes { values[field] = current(settings, field) }
   values

@@ -37,6 +37,7 @@ fn Probation.revert_failed(edit self, culprits: Set<TrialId>, cause: Cause, now:
   }
 
   claim forgets_nothing(old @failures, @failures)
+  claim blames_only(old @failures, @failures, old @trials, culprits, cause, now)
   claim if (old self).spares_known_good() { @spares_known_good() }
   claim every trial in old @trials {
     if culprits.has(trial.id) { @accounts_for(trial.combination) }
@@ -77,6 +78,7 @@ fn Probation.accept(edit self, ids: Set<TrialId>, name: Str) {
   claim @next_id == old @next_id and @last_time == old @last_time
   claim gained_promoted(old @known_good, @known_good, old @trials, @record)
   claim @spares_known_good() and @accounts_for_all(old @failures)
+  claim adds_none(old @failures, @failures)
   claim every trial in @trials {
     any was in old @trials {
       is_credited(was, trial, name, ids.has(was.id)) and trial.deadline == was.deadline
@@ -115,6 +117,7 @@ fn Probation.promote(edit self) {
   claim @next_id == old @next_id and @last_time == old @last_time
   claim gained_promoted(old @known_good, @known_good, old @trials, @record)
   claim @spares_known_good() and @accounts_for_all(old @failures)
+  claim adds_none(old @failures, @failures)
   claim every trial in @trials {
     any was in old @trials { identical(trial, was) }
   }

@@ -47,3 +47,87 @@ spec fn Probation.accounts_for_all(self, failures: [Failure<Value>]) -> Bool {
 spec fn Probation.spares_known_good(self) -> Bool {
   every failure in @failures { not shows_all(@known_good, failure.combination) }
 }
+
+// Whether a new trial's combination has just its own fields and those of the trials under it, with
+// the values that they have once it's in effect over these trials.
+spec fn Probation.is_combination_of(
+  self,
+  combination: Map<Text, Edit<Value>>,
+  changes: Map<Text, Edit<Value>>,
+  parents: [TrialId],
+  trials: [Trial<Value>],
+) -> Bool {
+  (every field: Text {
+    combination.has(field)
+      == (changes.has(field)
+        or any under in trials { parents.has(under.id) and under.combination.has(field) })
+  })
+    and every field, value in combination {
+      if changes.get(field) is some(change) {
+        identical(change, value)
+      } else {
+        is_in_effect(@known_good, trials, field, value)
+      }
+    }
+}
+
+spec fn has_same_fields<Value: Owned>(
+  a: Map<Text, Edit<Value>>,
+  b: Map<Text, Edit<Value>>,
+) -> Bool {
+  every field: Text { a.has(field) == b.has(field) }
+}
+
+// Whether a combination has the fields of a trial's, and gives the trial's own fields its values.
+spec fn is_variation_of<Value: Owned>(
+  combination: Map<Text, Edit<Value>>,
+  trial: Trial<Value>,
+) -> Bool {
+  has_same_fields(combination, trial.combination) and every field, value in combination {
+    if trial.changes.get(field) is some(change) { identical(change, value) }
+  }
+}
+
+// Whether a failure is about this trial, and has the values that it began with or a variation.
+spec fn is_failure_of<Value: Owned>(failure: Failure<Value>, trial: Trial<Value>) -> Bool {
+  failure.trial == trial.id
+    and (identical(failure.combination, trial.combination)
+      or is_variation_of(failure.combination, trial))
+}
+
+// Whether each failure was already there, or is that of a trial that has just failed.
+spec fn invents_no_failure<Value: Owned + Copy + Equal>(
+  before: Probation<Value>,
+  after: Probation<Value>,
+) -> Bool {
+  every failure in after.failures {
+    (any earlier in before.failures { identical(failure, earlier) })
+      or (is_fault(failure.cause)
+        and after.record.cause_of(failure.trial) == failure.cause
+        and after.last_time == failure.at
+        and any was in before.trials { is_failure_of(failure, was) })
+  }
+}
+
+// Whether each failure was already there, or is that of a culprit, with this cause and time.
+spec fn blames_only<Value: Owned>(
+  before: [Failure<Value>],
+  after: [Failure<Value>],
+  trials: [Trial<Value>],
+  culprits: Set<TrialId>,
+  cause: Cause,
+  now: Moment,
+) -> Bool {
+  every failure in after {
+    (any earlier in before { identical(failure, earlier) })
+      or (failure.cause == cause
+        and failure.at == now
+        and any trial in trials { culprits.has(trial.id) and is_failure_of(failure, trial) })
+  }
+}
+
+spec fn adds_none<Value: Owned>(before: [Failure<Value>], after: [Failure<Value>]) -> Bool {
+  every failure in after {
+    any earlier in before { identical(failure, earlier) }
+  }
+}

@@ -67,11 +67,29 @@ fn Probation.combination(
   changes: Map<Text, Edit<Value>>,
   parents: Set<TrialId>,
 ) -> Map<Text, Edit<Value>> {
+  claim @is_combination_of(result, changes, parents.keys(), @trials)
+
   settings = @settings_with(changes)
   var combination = copy changes
-  for trial in @trials {
+  for at, trial in @trials {
+    invariant shows_all(settings, combination)
+    invariant every field: Text {
+      combination.has(field)
+        == (changes.has(field)
+          or any under in @trials[..at] { parents.has(under.id) and under.combination.has(field) })
+    }
+
     if not parents.has(trial.id) { continue }
-    for field, _ in trial.combination { combination[field] = current(settings, field) }
+    spec so_far = combination
+    for field, _ in trial.combination {
+      invariant shows_all(settings, combination)
+      invariant every other: Text {
+        combination.has(other)
+          == (so_far.has(other) or (trial.combination.has(other) and not _rest.has(other)))
+      }
+
+      combination[field] = current(settings, field)
+    }
   }
 
   combination
@@ -97,12 +115,15 @@ fn Probation.blame(edit self, culprits: Set<TrialId>, cause: Cause, now: Moment)
     if culprits.has(trial.id) { @accounts_for(trial.combination) }
   }
 
+  claim blames_only(old @failures, @failures, @trials, culprits, cause, now)
+
   if culprits.is_empty() { return }
 
   settings = @settings()
   for at, trial in @trials {
     invariant forgets_nothing(old @failures, @failures)
     invariant if (old self).spares_known_good() { @spares_known_good() }
+    invariant blames_only(old @failures, @failures, @trials, culprits, cause, now)
     invariant every done in @trials[..at] {
       if culprits.has(done.id) { @accounts_for(done.combination) }
     }
@@ -143,6 +164,7 @@ fn Probation.pardon(edit self) {
   claim identical(self, Probation { ..old self, failures: @failures })
   claim @spares_known_good()
   claim @accounts_for_all(old @failures)
+  claim adds_none(old @failures, @failures)
 
   @failures.retain(failure => not holds(@known_good, failure.combination))
 }

@@ -2,6 +2,10 @@
 part of probation
 
 fn Probation.refusal(self, proposal: Proposal<Value>, now: Moment) -> Refusal? {
+  claim if result is none {
+    every base in proposal.builds_on { is_open(@trials, base) or @record.is_promoted(base) }
+  }
+
   if proposal.changes.is_empty() { return :no_changes }
 
   // With nothing to collect, a change would become known good though nobody had confirmed it.
