@@ -92,6 +92,17 @@ pub type Probation<Value: Owned + Copy + Equal> {
     }
   }
 
+  // So are the values that it was running with. If the call reverts overdue trials first, this only
+  // speaks for those, since the settings change before it gets to any others.
+  claim every pub method {
+    every was in old @trials {
+      if @record.cause_of(was.id) == Cause.expired
+          or (@record.has_failed(was.id) and not @record.has_any_expired(old @trials)) {
+        @accounts_for_latest(old self, was)
+      }
+    }
+  }
+
   // A failure is remembered until it's forgotten or confirmed to work, and no longer.
   claim every pub method except [forget_failures] { @accounts_for_all(old @failures) }
   claim every pub method {
@@ -326,6 +337,7 @@ pub fn Probation.advance(edit self, now: Moment) {
     or every trial in old @trials { not @record.is_reverted(trial.id) }
 
   claim forgets_nothing(old @failures, @failures)
+  claim @record.has_any_expired(old @trials) or runs_as_before(old self, self)
 
   @revert_failed(ids_where(@trials, trial => trial.is_overdue(now)), :expired, now)
   @follow_clock(now)

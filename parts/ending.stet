@@ -12,11 +12,29 @@ fn Probation.follow_clock(edit self, now: Moment) {
     trial.deadline == (old @trials)[i].deadline - setback(old @last_time, now)
   }
 
+  claim runs_as_before(old self, self)
+
   if @last_time is some(last) and now < last {
     for edit trial in @trials { trial.deadline -= last - now }
   }
 
   @last_time = now
+  prove every i, trial in @trials { is_untouched((old @trials)[i], trial) }
+  prove every field: Text {
+    every value: Edit<Value> {
+      if is_in_effect(@known_good, old @trials, field, value) {
+        is_in_effect(@known_good, @trials, field, value)
+      }
+    }
+  }
+
+  prove every i, was in old @trials {
+    every values: Map<Text, Edit<Value>> {
+      if is_running_with(@known_good, old @trials, was, values) {
+        is_running_with(@known_good, @trials, @trials[i], values)
+      }
+    }
+  }
 }
 
 // Only the culprits are remembered as failures. What's built on them may be sound.
@@ -40,7 +58,9 @@ fn Probation.revert_failed(edit self, culprits: Set<TrialId>, cause: Cause, now:
   claim blames_only(old @failures, @failures, old @trials, culprits, cause, now)
   claim if (old self).spares_known_good() { @spares_known_good() }
   claim every trial in old @trials {
-    if culprits.has(trial.id) { @accounts_for(trial.combination) }
+    if culprits.has(trial.id) {
+      @accounts_for(trial.combination) and @accounts_for_latest(old self, trial)
+    }
   }
 
   @blame(culprits, cause, now)

@@ -131,3 +131,54 @@ spec fn adds_none<Value: Owned>(before: [Failure<Value>], after: [Failure<Value>
     any earlier in before { identical(failure, earlier) }
   }
 }
+
+spec fn are_in_effect<Value: Owned>(
+  known_good: Map<Text, Value>,
+  trials: [Trial<Value>],
+  values: Map<Text, Edit<Value>>,
+) -> Bool {
+  every field, value in values { is_in_effect(known_good, trials, field, value) }
+}
+
+// Whether a trial's change is in effect, and these are the values in its combination's fields.
+spec fn is_running_with<Value: Owned>(
+  known_good: Map<Text, Value>,
+  trials: [Trial<Value>],
+  trial: Trial<Value>,
+  values: Map<Text, Edit<Value>>,
+) -> Bool {
+  opaque
+
+  are_in_effect(known_good, trials, trial.changes)
+    and has_same_fields(values, trial.combination)
+    and are_in_effect(known_good, trials, values)
+}
+
+// Whether the values that a trial was running with are remembered, unless they're known to be good.
+spec fn Probation.accounts_for_latest(self, before: Probation<Value>, trial: Trial<Value>) -> Bool {
+  every values: Map<Text, Edit<Value>> {
+    if is_running_with(before.known_good, before.trials, trial, values) {
+      @accounts_for(values) or shows_all(before.known_good, values)
+    }
+  }
+}
+
+spec fn Record.has_any_expired<Value: Owned>(self, trials: [Trial<Value>]) -> Bool {
+  any trial in trials { @cause_of(trial.id) == Cause.expired }
+}
+
+// Whether each trial is still open, and is running with the values that it was.
+spec fn runs_as_before<Value: Owned + Copy + Equal>(
+  before: Probation<Value>,
+  after: Probation<Value>,
+) -> Bool {
+  every was in before.trials {
+    any trial in after.trials {
+      trial.id == was.id and every values: Map<Text, Edit<Value>> {
+        if is_running_with(before.known_good, before.trials, was, values) {
+          is_running_with(after.known_good, after.trials, trial, values)
+        }
+      }
+    }
+  }
+}

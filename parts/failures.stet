@@ -112,7 +112,9 @@ fn Probation.blame(edit self, culprits: Set<TrialId>, cause: Cause, now: Moment)
   claim forgets_nothing(old @failures, @failures)
   claim if (old self).spares_known_good() { @spares_known_good() }
   claim every trial in @trials {
-    if culprits.has(trial.id) { @accounts_for(trial.combination) }
+    if culprits.has(trial.id) {
+      @accounts_for(trial.combination) and @accounts_for_latest(old self, trial)
+    }
   }
 
   claim blames_only(old @failures, @failures, @trials, culprits, cause, now)
@@ -125,10 +127,20 @@ fn Probation.blame(edit self, culprits: Set<TrialId>, cause: Cause, now: Moment)
     invariant if (old self).spares_known_good() { @spares_known_good() }
     invariant blames_only(old @failures, @failures, @trials, culprits, cause, now)
     invariant every done in @trials[..at] {
-      if culprits.has(done.id) { @accounts_for(done.combination) }
+      if culprits.has(done.id) {
+        @accounts_for(done.combination) and @accounts_for_latest(old self, done)
+      }
     }
 
     if not culprits.has(trial.id) { continue }
+    prove every values: Map<Text, Edit<Value>> {
+      if is_running_with(@known_good, @trials, trial, values) {
+        shows_all(settings, trial.changes)
+          and shows_all(settings, values)
+          and has_same_fields(values, trial.combination)
+      }
+    }
+
     failure = Failure { combination: trial.combination, trial: trial.id, cause, at: now }
     remember(edit @failures, failure, @known_good)
 
@@ -137,7 +149,14 @@ fn Probation.blame(edit self, culprits: Set<TrialId>, cause: Cause, now: Moment)
     if holds(settings, trial.changes) and not holds(settings, trial.combination) {
       latest = Failure { ..failure, combination: values_in(settings, trial.combination) }
       remember(edit @failures, latest, @known_good)
+      prove every values: Map<Text, Edit<Value>> {
+        if is_running_with(@known_good, @trials, trial, values) {
+          has_same_values(latest.combination, values)
+        }
+      }
     }
+
+    prove @accounts_for_latest(old self, trial)
   }
 }
 
