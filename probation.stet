@@ -200,6 +200,14 @@ pub fn Probation.begin(edit self, proposal: Proposal<Value>, now: Moment) -> Sta
     }
   }
 
+  claim if result is :started(_) and not proposal.is_retry {
+    every failure in @failures {
+      if shares_field(proposal.changes, failure.combination) {
+        not are_in_effect(@known_good, @trials, failure.combination)
+      }
+    }
+  }
+
   // A proposal is only refused for a reason that's true.
   claim match result {
     :started(_) => true
@@ -229,6 +237,20 @@ pub fn Probation.begin(edit self, proposal: Proposal<Value>, now: Moment) -> Sta
     combination: @combination(proposal.changes, parents),
     last_overridden_by: none,
   })
+
+  prove every field, change in proposal.changes {
+    every value: Edit<Value> {
+      if is_in_effect(@known_good, @trials, field, value) { identical(change, value) }
+    }
+  }
+
+  prove every field: Text {
+    every value: Edit<Value> {
+      if not proposal.changes.has(field) and is_in_effect(@known_good, @trials, field, value) {
+        is_in_effect(@known_good, @trials[..@trials.size - 1], field, value)
+      }
+    }
+  }
 
   :started(id)
 }

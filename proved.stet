@@ -1,5 +1,8 @@
 // Laws about several calls, which are only here for their proofs. Users can't import this file.
-import ./probation { Health, Probation, Probe, Proposal, TrialId }
+import ./probation {
+  Health, Probation, Probe, Proposal, TrialId, are_in_effect, has_same_values, is_remembered,
+  shows_all,
+}
 
 // Each call that can change the state.
 pub type Call =
@@ -106,4 +109,87 @@ spec fn is_counting_down(
       watch.elapsed < limit and trial.deadline - watch.now == limit - watch.elapsed
     }
   }
+}
+
+// Once a trial has failed, no proposal for one of its fields brings back the settings that it was
+// tried with, unless it's a retry or the known good settings have had that change in the meantime.
+// This goes by `settings()` alone, so it would catch a slip in what counts as a combination.
+pub fn try_again(
+  edit state: Probation<Int>,
+  first: Proposal<Int>,
+  start: Moment,
+  calls: [Call],
+  again: Proposal<Int>,
+  now: Moment,
+) -> ProofOnly<Bool> {
+  require not calls.any(call => call is :forget_failures(_))
+  require not again.is_retry and again.changes.any((field, _) => first.changes.has(field))
+
+  claim result
+
+  :started(id) = state.begin(first, start) else return proof_only(true)
+  tried = state.settings()
+  spec combination = state.trials[state.trials.size - 1].combination
+  prove shows_all(tried, combination)
+  prove every field, change in first.changes { combination.get(field) == change }
+
+  spec var has_failed = false
+  spec var was_good = shows_all(state.known_good, first.changes)
+  for call in calls {
+    invariant state.has_begun(id)
+    invariant every trial in state.trials {
+      if trial.id == id { identical(trial.combination, combination) }
+    }
+
+    invariant if shows_all(state.known_good, combination) { was_good }
+    invariant if has_failed or state.has_failed(id) {
+      was_good or is_remembered(state.failures, combination)
+    }
+
+    spec before = state
+    make(edit state, call)
+    prove if is_remembered(before.failures, combination) {
+      is_remembered(state.failures, combination) or shows_all(state.known_good, combination)
+    }
+
+    prove if state.has_failed(id) and not before.has_failed(id) {
+      any trial in before.trials { trial.id == id }
+    }
+
+    prove every trial in before.trials {
+      if trial.id == id and state.has_failed(id) {
+        is_remembered(state.failures, combination)
+          or shows_all(state.known_good, combination)
+          or shows_all(before.known_good, combination)
+      }
+    }
+
+    prove if shows_all(state.known_good, combination) { shows_all(state.known_good, first.changes) }
+    spec has_failed = has_failed or state.has_failed(id)
+    spec was_good = was_good or shows_all(state.known_good, first.changes)
+  }
+
+  if state.begin(again, now) is :refused(_) { return proof_only(true) }
+  settings = state.settings()
+  prove every failure in state.failures {
+    if has_same_values(failure.combination, combination) and settings == tried {
+      shows_all(settings, failure.combination)
+    }
+  }
+
+  prove every failure in state.failures {
+    if shows_all(settings, failure.combination) {
+      are_in_effect(state.known_good, state.trials, failure.combination)
+    }
+  }
+
+  prove every failure in state.failures {
+    if has_same_values(failure.combination, combination) {
+      any field, _ in again.changes { failure.combination.has(field) }
+    }
+  }
+
+  prove if settings == tried { not is_remembered(state.failures, combination) }
+  prove if not was_good and has_failed { is_remembered(state.failures, combination) }
+  proof_only(was_good or not has_failed or settings != tried)
 }

@@ -10,14 +10,14 @@ spec fn Record.has_failed(self, id: TrialId) -> Bool {
   @cause_of(id) is some(cause) and is_fault(cause)
 }
 
-spec fn has_same_values<Value: Owned>(
+internal spec fn has_same_values<Value: Owned>(
   a: Map<Text, Edit<Value>>,
   b: Map<Text, Edit<Value>>,
 ) -> Bool {
   every field: Text { identical(a.get(field), b.get(field)) }
 }
 
-spec fn is_remembered<Value: Owned>(
+internal spec fn is_remembered<Value: Owned>(
   failures: [Failure<Value>],
   combination: Map<Text, Edit<Value>>,
 ) -> Bool {
@@ -132,7 +132,7 @@ spec fn adds_none<Value: Owned>(before: [Failure<Value>], after: [Failure<Value>
   }
 }
 
-spec fn are_in_effect<Value: Owned>(
+internal spec fn are_in_effect<Value: Owned>(
   known_good: Map<Text, Value>,
   trials: [Trial<Value>],
   values: Map<Text, Edit<Value>>,

@@ -88,7 +88,7 @@ spec fn shows<Value: Owned>(settings: Map<Text, Value>, field: Text, change: Edi
   }
 }
 
-spec fn shows_all<Value: Owned>(
+internal spec fn shows_all<Value: Owned>(
   settings: Map<Text, Value>,
   changes: Map<Text, Edit<Value>>,
 ) -> Bool {
@@ -300,3 +300,5 @@ spec fn Probation.would_repeat(
 internal spec fn Probation.has_begun(self, id: TrialId) -> Bool { Int(id) < @next_id }
 
 internal spec fn Probation.was_last_told(self, now: Moment) -> Bool { @last_time == now }
+
+internal spec fn Probation.has_failed(self, id: TrialId) -> Bool { @record.has_failed(id) }
