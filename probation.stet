@@ -16,7 +16,7 @@ part parts/verdicts
 part parts/failures
 part parts/health
 part parts/messages
-part parts/terms, parts/failure_terms
+part parts/terms, parts/failure_terms, parts/health_terms
 
 import json { Json }
 
@@ -78,6 +78,7 @@ pub type Probation<Value: Owned + Copy + Equal> {
   claim every pub method { keeps_terms(old self, self) }
   claim every pub method except [restart] { spends_no_restart(old @trials, @trials) }
   claim every pub method except [begin] { @next_id == old @next_id }
+  claim every pub method { notes_covers(old self, self) }
   claim every pub method { revives_nothing(old self, self) }
   claim every pub method except [forget_verdicts] {
     every id, verdict in old @record.verdicts { @record.verdicts.get(id) == verdict }
@@ -166,6 +167,7 @@ pub fn Probation.begin(edit self, proposal: Proposal<Value>, now: Moment) -> Sta
   claim @last_time == now
   claim every trial in old @trials { @record.is_fair_to(trial, is_late(trial, now)) }
   claim every trial in old @trials { @record.has_true_cause(trial, old @trials, now, none) }
+  claim @next_id == old @next_id + if result is :started(_) { 1 } else { 0 }
   claim if result is :refused(_) { only_reverted(old self, self) }
   claim if result is :started(id) {
     Int(id) == old @next_id

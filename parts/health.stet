@@ -17,6 +17,11 @@ pub type Probe {
 
 // Call this once `settings()` are in effect, just before running the check with this name.
 pub fn Probation.start_probe(self, check: Str) -> Probe {
+  claim result.check == check and Int(result.next_id) == @next_id
+  claim every trial in @trials {
+    result.overridden.has(trial.id) == is_covered(@trials, trial)
+  }
+
   overridden = ids_where(@trials, trial => @trials.any(later => later.overrides(trial)))
   Probe { check, next_id: TrialId(@next_id), overridden }
 }
@@ -33,7 +38,7 @@ pub fn Probation.report(edit self, probe: Probe, health: Health, now: Moment) {
   claim @last_time == now
   claim gained_promoted(old @known_good, @known_good, old @trials, @record)
   claim every trial in old @trials {
-    @record.is_fair_to(trial, is_late(trial, now) or (not is_healthy and probe.concerns(trial)))
+    @record.is_fair_to(trial, is_late(trial, now) or (not is_healthy and probe.is_about(trial)))
   }
 
   claim every trial in old @trials {
@@ -41,20 +46,20 @@ pub fn Probation.report(edit self, probe: Probe, health: Health, now: Moment) {
       trial,
       old @trials,
       now,
-      if not is_healthy and probe.concerns(trial) { :unhealthy(probe.check) } else { none },
+      if not is_healthy and probe.is_about(trial) { :unhealthy(probe.check) } else { none },
     )
   }
 
   claim every trial in @trials {
     any was in old @trials {
-      is_credited(was, trial, probe.check, is_healthy and probe.vouches_for(was))
+      is_credited(was, trial, probe.check, is_healthy and probe.has_tested(was))
     }
   }
 
   claim every trial in old @trials {
     @record.is_promoted(trial.id)
       == (is_healthy
-        and has_all(trial, probe.check, probe.vouches_for(trial) and now < trial.deadline)
+        and has_all(trial, probe.check, probe.has_tested(trial) and now < trial.deadline)
         and @is_clear_under(trial))
   }
 
@@ -68,7 +73,7 @@ pub fn Probation.report(edit self, probe: Probe, health: Health, now: Moment) {
     :healthy => {
       vouched = ids_where(@trials, trial => probe.vouches_for(trial))
       prove every was in old @trials {
-        vouched.has(was.id) == (is_open(@trials, was.id) and probe.vouches_for(was))
+        vouched.has(was.id) == (is_open(@trials, was.id) and probe.has_tested(was))
       }
 
       @accept(vouched, probe.check)
@@ -81,6 +86,10 @@ pub fn Probation.report(edit self, probe: Probe, health: Health, now: Moment) {
     }
     :unhealthy => {
       culprits = ids_where(@trials, trial => probe.concerns(trial))
+      prove every was in old @trials {
+        culprits.has(was.id) == (is_open(@trials, was.id) and probe.is_about(was))
+      }
+
       @revert_failed(culprits, :unhealthy(probe.check), now)
     }
   }
@@ -96,5 +105,7 @@ fn Probe.vouches_for<Value: Owned>(self, trial: Trial<Value>) -> Bool {
 }
 
 fn Trial.overrides<Value: Owned + Equal>(self, other: Trial<Value>) -> Bool {
+  claim result == covers(self, other)
+
   @id > other.id and conflict(@changes, other.changes)
 }

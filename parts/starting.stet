@@ -46,6 +46,11 @@ fn Probation.open(edit self, take trial: Trial<Value>) {
     identical(@trials[i], Trial { ..was, last_overridden_by: @trials[i].last_overridden_by })
   }
 
+  claim every i, was in old @trials {
+    @trials[i].last_overridden_by
+      == if covers(old trial, was) { some((old trial).id) } else { was.last_overridden_by }
+  }
+
   for edit earlier in @trials {
     if trial.overrides(earlier) { earlier.last_overridden_by = trial.id }
   }

@@ -1,0 +1,46 @@
+// The terms for the claims about health reports. The code doesn't call them.
+part of probation
+
+// Whether the first trial is the later one, and gives one of the other's fields another value.
+spec fn covers<Value: Owned>(later: Trial<Value>, trial: Trial<Value>) -> Bool {
+  later.id > trial.id and any field, change in trial.changes {
+    later.changes.get(field) is some(other) and not identical(other, change)
+  }
+}
+
+spec fn is_covered<Value: Owned>(trials: [Trial<Value>], trial: Trial<Value>) -> Bool {
+  any later in trials { covers(later, trial) }
+}
+
+// Whether a trial had begun before the probe did, and needs a confirmation of the check's name.
+spec fn Probe.is_about<Value: Owned>(self, trial: Trial<Value>) -> Bool {
+  trial.id < @next_id and any name in trial.needs { name == @check }
+}
+
+// Whether, besides, the trial wasn't covered when the probe began, and hasn't been since.
+spec fn Probe.has_tested<Value: Owned>(self, trial: Trial<Value>) -> Bool {
+  @is_about(trial) and not @overridden.has(trial.id) and match trial.last_overridden_by {
+    some(later) => later < @next_id
+    none => true
+  }
+}
+
+// Whether each trial has noted the new trial that covers it, if there is one, and no other.
+spec fn notes_covers<Value: Owned + Copy + Equal>(
+  before: Probation<Value>,
+  after: Probation<Value>,
+) -> Bool {
+  every trial in after.trials {
+    if after.trials.last() is some(newest)
+        and Int(newest.id) >= before.next_id
+        and covers(newest, trial) {
+      trial.last_overridden_by == newest.id
+    } else if Int(trial.id) >= before.next_id {
+      trial.last_overridden_by is none
+    } else {
+      any was in before.trials {
+        was.id == trial.id and was.last_overridden_by == trial.last_overridden_by
+      }
+    }
+  }
+}
