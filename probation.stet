@@ -148,6 +148,10 @@ pub fn Probation.settings(self) -> Map<Text, Value> {
     is_in_effect(@known_good, @trials, field, value_of(result, field))
   }
 
+  claim every trial in @trials {
+    is_covered(@trials, trial) or shows_all(result, trial.changes)
+  }
+
   var settings = copy @known_good
   for at, trial in @trials {
     invariant is_layered(settings, @known_good, @trials[..at])

@@ -1,7 +1,7 @@
 // Laws about several calls, which are only here for their proofs. Users can't import this file.
 import ./probation {
-  Health, Probation, Probe, Proposal, TrialId, are_in_effect, has_same_values, is_remembered,
-  shows_all,
+  Health, Probation, Probe, Proposal, TrialId, are_in_effect, has_same_values, is_covered,
+  is_remembered, shows_all,
 }
 
 // Each call that can change the state.
@@ -192,4 +192,57 @@ pub fn try_again(
   prove if settings == tried { not is_remembered(state.failures, combination) }
   prove if not was_good and has_failed { is_remembered(state.failures, combination) }
   proof_only(was_good or not has_failed or settings != tried)
+}
+
+// A healthy report only confirms a trial if `settings()` showed all of its change when the probe
+// began, and after each call since.
+pub fn check_health(
+  edit state: Probation<Int>,
+  id: TrialId,
+  check: Str,
+  calls: [Call],
+  now: Moment,
+) -> ProofOnly<Bool> {
+  claim result
+
+  probe = state.start_probe(check)
+  first_settings = state.settings()
+  spec var was_shown = shows_trial(state, first_settings, id)
+  for call in calls {
+    invariant state.has_given(probe)
+    invariant every trial in state.trials {
+      if trial.id == id and probe.has_tested(trial) {
+        was_shown and not is_covered(state.trials, trial)
+      }
+    }
+
+    spec before = state
+    make(edit state, call)
+    prove every trial in state.trials {
+      if probe.has_tested(trial) {
+        any was in before.trials { was.id == trial.id and probe.has_tested(was) }
+      }
+    }
+
+    prove every trial in state.trials {
+      if trial.id == id and probe.has_tested(trial) { not is_covered(state.trials, trial) }
+    }
+
+    settings = state.settings()
+    spec was_shown = was_shown and shows_trial(state, settings, id)
+  }
+
+  spec is_waiting = any trial in state.trials {
+    trial.id == id and trial.needs.has(check) and not trial.confirmed.has(check)
+  }
+
+  state.report(probe, :healthy, now)
+  spec is_confirmed = state.status(id) is :promoted
+    or any trial in state.trials { trial.id == id and trial.confirmed.has(check) }
+
+  proof_only(was_shown or not is_waiting or not is_confirmed)
+}
+
+spec fn shows_trial(state: Probation<Int>, settings: Map<Text, Int>, id: TrialId) -> Bool {
+  any trial in state.trials { trial.id == id and shows_all(settings, trial.changes) }
 }

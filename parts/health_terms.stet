@@ -8,7 +8,7 @@ spec fn covers<Value: Owned>(later: Trial<Value>, trial: Trial<Value>) -> Bool {
   }
 }
 
-spec fn is_covered<Value: Owned>(trials: [Trial<Value>], trial: Trial<Value>) -> Bool {
+internal spec fn is_covered<Value: Owned>(trials: [Trial<Value>], trial: Trial<Value>) -> Bool {
   any later in trials { covers(later, trial) }
 }
 
@@ -18,7 +18,7 @@ spec fn Probe.is_about<Value: Owned>(self, trial: Trial<Value>) -> Bool {
 }
 
 // Whether, besides, the trial wasn't covered when the probe began, and hasn't been since.
-spec fn Probe.has_tested<Value: Owned>(self, trial: Trial<Value>) -> Bool {
+internal spec fn Probe.has_tested<Value: Owned>(self, trial: Trial<Value>) -> Bool {
   @is_about(trial) and not @overridden.has(trial.id) and match trial.last_overridden_by {
     some(later) => later < @next_id
     none => true
@@ -44,3 +44,5 @@ spec fn notes_covers<Value: Owned + Copy + Equal>(
     }
   }
 }
+
+internal spec fn Probation.has_given(self, probe: Probe) -> Bool { Int(probe.next_id) <= @next_id }
