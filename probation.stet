@@ -292,6 +292,13 @@ pub fn Probation.confirm(edit self, id: TrialId, name: Str, now: Moment) -> Rece
 
   // A confirmation for a reverted trial is turned away, and does nothing.
   claim (result is :too_late(_)) == @record.is_reverted(id)
+  claim match result {
+    :accepted => is_asked or @record.is_promoted(id)
+    :too_late(cause) => @record.cause_of(id) == cause
+    :not_asked => is_open(@trials, id) and not is_asked
+    :unknown_trial => not is_open(@trials, id) and not @record.verdicts.has(id)
+  }
+
   claim if result is not :accepted { only_reverted(old self, self) }
 
   @advance(now)
@@ -326,6 +333,7 @@ pub fn Probation.confirm(edit self, id: TrialId, name: Str, now: Moment) -> Rece
 // Reverts a trial because it turned out to be bad, and returns its status. A trial that has already
 // ended stays as it is, so to undo a promoted change, begin a new trial.
 pub fn Probation.reject(edit self, id: TrialId, now: Moment) -> Status {
+  claim result == @status(id)
   claim only_reverted(old self, self) and @last_time == now
   claim every trial in old @trials {
     @record.is_fair_to(trial, trial.id == id or is_late(trial, now))
@@ -342,6 +350,7 @@ pub fn Probation.reject(edit self, id: TrialId, now: Moment) -> Status {
 
 // Like `reject`, for a trial that's just no longer wanted, and so isn't remembered as a failure.
 pub fn Probation.cancel(edit self, id: TrialId, now: Moment) -> Status {
+  claim result == @status(id)
   claim only_reverted(old self, self) and @last_time == now
   claim every trial in old @trials {
     @record.is_fair_to(trial, trial.id == id or is_late(trial, now))

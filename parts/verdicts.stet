@@ -51,6 +51,9 @@ pub fn Probation.status(self, id: TrialId) -> Status {
   claim (result is :promoted) == @record.is_promoted(id)
   claim (result is :reverted(_)) == @record.is_reverted(id)
   claim (result is :awaiting(_) | :confirmed) == is_open(@trials, id)
+  claim if result is :reverted(cause) { @record.cause_of(id) == cause }
+  claim (result is :awaiting(_))
+    == any trial in @trials { trial.id == id and lacks_confirmation(trial) }
 
   if @trials.first_where(trial => trial.id == id) is some(trial) {
     return if trial.is_confirmed() { :confirmed } else { :awaiting(trial.awaiting()) }
