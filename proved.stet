@@ -171,6 +171,9 @@ pub fn try_again(
 
   if state.begin(again, now) is :refused(_) { return proof_only(true) }
   settings = state.settings()
+
+  // Without this step, the next one takes a long search.
+  prove if settings == tried { shows_all(settings, combination) }
   prove every failure in state.failures {
     if has_same_values(failure.combination, combination) and settings == tried {
       shows_all(settings, failure.combination)
