@@ -232,6 +232,7 @@ pub fn Probation.begin(edit self, proposal: Proposal<Value>, now: Moment) -> Sta
 
   parents = @parents_for(proposal)
   id = TrialId(@next_id)
+  spec earlier = @trials
   @open(Trial {
     id,
     changes: proposal.changes,
@@ -243,6 +244,14 @@ pub fn Probation.begin(edit self, proposal: Proposal<Value>, now: Moment) -> Sta
     combination: @combination(proposal.changes, parents),
     last_overridden_by: none,
   })
+
+  // Opening a trial leaves the values of those under it as they were.
+  prove every field: Text {
+    every value: Edit<Value> {
+      is_in_effect(@known_good, @trials[..@trials.size - 1], field, value)
+        == is_in_effect(@known_good, earlier, field, value)
+    }
+  }
 
   prove every field, change in proposal.changes {
     every value: Edit<Value> {

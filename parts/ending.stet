@@ -19,22 +19,6 @@ fn Probation.follow_clock(edit self, now: Moment) {
   }
 
   @last_time = now
-  prove every i, trial in @trials { is_untouched((old @trials)[i], trial) }
-  prove every field: Text {
-    every value: Edit<Value> {
-      if is_in_effect(@known_good, old @trials, field, value) {
-        is_in_effect(@known_good, @trials, field, value)
-      }
-    }
-  }
-
-  prove every i, was in old @trials {
-    every values: Map<Text, Edit<Value>> {
-      if is_running_with(@known_good, old @trials, was, values) {
-        is_running_with(@known_good, @trials, @trials[i], values)
-      }
-    }
-  }
 }
 
 // Only the culprits are remembered as failures. What's built on them may be sound.

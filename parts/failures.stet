@@ -109,6 +109,7 @@ fn Probation.settings_with(self, changes: Map<Text, Edit<Value>>) -> Map<Text, V
 // Remembers the combinations of these trials as failed.
 fn Probation.blame(edit self, culprits: Set<TrialId>, cause: Cause, now: Moment) {
   claim identical(self, Probation { ..old self, failures: @failures })
+  claim if culprits.is_empty() { identical(self, old self) }
   claim forgets_nothing(old @failures, @failures)
   claim if (old self).spares_known_good() { @spares_known_good() }
   claim every trial in @trials {
@@ -153,6 +154,14 @@ fn Probation.blame(edit self, culprits: Set<TrialId>, cause: Cause, now: Moment)
         if is_running_with(@known_good, @trials, trial, values) {
           has_same_values(latest.combination, values)
         }
+      }
+    }
+
+    // If the values haven't changed since it began, they're the ones that were remembered first.
+    prove every values: Map<Text, Edit<Value>> {
+      if is_running_with(@known_good, @trials, trial, values)
+          and shows_all(settings, trial.combination) {
+        has_same_values(trial.combination, values)
       }
     }
 
