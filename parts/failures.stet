@@ -175,6 +175,12 @@ fn remember<Value: Owned + Copy + Equal>(
   known_good: Map<Text, Value>,
 ) {
   claim is_remembered(failures, failure.combination) or shows_all(known_good, failure.combination)
+  claim every values: Map<Text, Edit<Value>> {
+    if has_same_values(failure.combination, values) {
+      is_remembered(failures, values) or shows_all(known_good, values)
+    }
+  }
+
   claim forgets_nothing(old failures, failures)
   claim every kept in failures {
     (identical(kept, failure) and not shows_all(known_good, failure.combination))
