@@ -24,6 +24,8 @@ fn overlap<Value: Owned>(a: Map<Text, Edit<Value>>, b: Map<Text, Edit<Value>>) -
 
 // Whether the two give some field different values.
 fn conflict<Value: Owned + Equal>(a: Map<Text, Edit<Value>>, b: Map<Text, Edit<Value>>) -> Bool {
+  claim result == disagrees(a, b)
+
   a.any((field, change) => b.get(field) is some(other) and not is_same(change, other))
 }
 

@@ -51,6 +51,8 @@ fn Probation.could_complete(
   changes: Map<Text, Edit<Value>>,
   combination: Map<Text, Edit<Value>>,
 ) -> Bool {
+  claim result == @could_repeat(@trials, changes, combination)
+
   if not overlap(changes, combination) or conflict(changes, combination) { return false }
   combination.all((field, wanted) => changes.has(field) or @could_uncover(field, wanted))
 }

@@ -243,8 +243,8 @@ spec fn shares_field<Value: Owned>(a: Map<Text, Edit<Value>>, b: Map<Text, Edit<
   any field, _ in a { b.has(field) }
 }
 
-// Whether these are the parents that a proposal should have. They include the open trials that it
-// names or overlaps, and no others unless one stands in the way of a remembered failure.
+// Whether these are the parents that a proposal should have: the open trials that it names or
+// overlaps, and, unless it's a retry, those that stand between it and a remembered failure.
 spec fn Probation.are_parents(
   self,
   parents: [TrialId],
@@ -252,13 +252,34 @@ spec fn Probation.are_parents(
   trials: [Trial<Value>],
 ) -> Bool {
   every trial in trials {
-    if proposal.builds_on.has(trial.id) or shares_field(proposal.changes, trial.changes) {
-      parents.has(trial.id)
+    parents.has(trial.id)
+      == (proposal.builds_on.has(trial.id)
+        or shares_field(proposal.changes, trial.changes)
+        or (not proposal.is_retry and any failure in @failures {
+          @could_repeat(trials, proposal.changes, failure.combination)
+            and disagrees(trial.changes, failure.combination)
+        }))
+  }
+}
+
+spec fn disagrees<Value: Owned>(a: Map<Text, Edit<Value>>, b: Map<Text, Edit<Value>>) -> Bool {
+  any field, change in a { b.get(field) is some(other) and not identical(change, other) }
+}
+
+// Whether these changes supply part of a combination, and each of its other values is known good or
+// is on trial, so that reverts might uncover it.
+spec fn Probation.could_repeat(
+  self,
+  trials: [Trial<Value>],
+  changes: Map<Text, Edit<Value>>,
+  combination: Map<Text, Edit<Value>>,
+) -> Bool {
+  shares_field(changes, combination) and every field, bad in combination {
+    if changes.get(field) is some(change) {
+      identical(change, bad)
     } else {
-      not parents.has(trial.id) or any failure in @failures {
-        shares_field(proposal.changes, failure.combination)
-          and shares_field(trial.changes, failure.combination)
-      }
+      shows(@known_good, field, bad)
+        or any trial in trials { identical(trial.changes.get(field), some(bad)) }
     }
   }
 }
