@@ -1,7 +1,8 @@
 // Laws about several calls, which are only here for their proofs. Users can't import this file.
 import ./probation {
-  Health, Probation, Probe, Proposal, TrialId, are_in_effect, has_same_values, is_covered,
-  is_remembered, shows_all,
+  Edit, Failure, Health, Probation, Probe, Proposal, Trial, TrialId, are_in_effect, disagrees,
+  has_same_terms, has_same_values, is_covered, is_in_effect, is_open, is_remembered, shares_field,
+  shows, shows_all, value_of,
 }
 
 // Each call that can change the state.
@@ -195,6 +196,179 @@ pub fn try_again(
   prove if settings == tried { not is_remembered(state.failures, combination) }
   prove if not was_good and has_failed { is_remembered(state.failures, combination) }
   proof_only(was_good or not has_failed or settings != tried)
+}
+
+fn Call.only_reverts(self) -> Bool {
+  self is :reject(_, _) | :cancel(_, _) | :restart(_) | :advance(_) | :report(_, :unhealthy, _)
+}
+
+// While a trial that isn't a retry stays open, no reverts leave it part of a combination that had
+// failed before it began.
+pub fn revert_around(
+  edit state: Probation<Int>,
+  proposal: Proposal<Int>,
+  start: Moment,
+  calls: [Call],
+) -> ProofOnly<Bool> {
+  require not proposal.is_retry and calls.all(call => call.only_reverts())
+
+  claim result
+
+  :started(id) = state.begin(proposal, start) else return proof_only(true)
+  first_settings = state.settings()
+  spec begun = state
+  spec newest = begun.trials[begun.trials.size - 1]
+  prove every failure in begun.failures {
+    if shares_field(proposal.changes, failure.combination) { is_shielded(begun, newest, failure) }
+  } by {
+    starts_shielded(begun, first_settings, proposal, failure)
+  }
+
+  for call in calls {
+    invariant state.has_begun(id) and is_left_of(begun, state, newest)
+
+    spec before = state
+    prove call.only_reverts()
+    make(edit state, call)
+    prove identical(state.known_good, before.known_good)
+    prove every trial in state.trials {
+      any was in before.trials { has_same_terms(was, trial) }
+    }
+
+    prove every trial in state.trials {
+      every was in before.trials {
+        if trial.builds_on.has(was.id) { is_open(state.trials, was.id) }
+      }
+    }
+  }
+
+  settings = state.settings()
+  spec is_still_open = any trial in state.trials { trial.id == id }
+  prove every failure in begun.failures {
+    if is_still_open and shares_field(proposal.changes, failure.combination) {
+      not are_in_effect(state.known_good, state.trials, failure.combination)
+    }
+  } by {
+    stays_shielded(begun, state, newest, failure)
+  }
+
+  prove every failure in begun.failures {
+    if shows_all(settings, failure.combination) {
+      are_in_effect(state.known_good, state.trials, failure.combination)
+    }
+  }
+
+  proof_only(
+    not is_still_open or every failure in begun.failures {
+      not shares_field(proposal.changes, failure.combination)
+        or not shows_all(settings, failure.combination)
+    }
+  )
+}
+
+// Whether a field can't get this value while the top trial stands, because nothing has the value,
+// or because that trial or one of its parents covers it.
+spec fn is_ruled_out(
+  state: Probation<Int>,
+  top: Trial<Int>,
+  field: Text,
+  value: Edit<Int>,
+) -> Bool {
+  (not shows(state.known_good, field, value)
+      and every trial in state.trials { trial.changes.get(field) != value })
+    or any cover in state.trials {
+      (cover.id == top.id or top.builds_on.has(cover.id))
+        and cover.changes.has(field)
+        and cover.changes.get(field) != value
+        and every later in state.trials { later.id <= cover.id or not later.changes.has(field) }
+    }
+}
+
+spec fn is_shielded(state: Probation<Int>, top: Trial<Int>, failure: Failure<Int>) -> Bool {
+  any field, value in failure.combination { is_ruled_out(state, top, field, value) }
+}
+
+proof fn starts_shielded(
+  state: Probation<Int>,
+  settings: Map<Text, Int>,
+  proposal: Proposal<Int>,
+  failure: Failure<Int>,
+) {
+  require not state.trials.is_empty()
+
+  spec top = state.trials[state.trials.size - 1]
+  spec earlier = state.trials[..state.trials.size - 1]
+
+  require not proposal.is_retry and identical(top.changes, proposal.changes)
+  require state.are_parents(top.builds_on, proposal, earlier)
+  require any known in state.failures { identical(known, failure) }
+  require shares_field(proposal.changes, failure.combination)
+  require every field: Text {
+    is_in_effect(state.known_good, state.trials, field, value_of(settings, field))
+  }
+
+  require not are_in_effect(state.known_good, state.trials, failure.combination)
+
+  claim is_shielded(state, top, failure)
+
+  if state.could_repeat(earlier, proposal.changes, failure.combination) {
+    prove every trial in state.trials {
+      if disagrees(trial.changes, failure.combination) {
+        trial.id == top.id or top.builds_on.has(trial.id)
+      }
+    }
+
+    prove every field, value in failure.combination {
+      every trial in state.trials {
+        if trial.changes.has(field) and trial.changes.get(field) != value {
+          disagrees(trial.changes, failure.combination)
+        }
+      }
+    }
+
+    prove every field, value in failure.combination {
+      value_of(settings, field) == value or is_ruled_out(state, top, field, value)
+    }
+  } else {
+    prove every field, value in failure.combination {
+      if proposal.changes.has(field) and proposal.changes.get(field) != value {
+        is_ruled_out(state, top, field, value)
+      }
+    }
+
+    prove every field, value in failure.combination {
+      proposal.changes.has(field)
+        or shows(state.known_good, field, value)
+        or (any trial in earlier { trial.changes.get(field) == value })
+        or is_ruled_out(state, top, field, value)
+    }
+  }
+}
+
+// Whether trials have only been taken away, and this one still has its parents if it's left.
+spec fn is_left_of(before: Probation<Int>, after: Probation<Int>, top: Trial<Int>) -> Bool {
+  (every field: Text { after.known_good.get(field) == before.known_good.get(field) })
+    and every trial in after.trials {
+      (any was in before.trials { was.id == trial.id and identical(was.changes, trial.changes) })
+        and if trial.id == top.id {
+          identical(trial.builds_on, top.builds_on) and every was in before.trials {
+            if top.builds_on.has(was.id) { is_open(after.trials, was.id) }
+          }
+        }
+    }
+}
+
+proof fn stays_shielded(
+  before: Probation<Int>,
+  after: Probation<Int>,
+  top: Trial<Int>,
+  failure: Failure<Int>,
+) {
+  claim if is_shielded(before, top, failure)
+      and is_left_of(before, after, top)
+      and is_open(after.trials, top.id) {
+    not are_in_effect(after.known_good, after.trials, failure.combination)
+  }
 }
 
 // A healthy report only confirms a trial if `settings()` showed all of its change when the probe

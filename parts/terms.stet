@@ -1,7 +1,7 @@
 // The terms that the claims are written in. The code doesn't call them.
 part of probation
 
-spec fn is_open<Value: Owned>(trials: [Trial<Value>], id: TrialId) -> Bool {
+internal spec fn is_open<Value: Owned>(trials: [Trial<Value>], id: TrialId) -> Bool {
   any trial in trials { trial.id == id }
 }
 
@@ -81,7 +81,11 @@ spec fn is_untouched<Value: Owned>(before: Trial<Value>, after: Trial<Value>) ->
 }
 
 // Whether a field is as an edit would leave it.
-spec fn shows<Value: Owned>(settings: Map<Text, Value>, field: Text, change: Edit<Value>) -> Bool {
+internal spec fn shows<Value: Owned>(
+  settings: Map<Text, Value>,
+  field: Text,
+  change: Edit<Value>,
+) -> Bool {
   match change {
     :set(value) => settings.get(field) is some(found) and identical(found, value)
     :unset => not settings.has(field)
@@ -95,7 +99,7 @@ internal spec fn shows_all<Value: Owned>(
   every field, change in changes { shows(settings, field, change) }
 }
 
-spec fn value_of<Value: Owned>(settings: Map<Text, Value>, field: Text) -> Edit<Value> {
+internal spec fn value_of<Value: Owned>(settings: Map<Text, Value>, field: Text) -> Edit<Value> {
   if settings.get(field) is some(value) { :set(value) } else { :unset }
 }
 
@@ -173,7 +177,7 @@ spec fn keeps_terms<Value: Owned + Copy + Equal>(
   }
 }
 
-spec fn has_same_terms<Value: Owned>(before: Trial<Value>, after: Trial<Value>) -> Bool {
+internal spec fn has_same_terms<Value: Owned>(before: Trial<Value>, after: Trial<Value>) -> Bool {
   after.id == before.id
     and identical(after.changes, before.changes)
     and identical(after.needs, before.needs)
@@ -239,13 +243,16 @@ spec fn is_layered<Value: Owned>(
     }
 }
 
-spec fn shares_field<Value: Owned>(a: Map<Text, Edit<Value>>, b: Map<Text, Edit<Value>>) -> Bool {
+internal spec fn shares_field<Value: Owned>(
+  a: Map<Text, Edit<Value>>,
+  b: Map<Text, Edit<Value>>,
+) -> Bool {
   any field, _ in a { b.has(field) }
 }
 
 // Whether these are the parents that a proposal should have: the open trials that it names or
 // overlaps, and, unless it's a retry, those that stand between it and a remembered failure.
-spec fn Probation.are_parents(
+internal spec fn Probation.are_parents(
   self,
   parents: [TrialId],
   proposal: Proposal<Value>,
@@ -262,13 +269,16 @@ spec fn Probation.are_parents(
   }
 }
 
-spec fn disagrees<Value: Owned>(a: Map<Text, Edit<Value>>, b: Map<Text, Edit<Value>>) -> Bool {
+internal spec fn disagrees<Value: Owned>(
+  a: Map<Text, Edit<Value>>,
+  b: Map<Text, Edit<Value>>,
+) -> Bool {
   any field, change in a { b.get(field) is some(other) and not identical(change, other) }
 }
 
 // Whether these changes supply part of a combination, and each of its other values is known good or
 // is on trial, so that reverts might uncover it.
-spec fn Probation.could_repeat(
+internal spec fn Probation.could_repeat(
   self,
   trials: [Trial<Value>],
   changes: Map<Text, Edit<Value>>,
@@ -285,7 +295,7 @@ spec fn Probation.could_repeat(
 }
 
 // Whether a field is as an edit would leave it, with these trials in effect over these settings.
-spec fn is_in_effect<Value: Owned>(
+internal spec fn is_in_effect<Value: Owned>(
   known_good: Map<Text, Value>,
   trials: [Trial<Value>],
   field: Text,
