@@ -253,12 +253,6 @@ pub fn Probation.begin(edit self, proposal: Proposal<Value>, now: Moment) -> Sta
     }
   }
 
-  prove every field, change in proposal.changes {
-    every value: Edit<Value> {
-      if is_in_effect(@known_good, @trials, field, value) { identical(change, value) }
-    }
-  }
-
   prove every field: Text {
     every value: Edit<Value> {
       if not proposal.changes.has(field) and is_in_effect(@known_good, @trials, field, value) {

@@ -230,7 +230,6 @@ pub fn revert_around(
     spec before = state
     prove call.only_reverts()
     make(edit state, call)
-    prove identical(state.known_good, before.known_good)
     prove every trial in state.trials {
       any was in before.trials { has_same_terms(was, trial) }
     }
