@@ -8,7 +8,7 @@ The spec is a short brief. These are the places where it can be read two ways, a
 - **What does a restart do?** It reverts each unconfirmed trial, since the trial may have caused it. A trial can ask to survive some restarts.
 - **Which trials does a health report speak for?** Those that name its check as a confirmation, and were open when the check began.
 - **Does a healthy report count for a trial whose values a later one overrides?** No, or values that were never tested could become the fallback. The cost is that such a trial expires, is remembered as failed and takes the later one with it, unless the caller confirms it by its id.
-- **What is a failed combination?** The values of the failed trial's fields, and of the fields of the trials that it was built on, when it began. If other trials have changed the latter by the time that it fails, and its own values are still in effect, the newer values are remembered as a second failure. Values that came and went in between aren't. A change that would bring all of them back is refused, even if it changes other fields too.
+- **What is a failed combination?** The values of the failed trial's fields, and of the fields of the trials that it was built on, when it began. If other trials have changed the latter by the time that it fails, and its own values are still in effect, the newer values are remembered as a second failure. Values that came and went in between aren't, even if the same call has only just reverted them as overdue. A change that would bring all of them back is refused, even if it changes other fields too.
 
 ## Rules that must always hold
 1. My known good state only ever gets changes that had every one of their confirmations in time.

@@ -42,7 +42,7 @@ Settings are named fields, whose values can be of any one type that can be copie
 
 A proposal is built with `set`, `unset`, `building_on(id)`, `allowing_restarts(count)` and `as_retry()`.
 
-- **A trial builds on** those that it names and those that touch one of its fields. It's promoted only after they are, and is reverted if any of them is.
+- **A trial builds on** those that it names, those that touch one of its fields, and those that keep it from completing a failed combination. It's promoted only after they are, and is reverted if any of them is.
 - **A failure is remembered** when a trial expires, is unhealthy, is rejected or runs out of restarts. A proposal that would bring that combination of values back is refused, unless it's `as_retry()`.
 - **A healthy report doesn't count for a trial whose values a later one overrides,** since they weren't tested. So to replace a trial that's waiting for a health check, cancel it first.
 
@@ -59,20 +59,43 @@ demo/main.stet keeps a router's settings in router.json, and is a good program t
     ./router try port 0 5 # Refused.
 
 ## What's proved
-The proofs are checked with Int for the values.
-- The known good settings change only by gaining the changes of promoted trials. A trial is promoted only when it has had every confirmation before its deadline, and nothing that it's built on is open or reverted. An accepted confirmation or a healthy report promotes every trial that it makes ready.
-- A call that takes the time reverts exactly the trials that are overdue, those that it's aimed at or that are out of restarts, and those built on a reverted one. No trial disappears without a verdict.
-- After any call that takes the time, no unconfirmed trial is open past its deadline, and no call moves a deadline later.
-- A trial that has ended is never open again. One that's confirmed too late stays reverted, whatever calls and times follow.
+The proofs are checked with Int for the values. Those about a whole series of calls are in proved.stet.
+
+**Settings and confirmations**
 - `settings()` are the known good ones with just the open trials on top, and the latest trial wins a field.
-- A new trial builds on each open one that it names or overlaps. It builds on another only if both have a field in the same remembered failure.
-- A proposal that would complete a remembered failure is refused, unless it's a retry.
+- The known good settings change only by gaining the changes of promoted trials. A trial is promoted only when it has had every confirmation before its deadline, and nothing that it's built on is open or reverted.
+- No call takes a confirmation from an open trial. One that an open trial accepts, or a healthy report, promotes every trial that it makes ready.
+- A trial that has ended is never open again. One that's confirmed too late stays reverted, whatever calls and times follow, though its status is `:unknown` once you forget its verdict.
+
+**Deadlines and reverts**
+- After any call that takes the time, no unconfirmed trial is open past its deadline.
+- A deadline moves only when the clock is set back, and by just as much. So an unconfirmed trial gets exactly its time limit, counted in the steps forward between the times that you pass in.
+- A call that takes the time reverts exactly the trials that are overdue, those that it's aimed at or that are out of restarts, and those built on a reverted one. Each is given a true cause, and no trial disappears without a verdict.
+- A new trial builds on the open ones that it names or overlaps. Unless it's a retry, it also builds on each that contradicts a remembered failure, if the new trial supplies part of that failure and the rest of its values are known good or on trial. It builds on no other open trial.
+
+**Health reports**
+- A report speaks only for the trials that need its check and began before its probe. An unhealthy one reverts them all.
+- A healthy one confirms those that are in time and that no later trial has overridden since the probe began. It never confirms a trial unless `settings()` showed all of its change from then on.
+
+**Failures**
+- A trial that expires, is unhealthy, is rejected or runs out of restarts is remembered with the combination that it began with, unless the known good settings have that. No other trial is remembered.
+- If its change is still in effect, the values that its combination's fields have by then are remembered too. Where one call first reverts overdue trials and then fails others, this is proved just for the overdue ones.
+- A combination stays remembered until you forget it or the known good settings have it.
+- A proposal that would complete a remembered failure is refused, unless it's a retry. Each refusal's reason is true, so `:failed_before` means that every value of that failure would be back.
+- Once a trial has failed, no proposal for one of its fields brings back the `settings()` that it began with, unless that's a retry, you've called `forget_failures`, or its change has been known good since it began.
+- While a trial that isn't a retry stays open, no series of reverts leaves it part of a combination that was remembered as failed when it began. With promotions or new trials in between, this is only tested.
+
+`stet prove` lists five steps in parts/health.stet as "not proved, since this program doesn't build their code". That's about the demo, which never calls `report`. They're proved for the package, as `stet prove proved.stet` shows, and a false step there fails `stet prove`.
 
 ## What's only tested
-These are compared with a plain model over random histories, as is everything above:
-- Which combinations are remembered and forgotten, and that a revert doesn't uncover one that had failed before the later trial began.
-- Which trials a health report speaks for.
-- How far deadlines move when the clock is set back, and that each verdict is reported once.
-- That saving and loading loses nothing.
+Random histories are compared with a plain model after each call, and are watched for harm that shows in `settings()`. They and the example tests check the rules above, and these:
+- That saving and loading loses nothing. The proofs about a series of calls have no reload in it.
+- That each verdict is reported as one event, and in what order.
+- Which trial a cause or a refusal names when several would be true, and which confirmations a status lists as missing.
+- That `Proposal.new`, `set` and the other builders make the proposal that you asked for.
+- Values of other types, including a NaN, and some of the messages.
 
-A loaded state is checked at run time, and rejected if its ids, dependencies or deadlines are inconsistent. The demo is tested with crashes, power cuts and commands that run at once.
+The demo is tested with crashes, power cuts and commands that run at once.
+
+## What's checked at run time
+A loaded state is rejected if its ids, dependencies or deadlines are inconsistent. Its settings, confirmations and failures are taken on trust.
