@@ -64,12 +64,12 @@ The proofs are checked with Int for the values. Those about a whole series of ca
 **Settings and confirmations**
 - `settings()` are the known good ones with just the open trials on top, and the latest trial wins a field.
 - The known good settings change only by gaining the changes of promoted trials. A trial is promoted only when it has had every confirmation before its deadline, and nothing that it's built on is open or reverted.
-- No call takes a confirmation from an open trial. One that an open trial accepts, or a healthy report, promotes every trial that it makes ready.
+- An open trial never loses a confirmation. A confirmation that it accepts, or a healthy report, promotes every trial that it makes ready.
 - A trial that has ended is never open again. One that's confirmed too late stays reverted, whatever calls and times follow, though its status is `:unknown` once you forget its verdict.
 
 **Deadlines and reverts**
 - After any call that takes the time, no unconfirmed trial is open past its deadline.
-- A deadline moves only when the clock is set back, and by just as much. So an unconfirmed trial gets exactly its time limit, counted in the steps forward between the times that you pass in.
+- A deadline moves only when the clock is set back, and by just as much. So a trial expires after exactly its time limit, counted in the steps forward between the times that you pass in.
 - A call that takes the time reverts exactly the trials that are overdue, those that it's aimed at or that are out of restarts, and those built on a reverted one. Each is given a true cause, and no trial disappears without a verdict.
 - A new trial builds on the open ones that it names or overlaps. Unless it's a retry, it also builds on each that contradicts a remembered failure, if the new trial supplies part of that failure and the rest of its values are known good or on trial. It builds on no other open trial.
 
@@ -82,7 +82,7 @@ The proofs are checked with Int for the values. Those about a whole series of ca
 - If its change is still in effect, the values that its combination's fields have by then are remembered too. Where one call first reverts overdue trials and then fails others, this is proved just for the overdue ones.
 - A combination stays remembered until you forget it or the known good settings have it.
 - A proposal that would complete a remembered failure is refused, unless it's a retry. Each refusal's reason is true, so `:failed_before` means that every value of that failure would be back.
-- Once a trial has failed, no proposal for one of its fields brings back the `settings()` that it began with, unless that's a retry, you've called `forget_failures`, or its change has been known good since it began.
+- Once a trial has failed, no proposal for one of its fields brings back the `settings()` that it was first tried with, unless that's a retry, you've called `forget_failures`, or its change has been known good since it began.
 - While a trial that isn't a retry stays open, no series of reverts leaves it part of a combination that was remembered as failed when it began. With promotions or new trials in between, this is only tested.
 
 `stet prove` lists five steps in parts/health.stet as "not proved, since this program doesn't build their code". That's about the demo, which never calls `report`. They're proved for the package, as `stet prove proved.stet` shows, and a false step there fails `stet prove`.
