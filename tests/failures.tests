@@ -72,6 +72,16 @@ test "a retry that's confirmed clears the failure, and doesn't block others mean
   expect state.failures.is_empty()
 }
 
+test "a confirmed retry clears its failure, though a later trial is promoted along with it" {
+  var state = fresh()
+  _ = state.reject(start(edit state, change("a", 1)), at(0))
+  retry = start(edit state, change("a", 1).as_retry())
+  later = start(edit state, change("a", 2))
+  for id in each([retry, later], [later, retry]) { _ = state.confirm(id, "operator", at(1)) }
+  expect state.status(retry) == :promoted and state.known_good["a"] == 2
+  expect state.begin(change("a", 1), at(2)) is :started(_)
+}
+
 test "a retry that fails is remembered once" {
   var state = fresh()
   _ = start(edit state, change("a", 1))
