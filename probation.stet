@@ -109,6 +109,9 @@ pub type Probation<Value: Owned + Copy + Equal> {
   claim every pub method {
     if (old self).spares_known_good() { @spares_known_good() }
   }
+  claim every pub method {
+    every failure in @failures { not @has_cleared(old @trials, failure.combination) }
+  }
   claim every pub method { invents_no_failure(old self, self) }
 
 // Save the whole of it, with `json.encode`, before acting on what a call did. Its fields have no

@@ -48,6 +48,26 @@ spec fn Probation.spares_known_good(self) -> Bool {
   every failure in @failures { not shows_all(@known_good, failure.combination) }
 }
 
+// Whether one of these trials is promoted, and has shown a combination to work. Each of its values
+// is the trial's own, or is known good and owes nothing to a later trial that's promoted too.
+spec fn Probation.has_cleared(
+  self,
+  trials: [Trial<Value>],
+  combination: Map<Text, Edit<Value>>,
+) -> Bool {
+  any trial in trials {
+    @record.is_promoted(trial.id) and every field, value in combination {
+      if trial.changes.get(field) is some(change) {
+        identical(change, value)
+      } else {
+        shows(@known_good, field, value) and every later in trials {
+          later.id <= trial.id or not @record.is_promoted(later.id) or not later.changes.has(field)
+        }
+      }
+    }
+  }
+}
+
 // Whether a new trial's combination has just its own fields and those of the trials under it, with
 // the values that they have once it's in effect over these trials.
 spec fn Probation.is_combination_of(
