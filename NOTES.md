@@ -28,6 +28,6 @@ The spec is a short brief. These are the places where it can be read two ways, a
 - `now` is the time of the call. If it's earlier than the last one, the clock is taken to have been set back, and each trial keeps the time that it had left at the last call.
 - If several trials directly under one are reverted together, it names the earliest as its cause. Trials that end together are reported oldest first, after any that the same call found overdue.
 - A trial that only fell with another isn't remembered as failed, but one that was overdue itself is.
-- A combination that the known good settings have is never remembered as failed, so confirming a retry clears its failure.
+- A combination that the known good settings have is never remembered as failed, so confirming a retry clears its failure. That holds even if a later trial that's promoted in the same call replaces the retry's values, but not if that trial sets one of the failure's other fields, since that may be what made the retry work.
 - A failure doesn't affect trials that were already open when it happened.
 - Values are compared with `==`, and all those that don't equal themselves count as one value. So a NaN is recognized, but two records or lists that each hold a NaN can't be told apart.

@@ -78,14 +78,14 @@ The proofs are checked with Int for the values. Those about a whole series of ca
 - A healthy one confirms those that are in time and that no later trial has overridden since the probe began. It never confirms a trial unless `settings()` showed all of its change from then on.
 
 **Failures**
-- A trial that expires, is unhealthy, is rejected or runs out of restarts is remembered with the combination that it began with, unless the known good settings have that. No other trial is remembered.
+- A trial that expires, is unhealthy, is rejected or runs out of restarts is remembered with the combination that it began with, unless that's known good or the same call clears it. No other trial is remembered.
 - If its change is still in effect, the values that its combination's fields have by then are remembered too. Where one call first reverts overdue trials and then fails others, this is proved just for the overdue ones.
-- A combination stays remembered until you forget it or the known good settings have it.
+- A combination stays remembered until you forget it or it's cleared, and no longer. It's cleared when it becomes known good, even if a trial that's promoted in the same call replaces the retry's values.
 - A proposal that would complete a remembered failure is refused, unless it's a retry. Each refusal's reason is true, so `:failed_before` means that every value of that failure would be back.
 - Once a trial has failed, no proposal for one of its fields brings back the `settings()` that it was first tried with, unless that's a retry, you've called `forget_failures`, or its change has been known good since it began.
 - While a trial that isn't a retry stays open, no series of reverts leaves it part of a combination that was remembered as failed when it began. With promotions or new trials in between, this is only tested.
 
-`stet prove` lists five steps in parts/health.stet as "not proved, since this program doesn't build their code". That's about the demo, which never calls `report`. They're proved for the package, as `stet prove proved.stet` shows, and a false step there fails `stet prove`.
+`stet prove` lists some steps in parts/health.stet as "not proved, since this program doesn't build their code". That's about the demo, which never calls `report`. They're proved for the package, as `stet prove proved.stet` shows, and a false step there fails `stet prove`.
 
 ## What's only tested
 Random histories are compared with a plain model after each call, and are watched for harm that shows in `settings()`. They and the example tests check the rules above, and these:

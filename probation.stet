@@ -84,11 +84,14 @@ pub type Probation<Value: Owned + Copy + Equal> {
     every id, verdict in old @record.verdicts { @record.verdicts.get(id) == verdict }
   }
 
-  // A trial that fails is remembered, unless its combination is known to be good.
+  // A trial that fails is remembered, unless its combination is known to be good or has been
+  // cleared.
   claim every pub method {
     every was in old @trials {
       if @record.has_failed(was.id) {
-        @accounts_for(was.combination) or shows_all(old @known_good, was.combination)
+        @accounts_for(was.combination)
+          or shows_all(old @known_good, was.combination)
+          or @has_cleared(old @trials, was.combination)
       }
     }
   }
@@ -99,13 +102,13 @@ pub type Probation<Value: Owned + Copy + Equal> {
     every was in old @trials {
       if @record.cause_of(was.id) == Cause.expired
           or (@record.has_failed(was.id) and not @record.has_any_expired(old @trials)) {
-        @accounts_for_latest(old self, was)
+        @accounts_for_latest(old self, was) or @has_cleared_latest(old self, was)
       }
     }
   }
 
   // A failure is remembered until it's forgotten or confirmed to work, and no longer.
-  claim every pub method except [forget_failures] { @accounts_for_all(old @failures) }
+  claim every pub method except [forget_failures] { @keeps_uncleared(old @failures, old @trials) }
   claim every pub method {
     if (old self).spares_known_good() { @spares_known_good() }
   }
@@ -333,6 +336,7 @@ pub fn Probation.confirm(edit self, id: TrialId, name: Str, now: Moment) -> Rece
     }
   }
 
+  proof clears_alike(self, advanced.trials, old @trials)
   :accepted
 }
 

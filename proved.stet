@@ -113,7 +113,7 @@ spec fn is_counting_down(
 }
 
 // Once a trial has failed, no proposal for one of its fields brings back the settings that it was
-// tried with, unless it's a retry or the known good settings have had that change in the meantime.
+// tried with, unless it's a retry or that change has become known good in the meantime.
 // This goes by `settings()` alone, so it would catch a slip in what counts as a combination.
 pub fn try_again(
   edit state: Probation<Int>,
@@ -150,7 +150,9 @@ pub fn try_again(
     spec before = state
     make(edit state, call)
     prove if is_remembered(before.failures, combination) {
-      is_remembered(state.failures, combination) or shows_all(state.known_good, combination)
+      is_remembered(state.failures, combination)
+        or shows_all(state.known_good, combination)
+        or state.has_cleared(before.trials, combination)
     }
 
     prove if state.has_failed(id) and not before.has_failed(id) {
@@ -162,12 +164,21 @@ pub fn try_again(
         is_remembered(state.failures, combination)
           or shows_all(state.known_good, combination)
           or shows_all(before.known_good, combination)
+          or state.has_cleared(before.trials, combination)
       }
     }
 
     prove if shows_all(state.known_good, combination) { shows_all(state.known_good, first.changes) }
+    prove if state.has_cleared(before.trials, combination) {
+      state.has_cleared(before.trials, first.changes)
+    } by {
+      clears_part(state, before.trials, combination, first.changes)
+    }
+
     spec has_failed = has_failed or state.has_failed(id)
-    spec was_good = was_good or shows_all(state.known_good, first.changes)
+    spec was_good = was_good
+      or shows_all(state.known_good, first.changes)
+      or state.has_cleared(before.trials, first.changes)
   }
 
   if state.begin(again, now) is :refused(_) { return proof_only(true) }
@@ -196,6 +207,17 @@ pub fn try_again(
   prove if settings == tried { not is_remembered(state.failures, combination) }
   prove if not was_good and has_failed { is_remembered(state.failures, combination) }
   proof_only(was_good or not has_failed or settings != tried)
+}
+
+proof fn clears_part(
+  state: Probation<Int>,
+  trials: [Trial<Int>],
+  whole: Map<Text, Edit<Int>>,
+  part: Map<Text, Edit<Int>>,
+) {
+  require every field, value in part { whole.get(field) == value }
+
+  claim if state.has_cleared(trials, whole) { state.has_cleared(trials, part) }
 }
 
 fn Call.only_reverts(self) -> Bool {

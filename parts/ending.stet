@@ -81,7 +81,8 @@ fn Probation.revert(edit self, culprits: Set<TrialId>, cause: Cause) {
 fn Probation.accept(edit self, ids: Set<TrialId>, name: Str) {
   claim @next_id == old @next_id and @last_time == old @last_time
   claim gained_promoted(old @known_good, @known_good, old @trials, @record)
-  claim @spares_known_good() and @accounts_for_all(old @failures)
+  claim @spares_known_good() and @keeps_uncleared(old @failures, old @trials)
+  claim every failure in @failures { not @has_cleared(old @trials, failure.combination) }
   claim adds_none(old @failures, @failures)
   claim every trial in @trials {
     any was in old @trials {
@@ -120,7 +121,8 @@ fn Probation.credit(edit self, ids: Set<TrialId>, name: Str) {
 fn Probation.promote(edit self) {
   claim @next_id == old @next_id and @last_time == old @last_time
   claim gained_promoted(old @known_good, @known_good, old @trials, @record)
-  claim @spares_known_good() and @accounts_for_all(old @failures)
+  claim @spares_known_good() and @keeps_uncleared(old @failures, old @trials)
+  claim every failure in @failures { not @has_cleared(old @trials, failure.combination) }
   claim adds_none(old @failures, @failures)
   claim every trial in @trials {
     any was in old @trials { identical(trial, was) }
@@ -152,6 +154,8 @@ fn Probation.promote(edit self) {
     @record.add(trial.id, :promoted)
   }
 
+  promoted = @trials.filter(trial => not waiting.has(trial.id))
   @trials.retain(trial => waiting.has(trial.id))
-  @pardon()
+  @pardon(promoted)
+  proof clears_alike(self, promoted, old @trials)
 }

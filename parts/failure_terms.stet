@@ -37,9 +37,16 @@ spec fn Probation.accounts_for(self, combination: Map<Text, Edit<Value>>) -> Boo
   is_remembered(@failures, combination) or shows_all(@known_good, combination)
 }
 
-spec fn Probation.accounts_for_all(self, failures: [Failure<Value>]) -> Bool {
+// Whether each of these failures is still accounted for, unless one of these trials has cleared it.
+spec fn Probation.keeps_uncleared(
+  self,
+  failures: [Failure<Value>],
+  trials: [Trial<Value>],
+) -> Bool {
   every combination: Map<Text, Edit<Value>> {
-    if is_remembered(failures, combination) { @accounts_for(combination) }
+    if is_remembered(failures, combination) {
+      @accounts_for(combination) or @has_cleared(trials, combination)
+    }
   }
 }
 
@@ -50,11 +57,13 @@ spec fn Probation.spares_known_good(self) -> Bool {
 
 // Whether one of these trials is promoted, and has shown a combination to work. Each of its values
 // is the trial's own, or is known good and owes nothing to a later trial that's promoted too.
-spec fn Probation.has_cleared(
+internal spec fn Probation.has_cleared(
   self,
   trials: [Trial<Value>],
   combination: Map<Text, Edit<Value>>,
 ) -> Bool {
+  opaque
+
   any trial in trials {
     @record.is_promoted(trial.id) and every field, value in combination {
       if trial.changes.get(field) is some(change) {
@@ -65,6 +74,32 @@ spec fn Probation.has_cleared(
         }
       }
     }
+  }
+}
+
+// Whether each of the first trials that's promoted is among the others, with the same change.
+spec fn Record.has_promoted_among<Value: Owned>(
+  self,
+  trials: [Trial<Value>],
+  others: [Trial<Value>],
+) -> Bool {
+  every trial in trials {
+    not @is_promoted(trial.id) or any other in others {
+      other.id == trial.id and identical(other.changes, trial.changes)
+    }
+  }
+}
+
+// What's cleared depends only on the trials that are promoted.
+proof fn clears_alike<Value: Owned + Copy + Equal>(
+  state: Probation<Value>,
+  a: [Trial<Value>],
+  b: [Trial<Value>],
+) {
+  require state.record.has_promoted_among(a, b) and state.record.has_promoted_among(b, a)
+
+  claim every combination: Map<Text, Edit<Value>> {
+    state.has_cleared(a, combination) == state.has_cleared(b, combination)
   }
 }
 
@@ -180,6 +215,17 @@ spec fn Probation.accounts_for_latest(self, before: Probation<Value>, trial: Tri
     if is_running_with(before.known_good, before.trials, trial, values) {
       @accounts_for(values) or shows_all(before.known_good, values)
     }
+  }
+}
+
+// Whether a trial that has just been promoted has cleared the values that this one was running
+// with.
+spec fn Probation.has_cleared_latest(self, before: Probation<Value>, trial: Trial<Value>) -> Bool {
+  opaque
+
+  any values: Map<Text, Edit<Value>> {
+    is_running_with(before.known_good, before.trials, trial, values)
+      and @has_cleared(before.trials, values)
   }
 }
 

@@ -195,12 +195,32 @@ fn remember<Value: Owned + Copy + Equal>(
   failures.push(failure)
 }
 
-// Forgets the failures that have since been confirmed to work.
-fn Probation.pardon(edit self) {
+// Forgets the failures that these trials, which have just been promoted, have shown to work.
+fn Probation.pardon(edit self, promoted: [Trial<Value>]) {
+  proved require every trial in promoted { @record.is_promoted(trial.id) }
   claim identical(self, Probation { ..old self, failures: @failures })
-  claim @spares_known_good()
-  claim @accounts_for_all(old @failures)
+  claim @spares_known_good() and @keeps_uncleared(old @failures, promoted)
+  claim every failure in @failures { not @has_cleared(promoted, failure.combination) }
   claim adds_none(old @failures, @failures)
 
-  @failures.retain(failure => not holds(@known_good, failure.combination))
+  @failures.retain(
+    failure => not holds(@known_good, failure.combination)
+      and not promoted.any(trial => trial.clears(failure.combination, @known_good, promoted))
+  )
+}
+
+// Whether a promoted trial has shown a combination to work. A later one that's promoted along with
+// it may have replaced its values already. But if that one changed another of the combination's
+// fields, it may be what made them work.
+fn Trial.clears<Value: Owned + Copy + Equal>(
+  self,
+  combination: Map<Text, Edit<Value>>,
+  known_good: Map<Text, Value>,
+  promoted: [Trial<Value>],
+) -> Bool {
+  combination.all((field, value) => match @changes.get(field) {
+    some(change) => is_same(change, value)
+    none => is_same(current(known_good, field), value)
+      and not promoted.any(later => later.id > @id and later.changes.has(field))
+  })
 }

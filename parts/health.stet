@@ -83,6 +83,8 @@ pub fn Probation.report(edit self, probe: Probe, health: Health, now: Moment) {
           any trial in advanced.trials { is_untouched(was, trial) }
         }
       }
+
+      proof clears_alike(self, advanced.trials, old @trials)
     }
     :unhealthy => {
       culprits = ids_where(@trials, trial => probe.concerns(trial))
@@ -91,6 +93,22 @@ pub fn Probation.report(edit self, probe: Probe, health: Health, now: Moment) {
       }
 
       @revert_failed(culprits, :unhealthy(probe.check), now)
+      prove every was in old @trials {
+        if @record.cause_of(was.id) == Cause.expired { @accounts_for_latest(old self, was) }
+      }
+
+      prove if not @record.has_any_expired(old @trials) { runs_as_before(old self, advanced) }
+      prove every was in old @trials {
+        if culprits.has(was.id) and runs_as_before(old self, advanced) {
+          @accounts_for_latest(old self, was)
+        }
+      }
+
+      prove every was in old @trials {
+        if @record.has_failed(was.id) and not @record.has_any_expired(old @trials) {
+          culprits.has(was.id)
+        }
+      }
     }
   }
 }

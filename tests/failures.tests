@@ -82,6 +82,17 @@ test "a confirmed retry clears its failure, though a later trial is promoted alo
   expect state.begin(change("a", 1), at(2)) is :started(_)
 }
 
+test "a retry that only worked with a change to another of the failure's fields doesn't clear it" {
+  var state = fresh()
+  id = start(edit state, change("a", 1).set("b", 0))
+  _ = state.reject(id, at(0))
+  _ = start(edit state, Proposal<Int>.new(["ping"], 60s).set("a", 1).as_retry())
+  _ = start(edit state, Proposal<Int>.new(["ping"], 60s).set("b", 1))
+  state.report(state.start_probe("ping"), :healthy, at(1))
+  expect state.known_good == fields([("a", 1), ("b", 1)])
+  expect state.begin(change("b", 0), at(2)) == :refused(:failed_before(id))
+}
+
 test "a retry that fails is remembered once" {
   var state = fresh()
   _ = start(edit state, change("a", 1))

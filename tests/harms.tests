@@ -35,6 +35,15 @@ fn has_failed(state: Probation<Int>, id: TrialId) -> Bool {
   state.status(id) is :reverted(:expired | :unhealthy(_) | :rejected | :restarted)
 }
 
+// Whether each of these values is known good, or belongs to a trial that this call promoted.
+fn Scene.has_confirmed(self, changes: Changes) -> Bool {
+  promoted = @before.trials.filter(trial => @after.status(trial.id) is :promoted)
+  changes.all(
+    (field, change) => shows(@after.known_good, Map.of_pairs([(field, change)]))
+      or promoted.any(trial => trial.changes.get(field) == change)
+  )
+}
+
 // Whether a proposal that sets every field like this is refused as a repeat.
 fn is_barred(take state: Probation<Int>, settings: Settings, now: Moment) -> Bool {
   var proposal = Proposal<Int>.new(["operator"], 60s)
@@ -60,7 +69,7 @@ test "the settings that a trial began with or failed with aren't tried again" (s
     }
 
     if scene.step is :forget_failures(_) { bad.clear() }
-    bad.retain(((changes, _)) => not shows(scene.after.known_good, changes))
+    bad.retain(((changes, _)) => not scene.has_confirmed(changes))
     for (_, settings) in bad { expect is_barred(scene.after, settings, scene.now) }
   }
 }

@@ -218,6 +218,7 @@ fn Model.fields_under(self, top: Int) -> List<Field> {
 
 // Applies the two rules about parents until neither has anything left to do.
 fn Model.settle(edit self) {
+  was_open = @open()
   for _ in 0..@open().size {
     for i in @open() {
       parents = @attempts[i].parents.sorted()
@@ -236,4 +237,14 @@ fn Model.settle(edit self) {
 
   good = @values([:promoted])
   @failed.retain(bad => not includes(good, bad.values))
+
+  // Each promoted attempt vouches for its own values, with the good ones that no later one
+  // supplied.
+  var vouched = good
+  for i in reverse was_open {
+    if @attempts[i].stage != :promoted { continue }
+    changes = @attempts[i].changes
+    @failed.retain(bad => not includes(overlaid(vouched, changes), bad.values))
+    vouched.retain((field, _) => not changes.has(field))
+  }
 }
