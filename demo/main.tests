@@ -1,4 +1,4 @@
-import server/scenarios { check_all_or_nothing, check_concurrent, run_command }
+import server/scenarios { check_all_or_nothing, check_concurrent, run_command, start_command }
 
 fn with_router(scene: fn()) { scenarios.run(main, autostart: false, scene) }
 
@@ -43,5 +43,18 @@ test "a crash leaves a trial either promoted or open" with scenarios {
   with_router(() => {
     _ = run_command("try port 0 600")
     check_all_or_nothing("confirm 1", reads: ["boot"])
+  })
+}
+
+test "a revert that was saved just before a crash is put into effect by the next run"
+    with scenarios {
+  with_router(() => {
+    _ = run_command("try port 0 5")
+    first = start_command("watch", has_piped_output: true)
+    scenarios.wait(4.5s)
+    first.close_output()  // It ends at its next print, which comes after the save.
+    scenarios.wait(1s)
+    expect first.wait_for_exit(0s) == 141
+    expect run_command(each("watch", "boot")).stdout == "settings: mtu=1500 port=22\n"
   })
 }
