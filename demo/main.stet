@@ -48,6 +48,9 @@ fn watch() {
 
 // Makes one call, which may have something to say, and returns the next deadline.
 fn step(call: fn(edit Probation<Text>, Moment) -> Text?) -> Moment? {
+  // An earlier run may have ended before it could put what it saved into effect.
+  claim after io.save returned _ { print_settings called }
+
   _lock = io.lock("./")
   var router = load()
   answer = call(edit router, Clock.now())
