@@ -61,7 +61,7 @@ fn step(call: fn(edit Probation<Text>, Moment) -> Text?) -> Moment? {
 
   if answer is some(text) { Console.print(text) }
   for event in events { Console.print("{event}") }
-  if answer is not none or not events.is_empty() { print_settings(router.settings()) }
+  print_settings(router.settings())
   router.next_deadline()
 }
 
@@ -75,7 +75,7 @@ fn load() -> Probation<Text> {
   json.decode<Probation<Text>>(saved)
 }
 
-// A real router would put them into effect here, and at each boot.
+// A real router would put them into effect here, and leave alone any that already are.
 fn print_settings(settings: Map<Text, Text>) {
   Console.print("settings: {settings.map((field, value) => "{field}={value}").sorted().join(" ")}")
 }

@@ -10,7 +10,8 @@ test "a change that locks the operator out is taken back" with scenarios {
     expect run_command("confirm 1").stdout
       == "accepted\ntrial 1 was promoted\nsettings: mtu=1400 port=0\n"
     expect run_command("watch").stdout
-      == "trial 2 was reverted because it wasn't confirmed in time\nsettings: mtu=1400 port=22\n"
+      == "settings: mtu=1400 port=0\n".repeat(5)
+        + "trial 2 was reverted because it wasn't confirmed in time\nsettings: mtu=1400 port=22\n"
     expect run_command("confirm 2").stdout.starts_with("too late")
     expect run_command("try port 0 5").stdout
       .starts_with("refused, because it repeats what failed in trial 2")
@@ -39,10 +40,10 @@ test "two commands at once act as if one ran after the other" (first: Command, s
   })
 }
 
-test "a crash leaves a trial either promoted or open" with scenarios {
+test "a crash leaves a trial either open, or ended as the command meant it to" with scenarios {
   with_router(() => {
     _ = run_command("try port 0 600")
-    check_all_or_nothing("confirm 1", reads: ["boot"])
+    check_all_or_nothing(each("confirm 1", "boot"))
   })
 }
 
