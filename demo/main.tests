@@ -59,3 +59,13 @@ test "a revert that was saved just before a crash is put into effect by the next
     expect run_command(each("watch", "boot")).stdout == "settings: mtu=1500 port=22\n"
   })
 }
+
+test "a change that fills the disk is still taken back" with scenarios {
+  with_router(() => {
+    _ = run_command("try log everything 5")
+    scenarios.set_disk_fault(:full)
+    watcher = start_command("watch")
+    scenarios.wait(7s)
+    expect watcher.stdout().ends_with("settings: mtu=1500 port=22\n")
+  })
+}
