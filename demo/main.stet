@@ -48,8 +48,8 @@ fn watch() {
 
 // Makes one call, which may have something to say, and returns the next deadline.
 fn step(call: fn(edit Probation<Text>, Moment) -> Text?) -> Moment? {
-  // An earlier run may have ended before it could put what it saved into effect.
-  claim after io.save returned _ { print_settings called }
+  // A revert can't wait for the disk, and an earlier run may have ended before it could apply one.
+  claim after load returned _ { print_settings called }
 
   _lock = io.lock("./")
   var router = load()

@@ -69,3 +69,37 @@ test "a change that fills the disk is still taken back" with scenarios {
     expect watcher.stdout().ends_with("settings: mtu=1500 port=22\n")
   })
 }
+
+type Seconds = Int where 0 <= it <= 6
+
+test "whenever the disk fails, a watched trial ends on time, and is remembered once it works" (
+  fails_after: Seconds,
+  is_full: Bool,
+) with scenarios {
+  with_router(() => {
+    _ = run_command("try port 0 5")
+    watcher = start_command("watch")
+    scenarios.wait(fails_after * 1s)
+    scenarios.set_disk_fault(if is_full { :full } else { :error }, optional: true)
+    scenarios.wait(7s - fails_after * 1s)
+    expect watcher.stdout().ends_with("settings: mtu=1500 port=22\n")
+
+    scenarios.set_disk_fault(:ok)
+    expect watcher.wait_for_exit(2s) == 0
+    expect run_command("try port 0 5").stdout.starts_with("refused")
+  })
+}
+
+test "a command that can't save takes back what's due, and puts nothing new into effect"
+    with scenarios {
+  with_router(() => {
+    _ = run_command("try port 0 5")
+    _ = run_command("try mtu 1400 600")
+    scenarios.wait(5s)
+    scenarios.set_disk_fault(each(:full, :error))
+    (arguments, mtu) =
+      each(("try port 1 600", 1400), ("try mtu 9 600", 1400), ("confirm 2", 1400), ("boot", 1500))
+    outcome = run_command(arguments)
+    expect outcome.exit_code == 1 and outcome.stdout == "settings: mtu={mtu} port=22\n"
+  })
+}
