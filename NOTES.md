@@ -30,4 +30,5 @@ The spec is a short brief. These are the places where it can be read two ways, a
 - A trial that only fell with another isn't remembered as failed, but one that was overdue itself is.
 - A combination that the known good settings have is never remembered as failed, so confirming a retry clears its failure. That holds even if a later trial that's promoted in the same call replaces the retry's values, but not if that trial sets one of the failure's other fields, since that may be what made the retry work.
 - A failure doesn't affect trials that were already open when it happened.
+- The demo prints the settings after every call, which stands for putting them into effect. If it can't save, it still takes back what's due, begins and confirms nothing, and exits with 1, except that `watch` tries again each second. A crash just after a save can lose the line that reports an event.
 - Values are compared with `==`, and all those that don't equal themselves count as one value. So a NaN is recognized, but two records or lists that each hold a NaN can't be told apart.

@@ -28,6 +28,8 @@ Settings are named fields, whose values can be of any one type that can be copie
 ## Using it
 **After every call that takes the time, save the state, and then put `settings()` into effect.** Even a call that refuses first reverts whatever is overdue. Call `advance` when `next_deadline()` comes, and `restart` each time your program starts. Save with `json.encode(state)`, and load with `json.decode<Probation<Value>>(saved)`.
 
+**If the save fails, `cancel` any trial that the call began, and put `settings()` into effect anyway.** A bad setting may be what filled the disk. Keep trying to save, since a revert that isn't saved is lost at the next load, and the trial is then open until its deadline.
+
 | Call | What it does |
 |-|-|
 | `begin(proposal, now)` | Puts a change on trial, or says why it's refused. |
@@ -85,6 +87,9 @@ The proofs are checked with Int for the values. Those about a whole series of ca
 - Once a trial has failed, no proposal for one of its fields brings back the `settings()` that it was first tried with, unless that's a retry, you've called `forget_failures`, or its change has been known good since it began.
 - While a trial that isn't a retry stays open, no series of reverts leaves it part of a combination that was remembered as failed when it began. With promotions or new trials in between, this is only tested.
 
+**The demo**
+- Once it has loaded the state, it puts settings into effect, even if it can't save. That they're the right ones is only tested.
+
 `stet prove` lists some steps in parts/health.stet as "not proved, since this program doesn't build their code". That's about the demo, which never calls `report`. They're proved for the package, as `stet prove proved.stet` shows, and a false step there fails `stet prove`.
 
 ## What's only tested
@@ -95,7 +100,7 @@ Random histories are compared with a plain model after each call, and are watche
 - That `Proposal.new`, `set` and the other builders make the proposal that you asked for.
 - Values of other types, including a NaN, and some of the messages.
 
-The demo is tested with crashes, power cuts and commands that run at once.
+The demo is tested with crashes, power cuts, a full or failing disk and commands that run at once.
 
 ## What's checked at run time
 A loaded state is rejected if its ids, dependencies or deadlines are inconsistent. Its settings, confirmations and failures are taken on trust.

@@ -37,11 +37,16 @@ fn main() {
 // It wakes at least once a second, since another run may begin a trial or the clock may be set.
 fn watch() {
   loop {
-    deadline = step((edit router, now) => {
+    next = step((edit router, now) => {
       router.advance(now)
       none
-    }) else return
+    }) catch io.Error(problem) {
+      // If this gave up, nothing would be left to take a bad change back.
+      Log.line("trying again: {problem}")
+      Clock.now() + 1s
+    }
 
+    deadline = next else return
     if tasks.sleep(min(deadline - Clock.now(), 1s)) is not :woke { return }
   }
 }
@@ -53,11 +58,21 @@ fn step(call: fn(edit Probation<Text>, Moment) -> Text?) -> Moment? {
 
   _lock = io.lock("./")
   var router = load()
-  answer = call(edit router, Clock.now())
+  now = Clock.now()
+  were_open = router.trials.map(trial => trial.id)
+  answer = call(edit router, now)
   events = router.take_events()
 
   // Saving comes first. If a change crashes the router, the next boot then knows what to blame.
-  io.save(state_file, json.encode(router))
+  io.save(state_file, json.encode(router)) catch problem {
+    // Nothing would take back a trial that isn't saved, so it mustn't begin.
+    if router.trials.last()?.id is some(newest) and not were_open.has(newest) {
+      _ = router.cancel(newest, now)
+    }
+
+    print_settings(router.settings())
+    fail problem
+  }
 
   if answer is some(text) { Console.print(text) }
   for event in events { Console.print("{event}") }
