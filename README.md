@@ -23,7 +23,7 @@ fn main() {
 }
 ```
 
-Settings are named fields, whose values can be of any one type that can be copied and compared.
+Settings are named fields, whose values can be of any one type that can be copied and compared. **Don't let a record or a list hold a NaN,** unless its type has an `equals` that compares the float's `bits()`. Otherwise all such values count as one, so a failed one may be tried again, or an untested one confirmed by a healthy report.
 
 ## Using it
 **After every call that takes the time, save the state, and then put `settings()` into effect.** Even a call that refuses first reverts whatever is overdue. Call `advance` when `next_deadline()` comes, and `restart` each time your program starts. Save with `json.encode(state)`, and load with `json.decode<Probation<Value>>(saved)`.

@@ -127,6 +127,25 @@ test "a failed NaN is recognized, and remembered once" {
   expect state.failures.size == 1
 }
 
+type Tuning { gain: F64, port: Int }
+
+Tuning is Equal {
+  fn equals(self, other: Self) -> Bool { @gain.bits() == other.gain.bits() and @port == other.port }
+}
+
+fn untuned(port: Int) -> Tuning { Tuning { gain: F64.nan(), port } }
+
+test "records that hold a NaN are told apart if their type compares its bits" {
+  var state = Probation<Tuning>.new(Map.of_pairs([(Text("radio"), untuned(22))]))
+  proposal = Proposal<Tuning>.new(["ping"], 60s)
+  expect state.begin(proposal.set("radio", untuned(0)), at(0)) is :started(_)
+  expect state.begin(proposal.set("radio", untuned(1)), at(30)) is :started(_)
+  state.report(state.start_probe("ping"), :healthy, at(31))
+  expect state.known_good["radio"].port == 22
+  expect state.begin(proposal.set("radio", untuned(0)), at(60)) is :refused(:failed_before(_))
+  expect state.begin(proposal.set("radio", untuned(1)), at(60)) is :started(_)
+}
+
 test "a revert doesn't uncover a failed combination" {
   var state = fresh()
   _ = state.reject(start(edit state, change("a", 0).set("b", 1)), at(0))
