@@ -39,7 +39,7 @@ Settings are named fields, whose values can be of any one type that can be copie
 | `advance(now)`, `next_deadline()` | Revert what's overdue, and say when that's next needed. |
 | `restart(now)` | Reverts each unconfirmed trial that has no restart to spare. |
 | `settings()`, `known_good`, `trials`, `failures`, `status(id)` | Show where things stand. |
-| `take_events()` | Returns the promotions and reverts since it was last called. |
+| `take_events()` | Returns the promotions and reverts since it was last called. They're kept and saved until then. |
 | `forget_failures(matches)`, `forget_verdicts(before)` | Drop old history, which is otherwise kept for good. |
 
 A proposal is built with `set`, `unset`, `building_on(id)`, `allowing_restarts(count)` and `as_retry()`.
@@ -48,7 +48,9 @@ A proposal is built with `set`, `unset`, `building_on(id)`, `allowing_restarts(c
 - **A failure is remembered** when a trial expires, is unhealthy, is rejected or runs out of restarts. A proposal that would bring that combination of values back is refused, unless it's `as_retry()`.
 - **A healthy report doesn't count for a trial whose values a later one overrides,** since they weren't tested. So to replace a trial that's waiting for a health check, cancel it first.
 
-It's meant for up to hundreds of trials open at once. A thousand on one field take about 40 ms to begin, and 2 MB to save.
+**If the clock may be set back, also call `advance` every second or so.** The time since the last call is lost when that happens, so a program that only wakes at the deadline could give a trial its whole limit again.
+
+It's meant for up to hundreds of trials open at once. A thousand on one field take about 40 ms to begin, and 2 MB to save. A thousand that each build on the last and add a field take 9 MB, and over 2 s to expire together.
 
 ## The demo
 demo/main.stet keeps a router's settings in router.json, and is a good program to start from. Build it with `stet build demo/main.stet -o tmp/router`, and then:
@@ -82,7 +84,7 @@ The proofs are checked with Int for the values. Those about a whole series of ca
 **Failures**
 - A trial that expires, is unhealthy, is rejected or runs out of restarts is remembered with the combination that it began with, unless that's known good or the same call clears it. No other trial is remembered.
 - If its change is still in effect, the values that its combination's fields have by then are remembered too. Where one call first reverts overdue trials and then fails others, this is proved just for the overdue ones.
-- A combination stays remembered until you forget it or it's cleared, and no longer. It's cleared when it becomes known good, even if a trial that's promoted in the same call replaces the retry's values.
+- A combination stays remembered until you forget it or it's cleared, and no longer. It's cleared when the known good settings have it. A promoted trial's values count for that, even if a later trial replaces them in the same call.
 - A proposal that would complete a remembered failure is refused, unless it's a retry. Each refusal's reason is true, so `:failed_before` means that every value of that failure would be back.
 - Once a trial has failed, no proposal for one of its fields brings back the `settings()` that it was first tried with, unless that's a retry, you've called `forget_failures`, or its change has been known good since it began.
 - While a trial that isn't a retry stays open, no series of reverts leaves it part of a combination that was remembered as failed when it began. With promotions or new trials in between, this is only tested.
@@ -103,4 +105,4 @@ Random histories are compared with a plain model after each call, and are watche
 The demo is tested with crashes, power cuts, a full or failing disk and commands that run at once.
 
 ## What's checked at run time
-A loaded state is rejected if its ids, dependencies or deadlines are inconsistent. Its settings, confirmations and failures are taken on trust.
+A loaded state is rejected if its ids are out of order or reused, if a trial builds on a later or a reverted one, or if an unconfirmed trial was already overdue when it was saved. The rest is taken on trust, including that no dependency is missing.
