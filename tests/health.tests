@@ -1,5 +1,5 @@
-import probation { Health, Proposal }
-import ./helpers { at, change, fields, fresh, start }
+import probation { Health, Probation, Proposal }
+import ./helpers { at, change, failed, fields, fresh, start }
 
 fn pinged(field: Str, value: Int) -> Proposal<Int> {
   Proposal<Int>.new(["ping"], 60s).set(field, value)
@@ -26,6 +26,53 @@ test "an unhealthy report reverts those trials, and they're remembered" {
   expect state.status(child) == :reverted(:built_on(id))
   expect state.settings() == fields([("a", 0), ("b", 3)])
   expect state.failures.map(failure => failure.trial) == [id]
+}
+
+test "a failed check bars the change that was running, and not the one that it overrode" {
+  var state = Probation<Int>.new(fields([("mtu", 1500)]))
+  sound = start(edit state, Proposal<Int>.new(["ping", "operator"], 60s).set("mtu", 1400))
+  state.report(state.start_probe("ping"), :healthy, at(5))
+  bad = start(edit state, change("mtu", 9000), at(10))
+  state.report(state.start_probe("ping"), :unhealthy, at(15))
+  expect failed(state) == [(bad, change("mtu", 9000).changes)]
+  for id in [sound, bad] { expect state.status(id) == :reverted(:unhealthy("ping")) }
+  expect state.begin(change("mtu", 9000), at(20)) == :refused(:failed_before(bad))
+  expect state.begin(change("mtu", 1400), at(20)) is :started(_)
+}
+
+test "the blame follows overrides up to the last trial that began before the check" {
+  var state = fresh()
+  first = start(edit state, pinged("a", 1))
+  second = start(edit state, change("a", 2).set("b", 1))
+  third = start(edit state, change("b", 2))
+  probe = state.start_probe("ping")
+  fourth = start(edit state, change("b", 3))
+  state.report(probe, :unhealthy, at(5))
+  for id in [first, second, third] { expect state.status(id) == :reverted(:unhealthy("ping")) }
+  expect state.status(fourth) == :reverted(:built_on(second))
+  expect failed(state) == [(third, change("a", 2).set("b", 2).changes)]
+}
+
+test "an overridden trial isn't remembered, though the override is gone by the report" {
+  var state = fresh()
+  base = start(edit state, pinged("a", 1))
+  cover = start(edit state, change("a", 2))
+  probe = state.start_probe("ping")
+  _ = state.cancel(cover, at(1))
+  state.report(probe, :unhealthy, at(5))
+  expect state.status(base) == :reverted(:unhealthy("ping"))
+  expect state.failures.is_empty()
+}
+
+test "a trial that was only overridden after the check began is remembered" {
+  var state = fresh()
+  base = start(edit state, pinged("a", 1))
+  probe = state.start_probe("ping")
+  cover = start(edit state, change("a", 2))
+  state.report(probe, :unhealthy, at(5))
+  expect state.status(base) == :reverted(:unhealthy("ping"))
+  expect state.status(cover) == :reverted(:built_on(base))
+  expect failed(state) == [(base, change("a", 1).changes)]
 }
 
 test "a check that began before a trial says nothing about it" {

@@ -1,5 +1,5 @@
 // What the tests share. They see only what a user of the package would.
-import probation { Probation, Proposal, TrialId }
+import probation { Edit, Probation, Proposal, TrialId }
 
 pub fn at(seconds: Int) -> Moment { Moment.epoch() + seconds * 1s }
 
@@ -18,4 +18,9 @@ pub fn start(edit state: Probation<Int>, proposal: Proposal<Int>, now: Moment = 
     :started(id) => id
     :refused(reason) => panic("the proposal was refused: {reason}")
   }
+}
+
+// Returns each remembered failure's trial and combination.
+pub fn failed(state: Probation<Int>) -> List<(TrialId, Map<Text, Edit<Int>>)> {
+  state.failures.map(failure => (failure.trial, failure.combination))
 }
