@@ -441,6 +441,38 @@ pub fn check_health(
   proof_only(was_shown or not is_waiting or not is_confirmed)
 }
 
+// A failed check is only held against a trial if `settings()` showed all of its change when the
+// probe began, whatever is called while the check runs.
+pub fn fail_check(
+  edit state: Probation<Int>,
+  id: TrialId,
+  check: Str,
+  calls: [Call],
+  now: Moment,
+) -> ProofOnly<Bool> {
+  claim result
+
+  probe = state.start_probe(check)
+  settings = state.settings()
+  spec was_shown = shows_trial(state, settings, id)
+  for call in calls {
+    invariant state.has_given(probe)
+    invariant if is_open(state.trials, id) and probe.saw_running(id) { was_shown }
+
+    make(edit state, call)
+  }
+
+  spec before = state
+  state.report(probe, :unhealthy, now)
+  spec is_blamed = any failure in state.failures {
+    failure.trial == id
+      and failure.cause is :unhealthy(_)
+      and not any earlier in before.failures { identical(failure, earlier) }
+  }
+
+  proof_only(was_shown or not is_blamed)
+}
+
 spec fn shows_trial(state: Probation<Int>, settings: Map<Text, Int>, id: TrialId) -> Bool {
   any trial in state.trials { trial.id == id and shows_all(settings, trial.changes) }
 }

@@ -63,6 +63,13 @@ pub fn Probation.report(edit self, probe: Probe, health: Health, now: Moment) {
         and @is_clear_under(trial))
   }
 
+  // A failed check is never held against a trial that was overridden when the check began.
+  claim every failure in @failures {
+    (any earlier in old @failures { identical(failure, earlier) })
+      or failure.cause == Cause.expired
+      or probe.saw_running(failure.trial)
+  }
+
   @advance(now)
   spec advanced = self
   prove every was in old @trials {

@@ -25,6 +25,11 @@ internal spec fn Probe.has_tested<Value: Owned>(self, trial: Trial<Value>) -> Bo
   }
 }
 
+// Whether a trial had begun before the probe did, and wasn't covered at that time.
+internal spec fn Probe.saw_running(self, id: TrialId) -> Bool {
+  id < @next_id and not @overridden.has(id)
+}
+
 // Whether each trial has noted the new trial that covers it, if there is one, and no other.
 spec fn notes_covers<Value: Owned + Copy + Equal>(
   before: Probation<Value>,
