@@ -9,7 +9,6 @@ The spec is a short brief. These are the places where it can be read two ways, a
 - **Which trials does a health report speak for?** Those that name its check as a confirmation, and were open when the check began.
 - **Does a healthy report count for a trial whose values a later one overrides?** No, or values that were never tested could become the fallback. The cost is that such a trial expires, is remembered as failed and takes the later one with it, unless the caller confirms it by its id.
 - **What is a failed combination?** The values of the failed trial's fields, and of the fields of the trials that it was built on, when it began. If other trials have changed the latter by the time that it fails, and its own values are still in effect, the newer values are remembered as a second failure. Values that came and went in between aren't, even if the same call has only just reverted them as overdue. A change that would bring all of them back is refused, even if it changes other fields too.
-- **Should an unhealthy report blame a trial whose values a later one overrides?** It does. With a = 1 waiting for a ping and a = 2 on top of it waiting for the operator, a failed ping reverts both, and remembers a = 1, though a = 2 was running. The alternative is to blame the trial whose values were in effect.
 - **Is a trial remembered if the one under it is overdue by the time that it fails?** No, it only falls with that one. So a change that crashed the program is accepted once more, if the trial under it ran out while the program was down. The alternative is for `restart`, `reject` and `report` to blame their trials before they revert the overdue ones.
 - **Does a failure affect the trials that were already open?** No, they stay independent. Say that a = 1 and b = 1 are on trial, and a = 0 fails on top of b = 1. If b = 1 is then confirmed and a = 1 expires, the failed pair is in effect and known good. The alternative is to make b = 1 wait for a = 1 from the moment of the failure.
 - **Should a value that doesn't equal itself be refused?** It isn't, since a lone NaN works. But records that hold one can't be told apart, which breaks rules 1 and 5 unless their type has its own `equals`. Refusing them would close that, and would refuse a lone NaN too.
@@ -22,6 +21,7 @@ The spec is a short brief. These are the places where it can be read two ways, a
 5. A combination that failed isn't tried again unless I ask for that.
 6. A change that I confirmed in time is kept, once those under it are.
 7. Saving and loading loses nothing.
+8. A failed check is never held against a change that was overridden when the check began.
 
 ## Other rules
 - A proposal with no changes, no confirmations or no time is refused. So is one that builds on a reverted or unknown trial.

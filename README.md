@@ -46,6 +46,7 @@ A proposal is built with `set`, `unset`, `building_on(id)`, `allowing_restarts(c
 
 - **A trial builds on** those that it names, those that touch one of its fields, and those that keep it from completing a failed combination. It's promoted only after they are, and is reverted if any of them is.
 - **A failure is remembered** when a trial expires, is unhealthy, is rejected or runs out of restarts. A proposal that would bring that combination of values back is refused, unless it's `as_retry()`.
+- **An unhealthy report is held against the change that was running.** It gives the cause `:unhealthy(check)` to the trials that it speaks for, and to each that began before the probe and overrides one with that cause, whatever confirmations it needs or has. Of these, only those that no trial was overriding when the probe began are remembered.
 - **A healthy report doesn't count for a trial whose values a later one overrides,** since they weren't tested. So to replace a trial that's waiting for a health check, cancel it first.
 
 **If the clock may be set back, also call `advance` every second or so.** The time since the last call is lost when that happens, so a program that only wakes at the deadline could give a trial its whole limit again.

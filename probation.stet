@@ -85,23 +85,18 @@ pub type Probation<Value: Owned + Copy + Equal> {
   }
 
   // A trial that fails is remembered, unless its combination is known to be good or has been
-  // cleared.
-  claim every pub method {
+  // cleared. `report` makes this claim and the next itself, for all but the trials that it excuses.
+  claim every pub method except [report] {
     every was in old @trials {
-      if @record.has_failed(was.id) {
-        @accounts_for(was.combination)
-          or shows_all(old @known_good, was.combination)
-          or @has_cleared(old @trials, was.combination)
-      }
+      if @record.has_failed(was.id) { @remembers(old self, was) }
     }
   }
 
   // So are the values that it was running with. If the call reverts overdue trials first, this only
   // speaks for those, since the settings change before it gets to any others.
-  claim every pub method {
+  claim every pub method except [report] {
     every was in old @trials {
-      if @record.cause_of(was.id) == Cause.expired
-          or (@record.has_failed(was.id) and not @record.has_any_expired(old @trials)) {
+      if @record.has_failed_first(was.id, old @trials) {
         @accounts_for_latest(old self, was) or @has_cleared_latest(old self, was)
       }
     }

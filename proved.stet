@@ -113,7 +113,8 @@ spec fn is_counting_down(
 }
 
 // Once a trial has failed, no proposal for one of its fields brings back the settings that it was
-// tried with, unless it's a retry or that change has become known good in the meantime.
+// tried with, unless it's a retry or that change has become known good in the meantime. A check
+// that began while the trial was overridden doesn't count as its failure.
 // This goes by `settings()` alone, so it would catch a slip in what counts as a combination.
 pub fn try_again(
   edit state: Probation<Int>,
@@ -143,9 +144,7 @@ pub fn try_again(
     }
 
     invariant if shows_all(state.known_good, combination) { was_good }
-    invariant if has_failed or state.has_failed(id) {
-      was_good or is_remembered(state.failures, combination)
-    }
+    invariant if has_failed { was_good or is_remembered(state.failures, combination) }
 
     spec before = state
     make(edit state, call)
@@ -155,12 +154,15 @@ pub fn try_again(
         or state.has_cleared(before.trials, combination)
     }
 
-    prove if state.has_failed(id) and not before.has_failed(id) {
+    spec fails_now = state.has_failed(id)
+      and not before.has_failed(id)
+      and not (call is :report(probe, _, _) and state.is_excused(id, probe))
+    prove if fails_now {
       any trial in before.trials { trial.id == id }
     }
 
     prove every trial in before.trials {
-      if trial.id == id and state.has_failed(id) {
+      if trial.id == id and fails_now {
         is_remembered(state.failures, combination)
           or shows_all(state.known_good, combination)
           or shows_all(before.known_good, combination)
@@ -175,7 +177,7 @@ pub fn try_again(
       clears_part(state, before.trials, combination, first.changes)
     }
 
-    spec has_failed = has_failed or state.has_failed(id)
+    spec has_failed = has_failed or fails_now
     spec was_good = was_good
       or shows_all(state.known_good, first.changes)
       or state.has_cleared(before.trials, first.changes)

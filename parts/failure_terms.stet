@@ -37,6 +37,14 @@ spec fn Probation.accounts_for(self, combination: Map<Text, Edit<Value>>) -> Boo
   is_remembered(@failures, combination) or shows_all(@known_good, combination)
 }
 
+// Whether the combination that a trial began with is remembered, unless it's known to be good or
+// has just been cleared.
+spec fn Probation.remembers(self, before: Probation<Value>, trial: Trial<Value>) -> Bool {
+  @accounts_for(trial.combination)
+    or shows_all(before.known_good, trial.combination)
+    or @has_cleared(before.trials, trial.combination)
+}
+
 // Whether each of these failures is still accounted for, unless one of these trials has cleared it.
 spec fn Probation.keeps_uncleared(
   self,
@@ -231,6 +239,11 @@ spec fn Probation.has_cleared_latest(self, before: Probation<Value>, trial: Tria
 
 spec fn Record.has_any_expired<Value: Owned>(self, trials: [Trial<Value>]) -> Bool {
   any trial in trials { @cause_of(trial.id) == Cause.expired }
+}
+
+// Whether a trial has failed, and not after the same call had reverted overdue ones among these.
+spec fn Record.has_failed_first<Value: Owned>(self, id: TrialId, trials: [Trial<Value>]) -> Bool {
+  @cause_of(id) == Cause.expired or (@has_failed(id) and not @has_any_expired(trials))
 }
 
 // Whether each trial is still open, and is running with the values that it was.

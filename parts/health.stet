@@ -29,9 +29,12 @@ pub fn Probation.start_probe(self, check: Str) -> Probe {
 // Passes in a check's result. It concerns the open trials that need a confirmation of the check's
 // name, and began before the probe did.
 //
-// An unhealthy result reverts them all, even those that were healthy before. A healthy one gives
-// that confirmation to those whose values were in effect throughout. The values of an overridden
-// trial weren't tested, and mustn't become what everything falls back on.
+// An unhealthy result reverts them all, even those that were healthy before. The trials that had
+// overridden them are given the same cause. Of all these, only the ones whose values were in effect
+// when the probe began are remembered as failed.
+//
+// A healthy result gives that confirmation to those whose values were in effect throughout. The
+// values of an overridden trial weren't tested, and mustn't become what everything falls back on.
 pub fn Probation.report(edit self, probe: Probe, health: Health, now: Moment) {
   spec is_healthy = health == :healthy
 
@@ -46,7 +49,11 @@ pub fn Probation.report(edit self, probe: Probe, health: Health, now: Moment) {
       trial,
       old @trials,
       now,
-      if not is_healthy and probe.is_about(trial) { :unhealthy(probe.check) } else { none },
+      if not is_healthy and probe.reaches(trial, old @trials, @record) {
+        :unhealthy(probe.check)
+      } else {
+        none
+      },
     )
   }
 
@@ -68,6 +75,17 @@ pub fn Probation.report(edit self, probe: Probe, health: Health, now: Moment) {
     (any earlier in old @failures { identical(failure, earlier) })
       or failure.cause == Cause.expired
       or probe.saw_running(failure.trial)
+  }
+
+  // Every other trial that fails is remembered, just as in any other call.
+  claim every was in old @trials {
+    if @record.has_failed(was.id) and not @is_excused(was.id, probe) { @remembers(old self, was) }
+  }
+
+  claim every was in old @trials {
+    if @record.has_failed_first(was.id, old @trials) and not @is_excused(was.id, probe) {
+      @accounts_for_latest(old self, was) or @has_cleared_latest(old self, was)
+    }
   }
 
   @advance(now)
@@ -94,12 +112,16 @@ pub fn Probation.report(edit self, probe: Probe, health: Health, now: Moment) {
       proof clears_alike(self, advanced.trials, old @trials)
     }
     :unhealthy => {
-      culprits = ids_where(@trials, trial => probe.concerns(trial))
+      suspects = probe.suspects(@trials)
       prove every was in old @trials {
-        culprits.has(was.id) == (is_open(@trials, was.id) and probe.is_about(was))
+        suspects.has(was.id)
+          == (is_open(@trials, was.id) and probe.is_suspect(was, old @trials, suspects))
       }
 
-      @revert_failed(culprits, :unhealthy(probe.check), now)
+      cause = Cause.unhealthy(probe.check)
+      culprits = suspects.difference(probe.overridden)
+      @blame(culprits, cause, now)
+      @revert(suspects, cause)
       prove every was in old @trials {
         if @record.cause_of(was.id) == Cause.expired { @accounts_for_latest(old self, was) }
       }
@@ -113,7 +135,7 @@ pub fn Probation.report(edit self, probe: Probe, health: Health, now: Moment) {
 
       prove every was in old @trials {
         if @record.has_failed(was.id) and not @record.has_any_expired(old @trials) {
-          culprits.has(was.id)
+          suspects.has(was.id)
         }
       }
     }
@@ -122,6 +144,34 @@ pub fn Probation.report(edit self, probe: Probe, health: Health, now: Moment) {
 
 fn Probe.concerns<Value: Owned>(self, trial: Trial<Value>) -> Bool {
   trial.id < @next_id and trial.needs.has(@check)
+}
+
+// Returns the trials that a failed check concerns, those that overrode them before it began, and so
+// on upward. A trial is built on each that it overrides, so all of these would fall anyway.
+fn Probe.suspects<Value: Owned + Equal>(self, trials: [Trial<Value>]) -> Set<TrialId> {
+  proved require is_in_order(trials)
+  claim every id in result { is_open(trials, id) }
+  claim every trial in trials { result.has(trial.id) == @is_suspect(trial, trials, result) }
+
+  var suspects = Set<TrialId>()
+  for at, trial in trials {
+    invariant every id in suspects { is_open(trials[..at], id) }
+    invariant every done in trials[..at] {
+      suspects.has(done.id) == @is_suspect(done, trials, suspects)
+    }
+
+    if trial.id >= @next_id { continue }
+    if @concerns(trial)
+        or trials.any(
+          under => suspects.has(under.id)
+            and trial.overrides(under)
+            and trial.builds_on.has(under.id)
+        ) {
+      suspects.add(trial.id)
+    }
+  }
+
+  suspects
 }
 
 fn Probe.vouches_for<Value: Owned>(self, trial: Trial<Value>) -> Bool {

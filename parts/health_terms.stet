@@ -30,6 +30,39 @@ internal spec fn Probe.saw_running(self, id: TrialId) -> Bool {
   id < @next_id and not @overridden.has(id)
 }
 
+// Whether a trial had begun before the probe did, and covers this one, which it's built on.
+spec fn Probe.saw_cover<Value: Owned>(self, trial: Trial<Value>, under: Trial<Value>) -> Bool {
+  trial.id < @next_id and trial.builds_on.has(under.id) and covers(trial, under)
+}
+
+// Whether the probe is about a trial, or saw it cover one of the suspects.
+spec fn Probe.is_suspect<Value: Owned>(
+  self,
+  trial: Trial<Value>,
+  trials: [Trial<Value>],
+  suspects: Set<TrialId>,
+) -> Bool {
+  @is_about(trial) or any under in trials { suspects.has(under.id) and @saw_cover(trial, under) }
+}
+
+// Whether the probe is about a trial, or saw it cover one that's now reverted as unhealthy.
+spec fn Probe.reaches<Value: Owned>(
+  self,
+  trial: Trial<Value>,
+  trials: [Trial<Value>],
+  record: Record,
+) -> Bool {
+  @is_about(trial)
+    or any under in trials { record.is_unhealthy(under.id) and @saw_cover(trial, under) }
+}
+
+spec fn Record.is_unhealthy(self, id: TrialId) -> Bool { @cause_of(id) is some(:unhealthy(_)) }
+
+// Whether a trial is reverted as unhealthy, but was covered when the probe began.
+internal spec fn Probation.is_excused(self, id: TrialId, probe: Probe) -> Bool {
+  @record.is_unhealthy(id) and probe.overridden.has(id)
+}
+
 // Whether each trial has noted the new trial that covers it, if there is one, and no other.
 spec fn notes_covers<Value: Owned + Copy + Equal>(
   before: Probation<Value>,

@@ -1,6 +1,6 @@
 // Watches random histories for what would hurt a user. These go by the settings that were really in
 // effect, and not by combinations or dependencies, so they don't share the model's idea of those.
-import probation { Edit, Probation, Proposal, TrialId }
+import probation { Edit, Probation, Proposal, Trial, TrialId }
 import random
 import ./helpers { fields }
 import ./histories { Run, Step, likely_step }
@@ -25,6 +25,26 @@ fn history(seed: u32) -> List<Scene> {
   }
 
   scenes
+}
+
+// If the last of these scenes is a report, returns the position of the one that began its probe.
+fn probe_start(scenes: [Scene]) -> Int? {
+  :report(age, _) = (try scenes.last()).step else return none
+  starts = List.filled_by(scenes.size, i => i).filter(i => scenes[i].step is :start_probe(_))
+  starts.get(max(starts.size - 1 - age, 0))
+}
+
+// Whether the last of these scenes reverts a trial for a check that began while a later trial had
+// given one of its fields another value.
+fn is_excused(scenes: [Scene], trial: Trial<Int>) -> Bool {
+  start = probe_start(scenes) else return false
+  scenes[scenes.size - 1].after.status(trial.id) is :reverted(:unhealthy(_))
+    and scenes[start].before.trials.any(
+      later => later.id > trial.id
+        and later.changes.any(
+          (field, change) => trial.changes.get(field) is some(own) and own != change
+        )
+    )
 }
 
 fn shows(settings: Settings, changes: Changes) -> Bool {
@@ -59,10 +79,11 @@ fn is_barred(take state: Probation<Int>, settings: Settings, now: Moment) -> Boo
 
 test "the settings that a trial began with or failed with aren't tried again" (seed: u32) {
   var at_start = Map<TrialId, Settings>(), bad = List<(Changes, Settings)>()
-  for scene in history(seed) {
+  scenes = history(seed)
+  for end, scene in scenes {
     for trial in scene.after.trials { _ = at_start.get_or_insert(trial.id, scene.after.settings()) }
     for trial in scene.before.trials {
-      if not has_failed(scene.after, trial.id) { continue }
+      if not has_failed(scene.after, trial.id) or is_excused(scenes[..=end], trial) { continue }
       for settings in [at_start[trial.id], scene.before.settings()] {
         if shows(settings, trial.changes) { bad.push((trial.changes, settings)) }
       }
@@ -94,11 +115,9 @@ test "a healthy report only counts for values that were in effect throughout the
   seed: u32,
 ) {
   scenes = history(seed)
-  var starts = List<Int>()
   for end, scene in scenes {
-    if scene.step is :start_probe(_) { starts.push(end) }
-    :report(age, true) = scene.step else continue
-    start = starts.get(max(starts.size - 1 - age, 0)) else continue
+    if scene.step is not :report(_, true) { continue }
+    start = probe_start(scenes[..=end]) else continue
     for trial in scene.before.trials {
       if scene.after.status(trial.id) == scene.before.status(trial.id) or trial.is_confirmed() {
         continue

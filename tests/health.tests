@@ -15,7 +15,7 @@ test "a healthy report confirms each trial that names the check" {
   expect state.status(other) == :awaiting(["operator"])
 }
 
-test "an unhealthy report reverts those trials, and they're remembered" {
+test "an unhealthy report reverts those trials, and what was running is remembered" {
   var state = fresh()
   id = start(edit state, Proposal<Int>.new(["ping", "operator"], 60s).set("a", 1))
   child = start(edit state, change("a", 2))
@@ -23,9 +23,9 @@ test "an unhealthy report reverts those trials, and they're remembered" {
   state.report(state.start_probe("ping"), :healthy, at(1))
   state.report(state.start_probe("ping"), :unhealthy, at(2))
   expect state.status(id) == :reverted(:unhealthy("ping"))
-  expect state.status(child) == :reverted(:built_on(id))
+  expect state.status(child) == :reverted(:unhealthy("ping"))
   expect state.settings() == fields([("a", 0), ("b", 3)])
-  expect state.failures.map(failure => failure.trial) == [id]
+  expect state.failures.map(failure => failure.trial) == [child]
 }
 
 test "a failed check bars the change that was running, and not the one that it overrode" {

@@ -25,8 +25,9 @@ pub data Attempt {
   began_with: Values = Map(),
 }
 
-// A health check that has begun, with the attempts that it has seen and those that were covered up.
-pub data Check { name: Name, seen: Int, hidden: List<Int> }
+// A health check that has begun, with the attempts that it has seen, those that were covered up at
+// its start, and those that have been at any time.
+pub data Check { name: Name, seen: Int, hidden_at_start: List<Int>, hidden: List<Int> }
 
 pub data Mishap { values: Values, trial: TrialId, cause: Cause, at: Moment }
 
@@ -166,18 +167,31 @@ pub fn Model.start_check(edit self, name: Name) {
   open = @open()
   hidden =
     open.filter(i => open.any(j => j > i and differs(@attempts[i].changes, @attempts[j].changes)))
-  @checks.push(Check { name, seen: @attempts.size, hidden })
+  @checks.push(Check { name, seen: @attempts.size, hidden_at_start: hidden, hidden })
 }
 
 pub fn Model.finish_check(edit self, which: Int, is_healthy: Bool) {
   running = @checks[which]
   asking = @open().filter(i => i < running.seen and @attempts[i].needs.has(running.name))
-  if not is_healthy { return @give_up(asking, :unhealthy(running.name.name)) }
+  if not is_healthy { return @fail_check(running, asking) }
   for i in asking {
     if not running.hidden.has(i) { @attempts[i].got.push(running.name) }
   }
 
   @settle()
+}
+
+fn Model.fail_check(edit self, check: Check, asking: List<Int>) {
+  seen = @open().filter(i => i < check.seen)
+  var sick = copy asking
+  for _ in seen {
+    sick = seen.filter(
+      j => sick.has(j)
+        or sick.any(i => i < j and differs(@attempts[i].changes, @attempts[j].changes))
+    )
+  }
+
+  @give_up(sick, :unhealthy(check.name.name), spared: check.hidden_at_start)
 }
 
 pub fn Model.forget_verdicts(edit self, before: Int) {
@@ -190,11 +204,12 @@ pub fn Model.forget_failures(edit self, field: Field) {
   @failed.retain(bad => not bad.values.has(field))
 }
 
-fn Model.give_up(edit self, culprits: List<Int>, cause: Cause) {
+fn Model.give_up(edit self, culprits: List<Int>, cause: Cause, spared: List<Int> = []) {
   ended_with = @values([:promoted, :open])
   for i in culprits {
     @attempts[i].stage = :reverted
     @attempts[i].cause = cause
+    if spared.has(i) { continue }
     for settings in [copy @attempts[i].began_with, ended_with] {
       if cause == :canceled or not includes(settings, @attempts[i].changes) { continue }
       values = Map.of(@fields_under(i), field => (field, settings[field]))
