@@ -1,4 +1,6 @@
-import ./helpers { at, change, fields, fresh, start }
+import json
+import probation { Event, Probation, TrialId }
+import ./helpers { at, change, failed, fields, fresh, start }
 
 test "a restart reverts an unconfirmed trial, which isn't tried again" {
   var state = fresh()
@@ -36,4 +38,54 @@ test "a confirmed trial lasts as long as the one under it" {
   expect state.status(child) == :confirmed
   state.restart(at(3))
   expect state.status(child) == :reverted(:built_on(base))
+}
+
+// Tries mtu = 1400 for a minute and then mtu = 9000 for ten, and saves and loads the state.
+fn after_crash(restarts_allowed: Size = 0) -> Probation<Int> {
+  var state = Probation<Int>.new(fields([("mtu", 1500)]))
+  _ = start(edit state, change("mtu", 1400))
+  _ = start(edit state, change("mtu", 9000, 600s).allowing_restarts(restarts_allowed), at(10))
+  json.decode<Probation<Int>>(json.encode(state))
+}
+
+test "a change that crashed the program is remembered, though the one under it ran out meanwhile" {
+  var state = after_crash()
+  state.restart(at(90))
+  expect state.begin(change("mtu", 9000), at(90)) == :refused(:failed_before(TrialId(2)))
+  expect state.begin(change("mtu", 1400), at(90)) == :refused(:failed_before(TrialId(1)))
+  expect state.status(TrialId(1)) == :reverted(:expired)
+  expect state.status(TrialId(2)) == :reverted(:restarted)
+}
+
+test "it only falls with the overdue one if it has a restart to spare, or if it's rejected" {
+  is_restart = each(true, false)
+  var state = after_crash(restarts_allowed: if is_restart { 1 } else { 0 })
+  if is_restart { state.restart(at(90)) } else { _ = state.reject(TrialId(2), at(90)) }
+  expect state.status(TrialId(2)) == :reverted(:built_on(TrialId(1)))
+  expect state.begin(change("mtu", 1400), at(90)) == :refused(:failed_before(TrialId(1)))
+  expect state.begin(change("mtu", 9000), at(90)) is :started(_)
+}
+
+test "a restart's events come oldest first, whatever their causes" {
+  var state = fresh()
+  first = start(edit state, change("a", 1, 600s))
+  second = start(edit state, change("b", 1))
+  state.restart(at(90))
+  expect state.take_events() == [
+    Event { trial: first, verdict: :reverted(:restarted) },
+    Event { trial: second, verdict: :reverted(:expired) },
+  ]
+}
+
+test "a restart remembers the values that were running, even those of an overdue trial" {
+  var state = fresh()
+  base = start(edit state, change("a", 1, 600s).allowing_restarts(1))
+  id = start(edit state, change("b", 1, 600s).building_on(base))
+  cover = start(edit state, change("a", 2))
+  state.restart(at(each(30, 90)))
+  expect failed(state) == [
+    (id, change("a", 1).set("b", 1).changes),
+    (id, change("a", 2).set("b", 1).changes),
+    (cover, change("a", 2).changes),
+  ]
 }
