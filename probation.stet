@@ -411,6 +411,14 @@ pub fn Probation.restart(edit self, now: Moment) {
     }
   }
 
+  // However long the program was down, a change with no restart to spare is remembered, both as it
+  // began and as it was running.
+  claim every was in old @trials {
+    if lacks_confirmation(was) and was.restarts_left == 0 {
+      @accounts_for(was.combination) and @accounts_for_latest(old self, was)
+    }
+  }
+
   @advance(now)
   prove every was in old @trials {
     @record.is_reverted(was.id) or any trial in @trials { is_untouched(was, trial) }
