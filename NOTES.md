@@ -9,7 +9,6 @@ The spec is a short brief. These are the places where it can be read two ways, a
 - **Which trials does a health report speak for?** Those that name its check as a confirmation, and were open when the check began.
 - **Does a healthy report count for a trial whose values a later one overrides?** No, or values that were never tested could become the fallback. The cost is that such a trial expires, is remembered as failed and takes the later one with it, unless the caller confirms it by its id.
 - **What is a failed combination?** The values of the failed trial's fields, and of the fields of the trials that it was built on, when it began. If other trials have changed the latter by the time that it fails, and its own values are still in effect, the newer values are remembered as a second failure. Values that came and went in between aren't, even if the same call has only just reverted them as overdue. A change that would bring all of them back is refused, even if it changes other fields too.
-- **Is a trial remembered if the one under it is overdue by the time that it fails?** No, it only falls with that one. So a change that crashed the program is accepted once more, if the trial under it ran out while the program was down. The alternative is for `restart`, `reject` and `report` to blame their trials before they revert the overdue ones.
 - **Does a failure affect the trials that were already open?** No, they stay independent. Say that a = 1 and b = 1 are on trial, and a = 0 fails on top of b = 1. If b = 1 is then confirmed and a = 1 expires, the failed pair is in effect and known good. The alternative is to make b = 1 wait for a = 1 from the moment of the failure.
 - **Should a value that doesn't equal itself be refused?** It isn't, since a lone NaN works. But records that hold one can't be told apart, which breaks rules 1 and 5 unless their type has its own `equals`. Refusing them would close that, and would refuse a lone NaN too.
 
@@ -22,6 +21,7 @@ The spec is a short brief. These are the places where it can be read two ways, a
 6. A change that I confirmed in time is kept, once those under it are.
 7. Saving and loading loses nothing.
 8. A failed check is never held against a change that was overridden when the check began.
+9. Whether a change with no restart to spare is remembered doesn't depend on how long my program was down.
 
 ## Other rules
 - A proposal with no changes, no confirmations or no time is refused. So is one that builds on a reverted or unknown trial.
@@ -30,7 +30,7 @@ The spec is a short brief. These are the places where it can be read two ways, a
 - A repeated confirmation is accepted and does nothing, and so is any confirmation of a promoted trial.
 - A promoted change is final. Only a new trial undoes it.
 - `now` is the time of the call. If it's earlier than the last one, the clock is taken to have been set back, and each trial keeps the time that it had left at the last call.
-- If several trials directly under one are reverted together, it names the earliest as its cause. Trials that end together are reported oldest first, after any that the same call found overdue.
+- If several trials directly under one are reverted together, it names the earliest as its cause. Trials that end together are reported oldest first. Every call but `restart` reverts and reports the overdue ones first, so a trial that falls with one of those isn't blamed by that `reject` or `report`.
 - A trial that only fell with another isn't remembered as failed, but one that was overdue itself is.
 - A combination that the known good settings have is never remembered as failed, so confirming a retry clears its failure. That holds even if a later trial that's promoted in the same call replaces the retry's values, but not if that trial sets one of the failure's other fields, since that may be what made the retry work.
 - The demo prints the settings after every call, which stands for putting them into effect. If it can't save, it still takes back what's due, begins and confirms nothing, and exits with 1, except that `watch` tries again each second. A crash just after a save can lose the line that reports an event.

@@ -26,7 +26,7 @@ fn main() {
 Settings are named fields, whose values can be of any one type that can be copied and compared. **Don't let a record or a list hold a NaN,** unless its type has an `equals` that compares the float's `bits()`. Otherwise all such values count as one, so a failed one may be tried again, or an untested one confirmed by a healthy report.
 
 ## Using it
-**After every call that takes the time, save the state, and then put `settings()` into effect.** Even a call that refuses first reverts whatever is overdue. Call `advance` when `next_deadline()` comes, and `restart` each time your program starts. Save with `json.encode(state)`, and load with `json.decode<Probation<Value>>(saved)`.
+**After every call that takes the time, save the state, and then put `settings()` into effect.** Even a call that refuses first reverts whatever is overdue. Call `advance` when `next_deadline()` comes, and `restart` before any other call each time your program starts. Save with `json.encode(state)`, and load with `json.decode<Probation<Value>>(saved)`.
 
 **If the save fails, `cancel` any trial that the call began, and put `settings()` into effect anyway.** A bad setting may be what filled the disk. Keep trying to save, since a revert that isn't saved is lost at the next load, and the trial is then open until its deadline.
 
@@ -37,7 +37,7 @@ Settings are named fields, whose values can be of any one type that can be copie
 | `start_probe(check)`, `report(probe, health, now)` | Go before and after a health check. The result confirms or reverts the trials that need a confirmation of that name. |
 | `reject(id, now)`, `cancel(id, now)` | Revert a trial early. Only `reject` counts as a failure. |
 | `advance(now)`, `next_deadline()` | Revert what's overdue, and say when that's next needed. |
-| `restart(now)` | Reverts each unconfirmed trial that has no restart to spare. |
+| `restart(now)` | Reverts each unconfirmed trial that's overdue or has no restart to spare. They're judged together, by the settings that were running. |
 | `settings()`, `known_good`, `trials`, `failures`, `status(id)` | Show where things stand. |
 | `take_events()` | Returns the promotions and reverts since it was last called. They're kept and saved until then. |
 | `forget_failures(matches)`, `forget_verdicts(before)` | Drop old history, which is otherwise kept for good. |

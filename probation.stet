@@ -2,9 +2,9 @@
 // confirmed in time.
 //
 // The package reads no clock and no file. The caller passes the time to each call, and afterward
-// puts `settings()` into effect. Each call that takes the time first reverts whatever is overdue.
-// So even one that refuses may have changed the settings, which is why refusals are returned, and
-// aren't failures that would skip the caller's next step.
+// puts `settings()` into effect. Each call that takes the time reverts whatever is overdue. So even
+// one that refuses may have changed the settings, which is why refusals are returned, and aren't
+// failures that would skip the caller's next step.
 
 pub module
 
@@ -349,7 +349,7 @@ pub fn Probation.reject(edit self, id: TrialId, now: Moment) -> Status {
   }
 
   @advance(now)
-  @revert_failed(Set.of([id]), :rejected, now)
+  @revert_failed(Map.of_pairs([(id, Cause.rejected)]), now)
   @status(id)
 }
 
@@ -366,7 +366,7 @@ pub fn Probation.cancel(edit self, id: TrialId, now: Moment) -> Status {
   }
 
   @advance(now)
-  @revert(Set.of([id]), :canceled)
+  @revert(Map.of_pairs([(id, Cause.canceled)]))
   @status(id)
 }
 
@@ -381,12 +381,15 @@ pub fn Probation.advance(edit self, now: Moment) {
   claim forgets_nothing(old @failures, @failures)
   claim @record.has_any_expired(old @trials) or runs_as_before(old self, self)
 
-  @revert_failed(ids_where(@trials, trial => trial.is_overdue(now)), :expired, now)
+  overdue = culprits_among(@trials, trial => if trial.is_overdue(now) { :expired } else { none })
+  @revert_failed(overdue, now)
   @follow_clock(now)
 }
 
-// Call this each time that the program starts again. A trial may be the reason, so each unconfirmed
-// one is reverted and remembered, unless it has a restart to spare.
+// Call this first, each time that the program starts again. A trial may be the reason, so each
+// unconfirmed one is reverted and remembered, unless it has both time and a restart to spare.
+//
+// The overdue trials don't go first here, since they were still running when the program went down.
 pub fn Probation.restart(edit self, now: Moment) {
   claim identical(@known_good, old @known_good) and @last_time == now
   claim every trial in old @trials {
@@ -397,12 +400,13 @@ pub fn Probation.restart(edit self, now: Moment) {
   }
 
   claim every trial in old @trials {
-    @record.has_true_cause(
-      trial,
-      old @trials,
-      now,
-      if lacks_confirmation(trial) and trial.restarts_left == 0 { :restarted } else { none },
-    )
+    if is_late(trial, now) {
+      @record.cause_of(trial.id) == Cause.expired
+    } else if lacks_confirmation(trial) and trial.restarts_left == 0 {
+      @record.cause_of(trial.id) == Cause.restarted
+    } else {
+      not @record.is_reverted(trial.id) or @record.has_fallen(trial)
+    }
   }
 
   claim every trial in @trials {
@@ -419,18 +423,8 @@ pub fn Probation.restart(edit self, now: Moment) {
     }
   }
 
-  @advance(now)
-  prove every was in old @trials {
-    @record.is_reverted(was.id) or any trial in @trials { is_untouched(was, trial) }
-  }
-
-  culprits = ids_where(@trials, trial => trial.is_out_of_restarts())
-  prove every was in old @trials {
-    culprits.has(was.id)
-      == (is_open(@trials, was.id) and lacks_confirmation(was) and was.restarts_left == 0)
-  }
-
-  @revert_failed(culprits, :restarted, now)
+  @revert_failed(culprits_among(@trials, trial => trial.fault_at_restart(now)), now)
+  @follow_clock(now)
   for edit trial in @trials {
     if trial.restarts_left > 0 { trial.restarts_left -= 1 }
   }

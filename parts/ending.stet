@@ -22,7 +22,7 @@ fn Probation.follow_clock(edit self, now: Moment) {
 }
 
 // Only the culprits are remembered as failures. What's built on them may be sound.
-fn Probation.revert_failed(edit self, culprits: Set<TrialId>, cause: Cause, now: Moment) {
+fn Probation.revert_failed(edit self, culprits: Causes, now: Moment) {
   claim only_reverted(old self, self) and @last_time == old @last_time
   claim every trial in @trials {
     any was in old @trials { identical(trial, was) }
@@ -31,7 +31,7 @@ fn Probation.revert_failed(edit self, culprits: Set<TrialId>, cause: Cause, now:
   claim if culprits.is_empty() { identical(self, old self) }
   claim every trial in old @trials { @record.is_fair_to(trial, culprits.has(trial.id)) }
   claim every trial in old @trials {
-    if culprits.has(trial.id) {
+    if culprits.get(trial.id) is some(cause) {
       @record.cause_of(trial.id) == cause
     } else {
       not @record.is_reverted(trial.id) or @record.has_fallen(trial)
@@ -39,7 +39,7 @@ fn Probation.revert_failed(edit self, culprits: Set<TrialId>, cause: Cause, now:
   }
 
   claim forgets_nothing(old @failures, @failures)
-  claim blames_only(old @failures, @failures, old @trials, culprits, cause, now)
+  claim blames_only(old @failures, @failures, old @trials, culprits, now)
   claim if (old self).spares_known_good() { @spares_known_good() }
   claim every trial in old @trials {
     if culprits.has(trial.id) {
@@ -47,12 +47,12 @@ fn Probation.revert_failed(edit self, culprits: Set<TrialId>, cause: Cause, now:
     }
   }
 
-  @blame(culprits, cause, now)
-  @revert(culprits, cause)
+  @blame(culprits, now)
+  @revert(culprits)
 }
 
 // Reverts the culprits, and everything that's built on them.
-fn Probation.revert(edit self, culprits: Set<TrialId>, cause: Cause) {
+fn Probation.revert(edit self, culprits: Causes) {
   claim only_reverted(old self, self) and @last_time == old @last_time
   claim identical(@failures, old @failures)
   claim every trial in @trials {
@@ -62,7 +62,7 @@ fn Probation.revert(edit self, culprits: Set<TrialId>, cause: Cause) {
   claim if culprits.is_empty() { identical(self, old self) }
   claim every trial in old @trials { @record.is_fair_to(trial, culprits.has(trial.id)) }
   claim every trial in old @trials {
-    if culprits.has(trial.id) {
+    if culprits.get(trial.id) is some(cause) {
       @record.cause_of(trial.id) == cause
     } else {
       not @record.is_reverted(trial.id) or @record.has_fallen(trial)
@@ -72,7 +72,7 @@ fn Probation.revert(edit self, culprits: Set<TrialId>, cause: Cause) {
   // Every call comes through here, and most have nothing to revert.
   if culprits.is_empty() { return }
 
-  falling = with_dependents(@trials, culprits, cause)
+  falling = with_dependents(@trials, culprits)
   @record.add_reverts(falling)
   @trials.retain(trial => not falling.has(trial.id))
 }

@@ -172,20 +172,19 @@ spec fn invents_no_failure<Value: Owned + Copy + Equal>(
   }
 }
 
-// Whether each failure was already there, or is that of a culprit, with this cause and time.
+// Whether each failure was already there, or is that of a culprit, with its cause and this time.
 spec fn blames_only<Value: Owned>(
   before: [Failure<Value>],
   after: [Failure<Value>],
   trials: [Trial<Value>],
-  culprits: Set<TrialId>,
-  cause: Cause,
+  culprits: Causes,
   now: Moment,
 ) -> Bool {
   every failure in after {
     (any earlier in before { identical(failure, earlier) })
-      or (failure.cause == cause
+      or (culprits.get(failure.trial) == failure.cause
         and failure.at == now
-        and any trial in trials { culprits.has(trial.id) and is_failure_of(failure, trial) })
+        and any trial in trials { is_failure_of(failure, trial) })
   }
 }
 

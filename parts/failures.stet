@@ -109,7 +109,7 @@ fn Probation.settings_with(self, changes: Map<Text, Edit<Value>>) -> Map<Text, V
 }
 
 // Remembers the combinations of these trials as failed.
-fn Probation.blame(edit self, culprits: Set<TrialId>, cause: Cause, now: Moment) {
+fn Probation.blame(edit self, culprits: Causes, now: Moment) {
   claim identical(self, Probation { ..old self, failures: @failures })
   claim if culprits.is_empty() { identical(self, old self) }
   claim forgets_nothing(old @failures, @failures)
@@ -120,7 +120,7 @@ fn Probation.blame(edit self, culprits: Set<TrialId>, cause: Cause, now: Moment)
     }
   }
 
-  claim blames_only(old @failures, @failures, @trials, culprits, cause, now)
+  claim blames_only(old @failures, @failures, @trials, culprits, now)
 
   if culprits.is_empty() { return }
 
@@ -128,14 +128,14 @@ fn Probation.blame(edit self, culprits: Set<TrialId>, cause: Cause, now: Moment)
   for at, trial in @trials {
     invariant forgets_nothing(old @failures, @failures)
     invariant if (old self).spares_known_good() { @spares_known_good() }
-    invariant blames_only(old @failures, @failures, @trials, culprits, cause, now)
+    invariant blames_only(old @failures, @failures, @trials, culprits, now)
     invariant every done in @trials[..at] {
       if culprits.has(done.id) {
         @accounts_for(done.combination) and @accounts_for_latest(old self, done)
       }
     }
 
-    if not culprits.has(trial.id) { continue }
+    cause = culprits.get(trial.id) else continue
     prove every values: Map<Text, Edit<Value>> {
       if is_running_with(@known_good, @trials, trial, values) {
         shows_all(settings, trial.changes)

@@ -118,10 +118,9 @@ pub fn Probation.report(edit self, probe: Probe, health: Health, now: Moment) {
           == (is_open(@trials, was.id) and probe.is_suspect(was, old @trials, suspects))
       }
 
-      cause = Cause.unhealthy(probe.check)
-      culprits = suspects.difference(probe.overridden)
-      @blame(culprits, cause, now)
-      @revert(suspects, cause)
+      culprits = suspects.filter((id, _) => not probe.overridden.has(id))
+      @blame(culprits, now)
+      @revert(suspects)
       prove every was in old @trials {
         if @record.cause_of(was.id) == Cause.expired { @accounts_for_latest(old self, was) }
       }
@@ -148,14 +147,17 @@ fn Probe.concerns<Value: Owned>(self, trial: Trial<Value>) -> Bool {
 
 // Returns the trials that a failed check concerns, those that overrode them before it began, and so
 // on upward. A trial is built on each that it overrides, so all of these would fall anyway.
-fn Probe.suspects<Value: Owned + Equal>(self, trials: [Trial<Value>]) -> Set<TrialId> {
+fn Probe.suspects<Value: Owned + Equal>(self, trials: [Trial<Value>]) -> Causes {
   proved require is_in_order(trials)
-  claim every id in result { is_open(trials, id) }
+  claim every id, cause in result { is_open(trials, id) and cause == :unhealthy(@check) }
   claim every trial in trials { result.has(trial.id) == @is_suspect(trial, trials, result) }
 
-  var suspects = Set<TrialId>()
+  var suspects: Causes = Map()
   for at, trial in trials {
-    invariant every id in suspects { is_open(trials[..at], id) }
+    invariant every id, cause in suspects {
+      is_open(trials[..at], id) and cause == :unhealthy(@check)
+    }
+
     invariant every done in trials[..at] {
       suspects.has(done.id) == @is_suspect(done, trials, suspects)
     }
@@ -167,7 +169,7 @@ fn Probe.suspects<Value: Owned + Equal>(self, trials: [Trial<Value>]) -> Set<Tri
             and trial.overrides(under)
             and trial.builds_on.has(under.id)
         ) {
-      suspects.add(trial.id)
+      suspects[trial.id] = :unhealthy(@check)
     }
   }
 

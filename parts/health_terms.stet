@@ -40,7 +40,7 @@ spec fn Probe.is_suspect<Value: Owned>(
   self,
   trial: Trial<Value>,
   trials: [Trial<Value>],
-  suspects: Set<TrialId>,
+  suspects: Causes,
 ) -> Bool {
   @is_about(trial) or any under in trials { suspects.has(under.id) and @saw_cover(trial, under) }
 }

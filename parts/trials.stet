@@ -87,7 +87,10 @@ pub fn Trial.is_confirmed(self) -> Bool { @confirmed.has_all(@needs) }
 
 fn Trial.is_overdue(self, now: Moment) -> Bool { now >= @deadline and not @is_confirmed() }
 
-fn Trial.is_out_of_restarts(self) -> Bool { @restarts_left == 0 and not @is_confirmed() }
+fn Trial.fault_at_restart(self, now: Moment) -> Cause? {
+  if @is_overdue(now) { return :expired }
+  if @restarts_left == 0 and not @is_confirmed() { :restarted } else { none }
+}
 
 fn ids_where<Value: Owned>(
   trials: [Trial<Value>],
@@ -105,13 +108,29 @@ fn ids_where<Value: Owned>(
   ids
 }
 
+// Returns the trials that are at fault, and why each is.
+fn culprits_among<Value: Owned>(
+  trials: [Trial<Value>],
+  fault_of: pure fn(Trial<Value>) -> Cause?,
+) -> Causes {
+  proved require is_in_order(trials)
+  claim every id, _ in result { is_open(trials, id) }
+  claim every trial in trials { result.get(trial.id) == fault_of(trial) }
+
+  var culprits: Causes = Map()
+  for at, trial in trials {
+    invariant every id, _ in culprits { is_open(trials[..at], id) }
+    invariant every done in trials[..at] { culprits.get(done.id) == fault_of(done) }
+
+    if fault_of(trial) is some(cause) { culprits[trial.id] = cause }
+  }
+
+  culprits
+}
+
 // Returns the trials that fall with the culprits, and why each does. One pass finds them all, since
 // a trial only builds on earlier ones.
-fn with_dependents<Value: Owned>(
-  trials: [Trial<Value>],
-  culprits: Set<TrialId>,
-  cause: Cause,
-) -> Map<TrialId, Cause> {
+fn with_dependents<Value: Owned>(trials: [Trial<Value>], culprits: Causes) -> Causes {
   proved require is_in_order(trials)
   claim every id, _ in result { is_open(trials, id) }
   claim every trial in trials {
@@ -121,7 +140,7 @@ fn with_dependents<Value: Owned>(
 
   claim every trial in trials {
     if result.get(trial.id) is some(given) {
-      if culprits.has(trial.id) {
+      if culprits.get(trial.id) is some(cause) {
         given == cause
       } else {
         given is :built_on(parent) and trial.builds_on.has(parent) and result.has(parent)
@@ -139,7 +158,7 @@ fn with_dependents<Value: Owned>(
 
     invariant every done in trials[..at] {
       if falling.get(done.id) is some(given) {
-        if culprits.has(done.id) {
+        if culprits.get(done.id) is some(cause) {
           given == cause
         } else {
           given is :built_on(parent) and done.builds_on.has(parent) and falling.has(parent)
@@ -147,7 +166,7 @@ fn with_dependents<Value: Owned>(
       }
     }
 
-    if culprits.has(trial.id) {
+    if culprits.get(trial.id) is some(cause) {
       falling[trial.id] = cause
     } else if trial.builds_on.first_where(parent => falling.has(parent)) is some(parent) {
       falling[trial.id] = :built_on(parent)

@@ -10,6 +10,9 @@ pub type Cause =
   | canceled           // The caller no longer wanted it.
   | built_on(TrialId)  // It was built on this trial, which was reverted.
 
+// Some trials that are to be reverted, and why each is.
+type Causes = Map<TrialId, Cause>
+
 pub type Verdict = promoted | reverted(Cause)
 
 // Says that a trial has ended.
@@ -34,7 +37,7 @@ fn Record.add(edit self, trial: TrialId, verdict: Verdict) {
   @unreported.push(Event { trial, verdict })
 }
 
-fn Record.add_reverts(edit self, causes: Map<TrialId, Cause>) {
+fn Record.add_reverts(edit self, causes: Causes) {
   claim every id: TrialId {
     if causes.get(id) is some(cause) {
       @verdicts.get(id) == Verdict.reverted(cause)

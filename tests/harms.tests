@@ -12,12 +12,15 @@ type Changes = Map<Text, Edit<Int>>
 // One call, with the state on either side of it.
 data Scene { before: Probation<Int>, step: Step, after: Probation<Int>, now: Moment }
 
-// The clock moves in calls of its own, so that each scene has one reason for what it changes.
+// The clock moves in calls of its own, so that each scene has one reason for what it changes. But
+// no call is made while the program is down.
 fn history(seed: u32) -> List<Scene> {
   var run = Run {}, rng = random.new(seed), scenes = List<Scene>()
   for _ in 0..40 {
     seconds = rng.below(4) - 1
-    for (wait, step) in [(seconds, Step.advance), (0, likely_step(edit rng, may_repeat: true))] {
+    next = likely_step(edit rng, may_repeat: true)
+    downtime = if next is :restart and rng.below(2) == 0 { rng.below(20) } else { 0 }
+    for (wait, step) in [(seconds, Step.advance), (downtime, next)] {
       before = copy run.state
       run.step(wait, step)
       scenes.push(Scene { before, step, after: run.state, now: run.model.now })

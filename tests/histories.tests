@@ -55,7 +55,13 @@ fn Run.probe_index(self, age: Few) -> Int { max(@probes.size - 1 - age, 0) }
 
 // Moves the clock, which may go backward, and then takes the step.
 pub fn Run.step(edit self, seconds: Int, step: Step) {
-  if @passes_time(step) { @model.wait(seconds) }
+  if @passes_time(step) {
+    @model.wait(seconds)
+
+    // Nothing expires while the program is down.
+    if step is not :restart { @model.expire() }
+  }
+
   now = @model.now
   match step {
     :begin(plan) => @begin(plan)

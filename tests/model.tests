@@ -137,8 +137,11 @@ fn Model.may_get(self, changes: Values, field: Field, value: Int) -> Bool {
 pub fn Model.wait(edit self, seconds: Int) {
   @now += seconds * 1s
   for i in @open() { @attempts[i].seconds_left -= max(seconds, 0) }
-  @give_up(@unconfirmed().filter(i => @attempts[i].seconds_left <= 0), :expired)
 }
+
+fn Model.overdue(self) -> List<Int> { @unconfirmed().filter(i => @attempts[i].seconds_left <= 0) }
+
+pub fn Model.expire(edit self) { @give_up(@overdue(), _ => :expired) }
 
 pub fn Model.confirm(edit self, i: Int, name: Name) -> Receipt {
   match @status(i) {
@@ -154,13 +157,15 @@ pub fn Model.confirm(edit self, i: Int, name: Name) -> Receipt {
 }
 
 pub fn Model.stop(edit self, i: Int, cause: Cause) -> Status {
-  @give_up(@open().filter(other => other == i), cause)
+  @give_up(@open().filter(other => other == i), _ => cause)
   @status(i)
 }
 
 pub fn Model.restart(edit self) {
   for i in @open() { @attempts[i].restarts_left -= 1 }
-  @give_up(@unconfirmed().filter(i => @attempts[i].restarts_left < 0), :restarted)
+  overdue = @overdue()
+  culprits = @unconfirmed().filter(i => overdue.has(i) or @attempts[i].restarts_left < 0)
+  @give_up(culprits, i => if overdue.has(i) { :expired } else { :restarted })
 }
 
 pub fn Model.start_check(edit self, name: Name) {
@@ -191,7 +196,7 @@ fn Model.fail_check(edit self, check: Check, asking: List<Int>) {
     )
   }
 
-  @give_up(sick, :unhealthy(check.name.name), spared: check.hidden_at_start)
+  @give_up(sick, _ => :unhealthy(check.name.name), spared: check.hidden_at_start)
 }
 
 pub fn Model.forget_verdicts(edit self, before: Int) {
@@ -204,9 +209,15 @@ pub fn Model.forget_failures(edit self, field: Field) {
   @failed.retain(bad => not bad.values.has(field))
 }
 
-fn Model.give_up(edit self, culprits: List<Int>, cause: Cause, spared: List<Int> = []) {
+fn Model.give_up(
+  edit self,
+  culprits: List<Int>,
+  cause_of: fn(Int) -> Cause,
+  spared: List<Int> = [],
+) {
   ended_with = @values([:promoted, :open])
   for i in culprits {
+    cause = cause_of(i)
     @attempts[i].stage = :reverted
     @attempts[i].cause = cause
     if spared.has(i) { continue }
