@@ -10,7 +10,6 @@ The spec is a short brief. These are the places where it can be read two ways, a
 - **Does a healthy report count for a trial whose values a later one overrides?** No, or values that were never tested could become the fallback. The cost is that such a trial expires, is remembered as failed and takes the later one with it, unless the caller confirms it by its id.
 - **What is a failed combination?** The values of the failed trial's fields, and of the fields of the trials that it was built on, when it began. If other trials have changed the latter by the time that it fails, and its own values are still in effect, the newer values are remembered as a second failure. Values that came and went in between aren't, even if the same call has only just reverted them as overdue. A change that would bring all of them back is refused, even if it changes other fields too.
 - **Does a failure affect the trials that were already open?** No, they stay independent. Say that a = 1 and b = 1 are on trial, and a = 0 fails on top of b = 1. If b = 1 is then confirmed and a = 1 expires, the failed pair is in effect and known good. The alternative is to make b = 1 wait for a = 1 from the moment of the failure.
-- **Should a value that doesn't equal itself be refused?** It isn't, since a lone NaN works. But records that hold one can't be told apart, which breaks rules 1 and 5 unless their type has its own `equals`. Refusing them would close that, and would refuse a lone NaN too.
 
 ## Rules that must always hold
 1. My known good state only ever gets changes that had every one of their confirmations in time.
@@ -22,9 +21,10 @@ The spec is a short brief. These are the places where it can be read two ways, a
 7. Saving and loading loses nothing.
 8. A failed check is never held against a change that was overridden when the check began.
 9. Whether a change with no restart to spare is remembered doesn't depend on how long my program was down.
+10. No trial begins with a value that doesn't equal itself.
 
 ## Other rules
-- A proposal with no changes, no confirmations or no time is refused. So is one that builds on a reverted or unknown trial.
+- A proposal is refused for the first of these that applies: it has no changes, no confirmations or no time; a value doesn't equal itself (its first such field is named); it builds on a reverted or unknown trial; it has failed before.
 - A trial that has all its confirmations no longer has a deadline or a limit on restarts. An unhealthy report can still revert it while it waits for an earlier trial.
 - Confirmations last through the restarts that a trial allows. A change that takes effect at boot should need one that's only given after the boot.
 - A repeated confirmation is accepted and does nothing, and so is any confirmation of a promoted trial.
@@ -34,4 +34,4 @@ The spec is a short brief. These are the places where it can be read two ways, a
 - A trial that only fell with another isn't remembered as failed, but one that was overdue itself is.
 - A combination that the known good settings have is never remembered as failed, so confirming a retry clears its failure. That holds even if a later trial that's promoted in the same call replaces the retry's values, but not if that trial sets one of the failure's other fields, since that may be what made the retry work.
 - The demo prints the settings after every call, which stands for putting them into effect. If it can't save, it still takes back what's due, begins and confirms nothing, and exits with 1, except that `watch` tries again each second. A crash just after a save can lose the line that reports an event.
-- Values are compared with `==`, and all those that don't equal themselves count as one value.
+- Values are compared with `==`. A state that was saved before rule 10 may have trials and failures whose values don't equal themselves, and all those count as one value.

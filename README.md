@@ -23,7 +23,7 @@ fn main() {
 }
 ```
 
-Settings are named fields, whose values can be of any one type that can be copied and compared. **Don't let a record or a list hold a NaN,** unless its type has an `equals` that compares the float's `bits()`. Otherwise all such values count as one, so a failed one may be tried again, or an untested one confirmed by a healthy report.
+Settings are named fields, whose values can be of any one type that can be copied and compared. **A proposal is refused as `:not_comparable(field)` if it sets a value that doesn't equal itself,** such as a NaN or a record that holds one, even if it's a retry. A type whose own `equals` handles NaN, say by comparing the float's `bits()`, works as any other does. The starting settings or a saved state may hold such a value, and a trial may replace or unset it.
 
 ## Using it
 **After every call that takes the time, save the state, and then put `settings()` into effect.** Even a call that refuses first reverts whatever is overdue. Call `advance` when `next_deadline()` comes, and `restart` before any other call each time your program starts. Save with `json.encode(state)`, and load with `json.decode<Probation<Value>>(saved)`.

@@ -123,6 +123,7 @@ pub type Refusal =
   | no_changes
   | no_confirmations
   | no_time
+  | not_comparable(Text)    // Its value for this field doesn't equal itself, as with a NaN.
   | missing_base(TrialId)   // It builds on this trial, which was reverted or is unknown.
   | failed_before(TrialId)  // It would bring back the combination that this trial failed with.
 
@@ -221,6 +222,8 @@ pub fn Probation.begin(edit self, proposal: Proposal<Value>, now: Moment) -> Sta
     :refused(:no_changes) => proposal.changes.is_empty()
     :refused(:no_confirmations) => proposal.needs.is_empty()
     :refused(:no_time) => now + proposal.time_limit <= now
+    :refused(:not_comparable(field)) =>
+      proposal.changes.get(field) is some(:set(value)) and value != value
     :refused(:missing_base(base)) =>
       proposal.builds_on.has(base) and not is_open(@trials, base) and not @record.is_promoted(base)
     :refused(:failed_before(culprit)) => not proposal.is_retry and any failure in @failures {

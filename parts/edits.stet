@@ -64,5 +64,5 @@ fn holds<Value: Owned + Copy + Equal>(
   changes.all((field, change) => is_same(current(settings, field), change))
 }
 
-// A NaN doesn't equal itself, so with `==` alone, a failed change to one would never be recognized.
+// No new trial has a NaN, but a saved one or its failure may, and `==` alone would never match it.
 fn is_same<T: Equal>(a: T, b: T) -> Bool { a == b or (a != a and b != b) }

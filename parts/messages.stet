@@ -45,6 +45,7 @@ Refusal is Shown {
       :no_changes => "it changes nothing"
       :no_confirmations => "it names no confirmations"
       :no_time => "it allows no time"
+      :not_comparable(field) => "the value of {field} doesn't equal itself"
       :missing_base(base) => "it builds on trial {base}, which was reverted or is unknown"
       :failed_before(trial) => "it repeats what failed in trial {trial}"
     }

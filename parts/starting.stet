@@ -11,6 +11,12 @@ fn Probation.refusal(self, proposal: Proposal<Value>, now: Moment) -> Refusal? {
   // With nothing to collect, a change would become known good though nobody had confirmed it.
   if proposal.needs.is_empty() { return :no_confirmations }
   if now + proposal.time_limit <= now { return :no_time }
+
+  // Such values can't be told apart, so nothing would show that one had overridden another.
+  for field, change in proposal.changes {
+    if change is :set(value) and value != value { return :not_comparable(field) }
+  }
+
   for base in proposal.builds_on {
     if @status(base) is :reverted(_) | :unknown { return :missing_base(base) }
   }

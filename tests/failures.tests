@@ -117,16 +117,6 @@ test "failures can be forgotten" {
   expect state.begin(change("a", 1), at(10)) is :started(_)
 }
 
-test "a failed NaN is recognized, and remembered once" {
-  var state = Probation<F64>.new(Map())
-  proposal = Proposal<F64>.new(["operator"], 60s).set("gain", 0.0 / 0.0)
-  expect state.begin(proposal, at(0)) is :started(_)
-  expect state.begin(proposal, at(60)) is :refused(:failed_before(_))
-  expect state.begin(proposal.as_retry(), at(60)) is :started(_)
-  state.advance(at(120))
-  expect state.failures.size == 1
-}
-
 type Tuning { gain: F64, port: Int }
 
 Tuning is Equal {

@@ -1,5 +1,5 @@
 import json
-import probation { Probation, Proposal }
+import probation { Probation, Proposal, TrialId }
 import ./helpers { at, change, fresh, start }
 
 // Has a promoted trial, a failed one, and two open ones that overlap.
@@ -62,13 +62,31 @@ test "a field that's set to none isn't read back as unset" {
   expect json.decode<Probation<Int?>>(json.encode(state)).settings().has("a")
 }
 
-test "any float can be saved, and is still known to have failed" {
+test "any float that can be tried can be saved, and is still known to have failed" {
   var state = Probation<F64>.new(Map())
-  gain = each(0.0 / 0.0, F64.infinity(), F64.max_value(), 0.1 + 0.2)
+  gain = each(F64.infinity(), F64.max_value(), 0.1 + 0.2)
   proposal = Proposal<F64>.new(["operator"], 60s).set("gain", gain)
   expect state.begin(proposal, at(0)) is :started(_)
   state.advance(at(60))
 
   var loaded = json.decode<Probation<F64>>(json.encode(state))
   expect loaded.begin(proposal, at(60)) is :refused(:failed_before(_))
+}
+
+// Saved before NaNs were refused. It has one that's known good, one that failed, and a retry of
+// that.
+const saved_with_nans = `{"known_good":{"x":"NaN"},"trials":[{"id":2,`
+  + `"changes":{"gain":{"set":"NaN"}},"deadline":"1970-01-01T00:02:00.000Z","restarts_left":0,`
+  + `"needs":["operator"],"confirmed":[],"builds_on":[],"combination":{"gain":{"set":"NaN"}}}],`
+  + `"failures":[{"combination":{"gain":{"set":"NaN"}},"trial":1,"cause":"expired",`
+  + `"at":"1970-01-01T00:01:00.000Z"}],"record":{"verdicts":[[1,{"reverted":"expired"}]],`
+  + `"unreported":[]},"next_id":3,"last_time":"1970-01-01T00:01:00.000Z"}`
+
+test "a saved state that holds a NaN still loads, and its failed NaN is remembered once" {
+  var state = json.decode<Probation<F64>>(saved_with_nans)
+  expect json.encode(state) == saved_with_nans
+  expect state.settings()["gain"].is_nan()
+  state.advance(at(120))
+  expect state.settings().keys() == ["x"] and state.known_good["x"].is_nan()
+  expect state.failures.map(failure => failure.trial) == [TrialId(2)]
 }

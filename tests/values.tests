@@ -1,5 +1,5 @@
 // Values that don't equal themselves.
-import probation { Probation, Proposal }
+import probation { Probation, Proposal, TrialId }
 import ./helpers { at }
 
 data Radio { gain: F64, port: Int }
@@ -22,6 +22,36 @@ test "a NaN doesn't let a healthy report promote a record that it never tested" 
   if second is :started(id) { _ = state.cancel(id, at(1)) }
   state.report(probe, :healthy, at(2))
   expect state.known_good["radio"].port == 22
+}
+
+test "such a value is refused, even in a retry, after a lack of time and before a missing base" {
+  var state = with_radio(untuned(22))
+  proposal = tune(untuned(0))
+  for variation in [proposal, proposal.as_retry(), proposal.building_on(TrialId(9))] {
+    expect state.begin(variation, at(0)) == :refused(:not_comparable("radio"))
+  }
+
+  expect state.begin(tune(untuned(0), 0s), at(0)) == :refused(:no_time)
+  expect state.begin(tune(Radio { gain: 1.0, port: 0 }), at(0)) == :started(TrialId(1))
+}
+
+test "the refusal names the first such field, and infinity isn't one" {
+  var state = Probation<F64>.new(Map())
+  proposal = Proposal<F64>.new(["operator"], 60s)
+  with_nans = proposal.set("x", 1.0).set("z", F64.nan()).set("y", F64.nan())
+  :refused(reason) = state.begin(with_nans, at(0)) else panic("it should be refused")
+  expect "{reason}" == "the value of z doesn't equal itself"
+  expect state.begin(proposal.set("z", F64.infinity()), at(0)) is :started(_)
+}
+
+test "a trial may replace or unset such a starting value, which a revert brings back" {
+  var state = with_radio(untuned(22))
+  replacing = tune(Radio { gain: 1.0, port: 0 })
+  proposal = each(replacing, replacing.unset("radio"))
+  expect state.begin(proposal, at(0)) is :started(_)
+  expect state.settings().get("radio")?.port != 22
+  expect state.begin(proposal, at(60)) == :refused(:failed_before(TrialId(1)))
+  expect state.settings()["radio"].port == 22
 }
 
 type Number = zero | infinity | nan
