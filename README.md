@@ -51,7 +51,7 @@ A proposal is built with `set`, `unset`, `building_on(id)`, `allowing_restarts(c
 
 **If the clock may be set back, also call `advance` every second or so.** The time since the last call is lost when that happens, so a program that only wakes at the deadline could give a trial its whole limit again.
 
-It's meant for up to hundreds of trials open at once. A thousand on one field take about 40 ms to begin, and 2 MB to save. A thousand that each build on the last and add a field take 9 MB, and over 2 s to expire together.
+It's meant for up to hundreds of trials open at once. A thousand on one field take about 40 ms to begin, and 2 MB to save. A thousand that each build on the last and add a field take 9 MB, and about 25 ms to revert together.
 
 ## The demo
 demo/main.stet keeps a router's settings in router.json, and is a good program to start from. Build it with `stet build demo/main.stet -o tmp/router`, and then:

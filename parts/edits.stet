@@ -33,8 +33,21 @@ fn conflict<Value: Owned + Equal>(a: Map<Text, Edit<Value>>, b: Map<Text, Edit<V
 fn are_same<Value: Owned + Equal>(a: Map<Text, Edit<Value>>, b: Map<Text, Edit<Value>>) -> Bool {
   claim result == has_same_values(a, b)
 
-  a.all((field, change) => b.get(field) is some(other) and is_same(change, other))
-    and b.all((field, _) => a.has(field))
+  proof sizes_match(a, b)
+
+  // The sizes come first, since in a chain of trials each combination includes all those before it.
+  a.size == b.size
+    and a.all((field, change) => b.get(field) is some(other) and is_same(change, other))
+}
+
+// If the second has all of the first's fields, it has no others just when it's of the same size.
+proof fn sizes_match<Value: Owned>(a: Map<Text, Edit<Value>>, b: Map<Text, Edit<Value>>) {
+  claim if every field, _ in a { b.has(field) } {
+    (a.size == b.size) == every field, _ in b { a.has(field) }
+  }
+
+  if every field, _ in a { b.has(field) } { pigeonhole(a.keys(), field => field, b.keys()) }
+  if every field, _ in b { a.has(field) } { pigeonhole(b.keys(), field => field, a.keys()) }
 }
 
 // Returns the edit that would give a field the value that it has.
