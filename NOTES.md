@@ -1,15 +1,7 @@
 # Notes
 
 ## Open questions
-The spec is a short brief. These are the places where it can be read two ways, and what was chosen.
-- **Is a confirmation at the very moment of the deadline in time?** No. A program that sleeps until the deadline then finds the trial over.
-- **When does a trial build on another?** When it says so, and whenever it touches a field of an open trial, whether it says so or not. It also builds on a trial whose revert would leave it part of a failed combination.
-- **Does confirming a later trial confirm the ones under it?** No. It waits for them, and is reverted if they are.
-- **What does a restart do?** It reverts each unconfirmed trial, since the trial may have caused it. A trial can ask to survive some restarts.
-- **Which trials does a health report speak for?** Those that name its check as a confirmation, and were open when the check began.
-- **Does a healthy report count for a trial whose values a later one overrides?** No, or values that were never tested could become the fallback. The cost is that such a trial expires, is remembered as failed and takes the later one with it, unless the caller confirms it by its id.
-- **What is a failed combination?** The values of the failed trial's fields, and of the fields of the trials that it was built on, when it began. If other trials have changed the latter by the time that it fails, and its own values are still in effect, the newer values are remembered as a second failure. Values that came and went in between aren't, even if the same call has only just reverted them as overdue. A change that would bring all of them back is refused, even if it changes other fields too.
-- **Does a failure affect the trials that were already open?** No, they stay independent. Say that a = 1 and b = 1 are on trial, and a = 0 fails on top of b = 1. If b = 1 is then confirmed and a = 1 expires, the failed pair is in effect and known good. The alternative is to make b = 1 wait for a = 1 from the moment of the failure.
+None.
 
 ## Rules that must always hold
 1. My known good state only ever gets changes that had every one of their confirmations in time.
@@ -24,6 +16,9 @@ The spec is a short brief. These are the places where it can be read two ways, a
 10. No trial begins with a value that doesn't equal itself.
 
 ## Other rules
+- A confirmation at the very moment of the deadline is too late.
+- Confirming a later trial doesn't confirm the ones under it.
+- A failed combination is the values of the failed trial's fields, and of the fields of the trials that it was built on, when it began. If other trials have changed the latter by the time that it fails, and its own values are still in effect, the newer values are remembered as a second failure. Values that came and went in between aren't, even if the same call has only just reverted them as overdue, unless that call is `restart`. A change that would bring all of a failure's values back is refused, even if it changes other fields too.
 - A proposal is refused for the first of these that applies: it has no changes, no confirmations or no time; a value doesn't equal itself (its first such field is named); it builds on a reverted or unknown trial; it has failed before.
 - A trial that has all its confirmations no longer has a deadline or a limit on restarts. An unhealthy report can still revert it while it waits for an earlier trial.
 - Confirmations last through the restarts that a trial allows. A change that takes effect at boot should need one that's only given after the boot.

@@ -45,9 +45,10 @@ Settings are named fields, whose values can be of any one type that can be copie
 A proposal is built with `set`, `unset`, `building_on(id)`, `allowing_restarts(count)` and `as_retry()`.
 
 - **A trial builds on** those that it names, those that touch one of its fields, and those that keep it from completing a failed combination. It's promoted only after they are, and is reverted if any of them is.
-- **A failure is remembered** when a trial expires, is unhealthy, is rejected or runs out of restarts. A proposal that would bring that combination of values back is refused, unless it's `as_retry()`.
+- **A failure is remembered** when a trial expires, is rejected or runs out of restarts, or when an unhealthy report is held against it. A proposal that would bring that combination of values back is refused, unless it's `as_retry()`.
 - **An unhealthy report is held against the change that was running.** It gives the cause `:unhealthy(check)` to the trials that it speaks for, and to each that began before the probe and overrides one with that cause, whatever confirmations it needs or has. Of these, only those that no trial was overriding when the probe began are remembered.
-- **A healthy report doesn't count for a trial whose values a later one overrides,** since they weren't tested. So to replace a trial that's waiting for a health check, cancel it first.
+- **A healthy report doesn't count for a trial whose values a later one overrides,** since they weren't tested. If that trial then expires, it's remembered, and takes the later one with it. So to replace a trial that's waiting for a health check, cancel it first.
+- **A failure doesn't tie together trials that were already open,** so they can leave a failed combination in effect, even as known good. Say that a is 0, a = 1 and b = 1 are on trial, and a = 0 fails on top of b = 1. If b = 1 is then confirmed and a = 1 expires, the failed pair is known good. If you know that two changes belong together, use `building_on`.
 
 **If the clock may be set back, also call `advance` every second or so.** The time since the last call is lost when that happens, so a program that only wakes at the deadline could give a trial its whole limit again.
 

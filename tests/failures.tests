@@ -155,3 +155,15 @@ test "a failure that no revert could uncover doesn't tie trials together" {
   expect state.confirm(id, "operator", at(1)) == :accepted
   expect state.status(id) == :promoted
 }
+
+test "a failure doesn't tie together trials that were already open, but `building_on` does" {
+  var state = fresh()
+  is_tied = each(false, true)
+  first = start(edit state, change("a", 1))
+  proposal = change("b", 1)
+  second = start(edit state, if is_tied { proposal.building_on(first) } else { proposal })
+  _ = state.reject(start(edit state, change("a", 0).building_on(second)), at(1))
+  expect state.confirm(second, "operator", at(2)) == :accepted
+  state.advance(at(60))
+  expect state.known_good == fields([("a", 0), ("b", if is_tied { 0 } else { 1 })])
+}

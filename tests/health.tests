@@ -112,6 +112,16 @@ test "nor for values that were overridden just while the check ran" {
   expect state.status(base) == :awaiting(["ping"])
 }
 
+test "an overridden trial that expires is remembered, and takes the later one with it" {
+  var state = fresh()
+  base = start(edit state, pinged("a", 1))
+  cover = start(edit state, pinged("a", 2))
+  state.report(state.start_probe("ping"), :healthy, at(1))
+  state.advance(at(60))
+  expect state.status(cover) == :reverted(:built_on(base))
+  expect failed(state) == [(base, change("a", 1).changes)]
+}
+
 test "a later trial that repeats a value doesn't override it" {
   var state = fresh()
   _ = start(edit state, pinged("a", 1))
