@@ -110,34 +110,115 @@ pub fn Probation.report(edit self, probe: Probe, health: Health, now: Moment) {
       }
 
       proof clears_alike(self, advanced.trials, old @trials)
-    }
-    :unhealthy => {
-      suspects = probe.suspects(@trials)
       prove every was in old @trials {
-        suspects.has(was.id)
-          == (is_open(@trials, was.id) and probe.is_suspect(was, old @trials, suspects))
+        if @record.has_failed(was.id) { advanced.record.cause_of(was.id) == Cause.expired }
       }
 
-      culprits = suspects.filter((id, _) => not probe.overridden.has(id))
-      @blame(culprits, now)
-      @revert(suspects)
+      prove every was in old @trials {
+        if @record.has_failed(was.id) { advanced.accounts_for_latest(old self, was) }
+      }
+
+      prove @keeps_uncleared(advanced.failures, old @trials)
+      prove every was in old @trials {
+        if @record.has_failed(was.id) {
+          @accounts_for_latest(old self, was) or @has_cleared_latest(old self, was)
+        }
+      }
+    }
+    :unhealthy => {
+      prove every trial in @trials {
+        any was in old @trials { is_untouched(was, trial) }
+      }
+
+      prove every was in old @trials { not @record.is_unhealthy(was.id) }
+      @revert_unhealthy(probe, now)
+      prove only_reverted(old self, self)
+      prove every was in old @trials { not @record.is_promoted(was.id) }
+      prove every was in old @trials {
+        if advanced.record.is_reverted(was.id) {
+          @record.cause_of(was.id) == advanced.record.cause_of(was.id)
+        }
+      }
+
+      prove every id: TrialId {
+        if advanced.record.is_reverted(id) { @record.is_reverted(id) }
+      }
+
+      prove every was in old @trials {
+        every trial in advanced.trials {
+          if is_untouched(was, trial) {
+            probe.reaches(was, old @trials, @record)
+              == probe.reaches(trial, advanced.trials, @record)
+          }
+        }
+      }
+
       prove every was in old @trials {
         if @record.cause_of(was.id) == Cause.expired { @accounts_for_latest(old self, was) }
       }
 
       prove if not @record.has_any_expired(old @trials) { runs_as_before(old self, advanced) }
       prove every was in old @trials {
-        if culprits.has(was.id) and runs_as_before(old self, advanced) {
+        if @record.is_unhealthy(was.id)
+            and not probe.overridden.has(was.id)
+            and runs_as_before(old self, advanced) {
           @accounts_for_latest(old self, was)
         }
       }
 
       prove every was in old @trials {
         if @record.has_failed(was.id) and not @record.has_any_expired(old @trials) {
-          suspects.has(was.id)
+          @record.is_unhealthy(was.id)
         }
       }
     }
+  }
+}
+
+// Reverts the suspects of a failed check, and remembers those that were running when it began.
+fn Probation.revert_unhealthy(edit self, probe: Probe, now: Moment) {
+  claim only_reverted(old self, self) and @last_time == old @last_time
+  claim every trial in @trials {
+    any was in old @trials { identical(trial, was) }
+  }
+
+  claim every trial in old @trials { @record.is_fair_to(trial, probe.is_about(trial)) }
+  claim every trial in old @trials {
+    if probe.reaches(trial, old @trials, @record) {
+      @record.cause_of(trial.id) == Cause.unhealthy(probe.check)
+    } else {
+      not @record.is_reverted(trial.id) or @record.has_fallen(trial)
+    }
+  }
+
+  claim forgets_nothing(old @failures, @failures)
+  claim if (old self).spares_known_good() { @spares_known_good() }
+  claim every failure in @failures {
+    (any earlier in old @failures { identical(failure, earlier) })
+      or (failure.cause == Cause.unhealthy(probe.check)
+        and @record.cause_of(failure.trial) == failure.cause
+        and failure.at == now
+        and probe.saw_running(failure.trial)
+        and any trial in old @trials { is_failure_of(failure, trial) })
+  }
+
+  claim every trial in old @trials {
+    if @record.is_unhealthy(trial.id) and not probe.overridden.has(trial.id) {
+      @accounts_for(trial.combination) and @accounts_for_latest(old self, trial)
+    }
+  }
+
+  suspects = probe.suspects(@trials)
+  culprits = suspects.filter((id, _) => not probe.overridden.has(id))
+  prove every id: TrialId {
+    culprits.get(id) == if probe.overridden.has(id) { none } else { suspects.get(id) }
+  }
+
+  @blame(culprits, now)
+  @revert(suspects)
+  prove every trial in old @trials { suspects.has(trial.id) == @record.is_unhealthy(trial.id) }
+  prove every trial in old @trials {
+    suspects.has(trial.id) == probe.reaches(trial, old @trials, @record)
   }
 }
 
