@@ -81,14 +81,17 @@ The proofs are checked with Int for the values. Those about a whole series of ca
 
 **Health reports**
 - A report speaks only for the trials that need its check and began before its probe. An unhealthy one reverts them all.
-- A healthy one confirms those that are in time and that no later trial has overridden since the probe began. It never confirms a trial unless `settings()` showed all of its change from then on.
+- Once the overdue trials have gone, the cause `:unhealthy` is given to just those, and to each trial from before the probe that's built on and overrides one with that cause.
+- A failed check is never held against a trial unless `settings()` showed all of its change when the probe began, and no later trial was overriding it.
+- A healthy report confirms those that are in time and that no later trial has overridden since the probe began. It never confirms a trial unless `settings()` showed all of its change from then on.
 
 **Failures**
-- A trial that expires, is unhealthy, is rejected or runs out of restarts is remembered with the combination that it began with, unless that's known good or the same call clears it. No other trial is remembered.
-- If its change is still in effect, the values that its combination's fields have by then are remembered too. Where one call first reverts overdue trials and then fails others, this is proved just for the overdue ones.
+- A trial that expires, is unhealthy, is rejected or runs out of restarts is remembered with the combination that it began with, unless that's known good, the same call clears it, or the trial was overridden when the failed check began. No other trial is remembered.
+- If its change is still in effect, the values that its combination's fields have by then are remembered too. Where `reject` or `report` first reverts overdue trials and then fails others, this is proved just for the overdue ones.
+- A restart remembers each unconfirmed trial that has no restart to spare in both of those ways, however long the program was down.
 - A combination stays remembered until you forget it or it's cleared, and no longer. It's cleared when the known good settings have it. A promoted trial's values count for that, even if a later trial replaces them in the same call.
 - A proposal that would complete a remembered failure is refused, unless it's a retry. Each refusal's reason is true, so `:failed_before` means that every value of that failure would be back.
-- Once a trial has failed, no proposal for one of its fields brings back the `settings()` that it was first tried with, unless that's a retry, you've called `forget_failures`, or its change has been known good since it began.
+- Once a trial has failed, no proposal for one of its fields brings back the `settings()` that it was first tried with, unless that's a retry, you've called `forget_failures`, or its change has been known good since it began. A check that began while it was overridden doesn't count as its failure.
 - While a trial that isn't a retry stays open, no series of reverts leaves it part of a combination that was remembered as failed when it began. With promotions or new trials in between, this is only tested.
 
 **The demo**
@@ -102,9 +105,10 @@ Random histories are compared with a plain model after each call, and are watche
 - That each verdict is reported as one event, and in what order.
 - Which trial a cause or a refusal names when several would be true, and which confirmations a status lists as missing.
 - That `Proposal.new`, `set` and the other builders make the proposal that you asked for.
-- Values of other types, including a NaN, and some of the messages.
+- That no trial begins with a value that doesn't equal itself, since every Int does.
+- Values of other types, and some of the messages.
 
-The demo is tested with crashes, power cuts, a full or failing disk and commands that run at once.
+test/long_chains.stet times the revert of a thousand trials. The demo is tested with crashes, power cuts, a full or failing disk and commands that run at once.
 
 ## What's checked at run time
 A loaded state is rejected if its ids are out of order or reused, if a trial builds on a later or a reverted one, or if an unconfirmed trial was already overdue when it was saved. The rest is taken on trust, including that no dependency is missing.
