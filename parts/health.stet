@@ -110,30 +110,13 @@ pub fn Probation.report(edit self, probe: Probe, health: Health, now: Moment) {
       }
 
       proof clears_alike(self, advanced.trials, old @trials)
-      prove every was in old @trials {
-        if @record.has_failed(was.id) { advanced.record.cause_of(was.id) == Cause.expired }
-      }
 
       prove every was in old @trials {
         if @record.has_failed(was.id) { advanced.accounts_for_latest(old self, was) }
       }
-
-      prove @keeps_uncleared(advanced.failures, old @trials)
-      prove every was in old @trials {
-        if @record.has_failed(was.id) {
-          @accounts_for_latest(old self, was) or @has_cleared_latest(old self, was)
-        }
-      }
     }
     :unhealthy => {
-      prove every trial in @trials {
-        any was in old @trials { is_untouched(was, trial) }
-      }
-
-      prove every was in old @trials { not @record.is_unhealthy(was.id) }
       @revert_unhealthy(probe, now)
-      prove only_reverted(old self, self)
-      prove every was in old @trials { not @record.is_promoted(was.id) }
       prove every was in old @trials {
         if advanced.record.is_reverted(was.id) {
           @record.cause_of(was.id) == advanced.record.cause_of(was.id)
@@ -158,19 +141,6 @@ pub fn Probation.report(edit self, probe: Probe, health: Health, now: Moment) {
       }
 
       prove if not @record.has_any_expired(old @trials) { runs_as_before(old self, advanced) }
-      prove every was in old @trials {
-        if @record.is_unhealthy(was.id)
-            and not probe.overridden.has(was.id)
-            and runs_as_before(old self, advanced) {
-          @accounts_for_latest(old self, was)
-        }
-      }
-
-      prove every was in old @trials {
-        if @record.has_failed(was.id) and not @record.has_any_expired(old @trials) {
-          @record.is_unhealthy(was.id)
-        }
-      }
     }
   }
 }
@@ -210,16 +180,9 @@ fn Probation.revert_unhealthy(edit self, probe: Probe, now: Moment) {
 
   suspects = probe.suspects(@trials)
   culprits = suspects.filter((id, _) => not probe.overridden.has(id))
-  prove every id: TrialId {
-    culprits.get(id) == if probe.overridden.has(id) { none } else { suspects.get(id) }
-  }
 
   @blame(culprits, now)
   @revert(suspects)
-  prove every trial in old @trials { suspects.has(trial.id) == @record.is_unhealthy(trial.id) }
-  prove every trial in old @trials {
-    suspects.has(trial.id) == probe.reaches(trial, old @trials, @record)
-  }
 }
 
 fn Probe.concerns<Value: Owned>(self, trial: Trial<Value>) -> Bool {

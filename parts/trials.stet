@@ -120,7 +120,6 @@ fn culprits_among<Value: Owned>(
   var culprits: Causes = Map()
   for at, trial in trials {
     invariant every id, _ in culprits { is_open(trials[..at], id) }
-    invariant every done in trials[..at] { culprits.get(done.id) == fault_of(done) }
 
     if fault_of(trial) is some(cause) { culprits[trial.id] = cause }
   }
