@@ -90,7 +90,19 @@ pub fn count_down(
     invariant state.has_begun(id) and state.was_last_told(watch.now) and watch.elapsed >= 0s
     invariant is_counting_down(state, id, limit, watch)
 
+    spec before = state
     make(edit state, call)
+
+    // Without this step, the invariant takes a long search.
+    prove every trial in state.trials {
+      if trial.id == id {
+        any was in before.trials {
+          has_same_terms(was, trial)
+            and trial.deadline == was.deadline - max(watch.now - (call.time() else watch.now), 0s)
+        }
+      }
+    }
+
     if call.time() is some(now) {
       watch = Stopwatch { now, elapsed: watch.elapsed + max(now - watch.now, 0s) }
     }
