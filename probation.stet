@@ -15,10 +15,12 @@ part parts/ending
 part parts/verdicts
 part parts/failures
 part parts/health
+part parts/runs
 part parts/messages
 part parts/terms, parts/failure_terms, parts/health_terms
 
 import json { Json }
+import time
 
 must only panic explicitly
 
@@ -38,6 +40,10 @@ pub type Probation<Value: Owned + Copy + Equal> {
 
   // The time that was last passed in, which shows when the clock has been set back.
   last_time: Moment?,
+
+  // How many health reports have been passed in. They're numbered from 1, to tell which of them
+  // came before a probe.
+  reports: Size = 0,
 }
   // allow(slow-guard): Few trials are open at once, and the state comes from the program's own file.
   claim every j in 0..@trials.size {
@@ -113,8 +119,12 @@ pub type Probation<Value: Owned + Copy + Equal> {
   claim every pub method { invents_no_failure(old self, self) }
 
 // Save the whole of it, with `json.encode`, before acting on what a call did. Its fields have no
-// defaults, so that a damaged file is rejected, and isn't read as having no trials.
-pub Probation<Value: Owned + Copy + Equal + Json> is Json { is_saved = true }
+// defaults, so that a damaged file is rejected, and isn't read as having no trials. Only those that
+// earlier versions didn't save have one.
+pub Probation<Value: Owned + Copy + Equal + Json> is Json {
+  is_saved = true
+  omits_defaults = true
+}
 
 // What came of a proposal.
 pub type Start = started(TrialId) | refused(Refusal)
@@ -391,6 +401,7 @@ pub fn Probation.advance(edit self, now: Moment) {
 
 // Call this first, each time that the program starts again. A trial may be the reason, so each
 // unconfirmed one is reverted and remembered, unless it has both time and a restart to spare.
+// Every run of passes ends, since nothing was checked while the program was down.
 //
 // The overdue trials don't go first here, since they were still running when the program went down.
 pub fn Probation.restart(edit self, now: Moment) {
@@ -430,6 +441,7 @@ pub fn Probation.restart(edit self, now: Moment) {
   @follow_clock(now)
   for edit trial in @trials {
     if trial.restarts_left > 0 { trial.restarts_left -= 1 }
+    trial.end_runs()
   }
 }
 

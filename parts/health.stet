@@ -13,6 +13,9 @@ pub type Probe {
 
   // The trials that a later one was overriding at that time.
   overridden: Set<TrialId>,
+
+  // How many reports had been passed in by then.
+  earlier_reports: Size,
 }
 
 // Call this once `settings()` are in effect, just before running the check with this name.
@@ -23,7 +26,7 @@ pub fn Probation.start_probe(self, check: Str) -> Probe {
   }
 
   overridden = ids_where(@trials, trial => @trials.any(later => later.overrides(trial)))
-  Probe { check, next_id: TrialId(@next_id), overridden }
+  Probe { check, next_id: TrialId(@next_id), overridden, earlier_reports: @reports }
 }
 
 // Passes in a check's result. It concerns the open trials that need a confirmation of the check's
@@ -114,6 +117,8 @@ pub fn Probation.report(edit self, probe: Probe, health: Health, now: Moment) {
       prove every was in old @trials {
         if @record.has_failed(was.id) { advanced.accounts_for_latest(old self, was) }
       }
+
+      @count(probe, now)
     }
     :unhealthy => {
       @revert_unhealthy(probe, now)

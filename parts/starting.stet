@@ -58,7 +58,9 @@ fn Probation.open(edit self, take trial: Trial<Value>) {
   }
 
   for edit earlier in @trials {
-    if trial.overrides(earlier) { earlier.last_overridden_by = trial.id }
+    if not trial.overrides(earlier) { continue }
+    earlier.last_overridden_by = trial.id
+    earlier.end_runs()
   }
 
   @trials.push(trial)

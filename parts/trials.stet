@@ -78,7 +78,12 @@ pub data Trial<Value: Owned> {
 
   // The latest trial to give one of its fields another value, even if that has been reverted since.
   last_overridden_by: TrialId?,
+
+  // What it has counted for each check that has reported. `progress` reads these.
+  tallies: Map<Text, Tally> = Map(),
 }
+
+pub Trial<Value: Owned + Json> is Json { omits_defaults = true }
 
 // Returns the confirmations that haven't arrived.
 pub fn Trial.awaiting(self) -> List<Text> { @needs.difference(@confirmed).into_list() }

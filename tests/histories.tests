@@ -143,7 +143,12 @@ fn Run.compare(self) {
   expect @state.next_deadline()
     == unconfirmed.map(attempt => @model.now + attempt.seconds_left * 1s).min()
 
-  for i in 0..=@model.attempts.size { expect sorted(@state.status(id_of(i))) == @model.status(i) }
+  for i in 0..=@model.attempts.size {
+    expect sorted(@state.status(id_of(i))) == @model.status(i)
+    for name in Name.all {
+      expect @state.progress(id_of(i), name.name) == @model.progress(i, name)
+    }
+  }
 
   // Taking the events from copies lets them pile up, and be saved, until a step takes them.
   var state = copy @state, model = copy @model

@@ -1,7 +1,7 @@
 // A slow, plain model of the rules, which shares only the types of its answers with the package. It
 // keeps every trial for good, counts down each one's seconds, and works the settings out from the
 // start each time.
-import probation { Cause, Event, Receipt, Start, Status, TrialId }
+import probation { Cause, Event, Progress, Receipt, Start, Status, TrialId }
 import ./helpers { at }
 
 pub type Field = a | b | c
@@ -23,7 +23,13 @@ pub data Attempt {
   cause: Cause? = none,
   is_forgotten: Bool = false,
   began_with: Values = Map(),
+  diary: List<Entry> = [],
 }
+
+// Something that happened to an attempt. `checks` is how many checks had begun by then.
+pub type Entry =
+  | pass(name: Name, checks: Int, seconds_left: Int)
+  | interrupted  // It was overridden, or the program restarted.
 
 // A health check that has begun, with the attempts that it has seen, those that were covered up at
 // its start, and those that have been at any time.
@@ -45,6 +51,29 @@ pub data Model {
 pub fn id_of(i: Int) -> TrialId { TrialId(i + 1) }
 
 pub fn Attempt.has_all(self) -> Bool { @needs.all(name => @got.has(name)) }
+
+// Returns the seconds that were left at each pass of its run, oldest first.
+fn Attempt.run(self, name: Name) -> List<Int> {
+  var run = List<Int>()
+  for entry in @diary {
+    match entry {
+      :pass(of, _, seconds_left) => if of == name { run.push(seconds_left) }
+      :interrupted => run.clear()
+    }
+  }
+
+  run
+}
+
+fn Attempt.progress(self, name: Name) -> Progress {
+  run = @run(name)
+  Progress { passes: run.size, span: ((run.first() else 0) - (run.last() else 0)) * 1s }
+}
+
+// Whether it has had a pass since the check at this position began.
+fn Attempt.has_passed_since(self, name: Name, which: Int) -> Bool {
+  @diary.any(entry => entry is :pass(of, checks, _) and of == name and checks > which)
+}
 
 pub fn Model.values(self, stages: [Stage]) -> Values {
   var values = Map.of_pairs([(Field.a, 1), (Field.b, 1), (Field.c, 0)])
@@ -86,6 +115,10 @@ pub fn Model.status(self, i: Int) -> Status {
   if missing.is_empty() { :confirmed } else { :awaiting(missing.map(name => Text(name.name))) }
 }
 
+pub fn Model.progress(self, i: Int, name: Name) -> Progress? {
+  if @open().has(i) and @attempts[i].needs.has(name) { @attempts[i].progress(name) } else { none }
+}
+
 pub fn Model.take_events(edit self) -> List<Event> {
   news = @ended[replace(edit @told, @ended.size)..]
   news.map(i => Event {
@@ -122,6 +155,7 @@ pub fn Model.begin(edit self, take attempt: Attempt, is_retry: Bool) -> Start {
 
     if differs(earlier.changes, attempt.changes) {
       for edit check in @checks { check.hidden.push(i) }
+      @attempts[i].diary.push(:interrupted)
     }
   }
 
@@ -162,7 +196,11 @@ pub fn Model.stop(edit self, i: Int, cause: Cause) -> Status {
 }
 
 pub fn Model.restart(edit self) {
-  for i in @open() { @attempts[i].restarts_left -= 1 }
+  for i in @open() {
+    @attempts[i].restarts_left -= 1
+    @attempts[i].diary.push(:interrupted)
+  }
+
   overdue = @overdue()
   culprits = @unconfirmed().filter(i => overdue.has(i) or @attempts[i].restarts_left < 0)
   @give_up(culprits, i => if overdue.has(i) { :expired } else { :restarted })
@@ -180,7 +218,10 @@ pub fn Model.finish_check(edit self, which: Int, is_healthy: Bool) {
   asking = @open().filter(i => i < running.seen and @attempts[i].needs.has(running.name))
   if not is_healthy { return @fail_check(running, asking) }
   for i in asking {
-    if not running.hidden.has(i) { @attempts[i].got.push(running.name) }
+    edit attempt = @attempts[i]
+    if running.hidden.has(i) or attempt.has_passed_since(running.name, which) { continue }
+    attempt.diary.push(:pass(running.name, @checks.size, attempt.seconds_left))
+    attempt.got.push(running.name)
   }
 
   @settle()
