@@ -17,7 +17,7 @@ part parts/failures
 part parts/health
 part parts/runs
 part parts/messages
-part parts/terms, parts/failure_terms, parts/health_terms
+part parts/terms, parts/failure_terms, parts/health_terms, parts/run_terms
 
 import json { Json }
 import time
@@ -133,6 +133,7 @@ pub type Refusal =
   | no_changes
   | no_confirmations
   | no_time
+  | impossible_terms(Text)  // Its terms for this check can't be met.
   | not_comparable(Text)    // Its value for this field doesn't equal itself, as with a NaN.
   | missing_base(TrialId)   // It builds on this trial, which was reverted or is unknown.
   | failed_before(TrialId)  // It would bring back the combination that this trial failed with.
@@ -142,6 +143,7 @@ pub type Receipt =
   | accepted         // It counted, or it had been counted before.
   | too_late(Cause)  // The trial has been reverted, and stays so.
   | not_asked        // The trial has no confirmation of that name.
+  | needs_reports    // It takes several passes or a soak, so only health reports can give it.
   | unknown_trial
 
 // Starts from settings that are known to work.
@@ -226,12 +228,17 @@ pub fn Probation.begin(edit self, proposal: Proposal<Value>, now: Moment) -> Sta
     }
   }
 
+  claim if result is :started(_) {
+    every check, _ in proposal.terms { not has_impossible_terms(proposal, check) }
+  }
+
   // A proposal is only refused for a reason that's true.
   claim match result {
     :started(_) => true
     :refused(:no_changes) => proposal.changes.is_empty()
     :refused(:no_confirmations) => proposal.needs.is_empty()
     :refused(:no_time) => now + proposal.time_limit <= now
+    :refused(:impossible_terms(check)) => has_impossible_terms(proposal, check)
     :refused(:not_comparable(field)) =>
       proposal.changes.get(field) is some(:set(value)) and value != value
     :refused(:missing_base(base)) =>
@@ -253,6 +260,7 @@ pub fn Probation.begin(edit self, proposal: Proposal<Value>, now: Moment) -> Sta
     deadline: now + proposal.time_limit,
     restarts_left: proposal.restarts_allowed,
     needs: proposal.needs,
+    terms: proposal.terms,
     confirmed: Set(),
     builds_on: parents.keys(),
     combination: @combination(proposal.changes, parents),
@@ -282,6 +290,7 @@ pub fn Probation.begin(edit self, proposal: Proposal<Value>, now: Moment) -> Sta
 // it's built on has been promoted.
 pub fn Probation.confirm(edit self, id: TrialId, name: Str, now: Moment) -> Receipt {
   spec is_asked = any trial in old @trials { trial.id == id and trial.needs.has(name) }
+  spec is_reserved = any trial in old @trials { trial.id == id and awaits_run(trial, name) }
 
   claim @last_time == now
   claim gained_promoted(old @known_good, @known_good, old @trials, @record)
@@ -289,7 +298,7 @@ pub fn Probation.confirm(edit self, id: TrialId, name: Str, now: Moment) -> Rece
   claim every trial in old @trials { @record.has_true_cause(trial, old @trials, now, none) }
   claim every trial in @trials {
     any was in old @trials {
-      is_credited(was, trial, name, was.id == id and was.needs.has(name))
+      is_credited(was, trial, name, was.id == id and was.needs.has(name) and not is_reserved)
     }
   }
 
@@ -299,7 +308,7 @@ pub fn Probation.confirm(edit self, id: TrialId, name: Str, now: Moment) -> Rece
     }
   }
 
-  claim if is_asked and not @record.is_reverted(id) {
+  claim if is_asked and not is_reserved and not @record.is_reverted(id) {
     result == :accepted and every trial in old @trials {
       if has_all(trial, name, trial.id == id and now < trial.deadline) and @is_clear_under(trial) {
         @record.is_promoted(trial.id)
@@ -310,9 +319,10 @@ pub fn Probation.confirm(edit self, id: TrialId, name: Str, now: Moment) -> Rece
   // A confirmation for a reverted trial is turned away, and does nothing.
   claim (result is :too_late(_)) == @record.is_reverted(id)
   claim match result {
-    :accepted => is_asked or @record.is_promoted(id)
+    :accepted => not is_reserved and (is_asked or @record.is_promoted(id))
     :too_late(cause) => @record.cause_of(id) == cause
     :not_asked => is_open(@trials, id) and not is_asked
+    :needs_reports => is_open(@trials, id) and is_asked and is_reserved
     :unknown_trial => not is_open(@trials, id) and not @record.verdicts.has(id)
   }
 
@@ -333,6 +343,10 @@ pub fn Probation.confirm(edit self, id: TrialId, name: Str, now: Moment) -> Rece
   }
 
   if not trial.needs.has(name) { return :not_asked }
+  if trial.terms_for(name).needs_reports() and not trial.confirmed.has(name) {
+    return :needs_reports
+  }
+
   @accept(Set.of([id]), name)
   prove every other: TrialId {
     @record.is_reverted(other) == advanced.record.is_reverted(other)

@@ -36,8 +36,9 @@ pub fn Probation.start_probe(self, check: Str) -> Probe {
 // overridden them are given the same cause. Of all these, only the ones whose values were in effect
 // when the probe began are remembered as failed.
 //
-// A healthy result gives that confirmation to those whose values were in effect throughout. The
-// values of an overridden trial weren't tested, and mustn't become what everything falls back on.
+// A healthy result is a pass for those whose values were in effect throughout, and gives the
+// confirmation once the run of passes meets their terms. The values of an overridden trial weren't
+// tested, and mustn't become what everything falls back on.
 pub fn Probation.report(edit self, probe: Probe, health: Health, now: Moment) {
   spec is_healthy = health == :healthy
 
@@ -99,12 +100,7 @@ pub fn Probation.report(edit self, probe: Probe, health: Health, now: Moment) {
 
   match health {
     :healthy => {
-      vouched = ids_where(@trials, trial => probe.vouches_for(trial))
-      prove every was in old @trials {
-        vouched.has(was.id) == (is_open(@trials, was.id) and probe.has_tested(was))
-      }
-
-      @accept(vouched, probe.check)
+      @accept(ids_where(@trials, trial => probe.confirms(trial, now)), probe.check)
       prove every id: TrialId { @record.is_reverted(id) == advanced.record.is_reverted(id) }
       prove every was in old @trials {
         if @record.is_promoted(was.id) {

@@ -45,6 +45,7 @@ Refusal is Shown {
       :no_changes => "it changes nothing"
       :no_confirmations => "it names no confirmations"
       :no_time => "it allows no time"
+      :impossible_terms(check) => "the terms for {check} can't be met"
       :not_comparable(field) => "the value of {field} doesn't equal itself"
       :missing_base(base) => "it builds on trial {base}, which was reverted or is unknown"
       :failed_before(trial) => "it repeats what failed in trial {trial}"
@@ -58,6 +59,7 @@ Receipt is Shown {
       :accepted => "accepted"
       :too_late(cause) => "too late: the trial was {Verdict.reverted(cause)}"
       :not_asked => "the trial has no confirmation of that name"
+      :needs_reports => "only health reports can give that confirmation"
       :unknown_trial => "there's no such trial"
     }
   }

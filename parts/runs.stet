@@ -1,6 +1,13 @@
 // What each trial counts of the health reports that speak for it.
 part of probation
 
+// What a trial asks of the reports for one check.
+pub data Terms {
+  // The passes in a row that give the confirmation, and the time that they have to span.
+  passes: Size = 1,
+  soak: time.Seconds = 0s,
+}
+
 // How far a trial has come with one check.
 pub data Progress {
   passes: Size,
@@ -34,6 +41,16 @@ pub fn Probation.progress(self, id: TrialId, check: Str) -> Progress? {
 
 fn Run.span(self) -> Duration { @left_at_first - @left_at_latest }
 
+fn Terms.can_be_met_within(self, time_limit: Duration) -> Bool {
+  @passes > 0 and 0s <= @soak < time_limit
+}
+
+fn Terms.are_met_by(self, run: Run) -> Bool { run.passes >= @passes and run.span() >= @soak }
+
+fn Terms.needs_reports(self) -> Bool { @passes > 1 or @soak > 0s }
+
+fn Trial.terms_for(self, check: Str) -> Terms { @terms.get(check) else Terms {} }
+
 fn Trial.tally(self, check: Str) -> Tally { @tallies.get(check) else Tally {} }
 
 fn Trial.end_runs(edit self) {
@@ -50,6 +67,15 @@ fn Tally.longer_run(self, time_left: Duration) -> Run {
 
 // Whether the probe began after the report with this number was passed in.
 fn Probe.began_after(self, report: Size) -> Bool { report <= @earlier_reports }
+
+// Whether a healthy report is the pass that gives a trial a confirmation that it's missing.
+fn Probe.confirms<Value: Owned>(self, trial: Trial<Value>, now: Moment) -> Bool {
+  if trial.confirmed.has(@check) or not @vouches_for(trial) { return false }
+
+  tally = trial.tally(@check)
+  @began_after(tally.last_counted)
+    and trial.terms_for(@check).are_met_by(tally.longer_run(trial.deadline - now))
+}
 
 // Gives a report its number, and has each trial that it speaks for count it.
 fn Probation.count(edit self, probe: Probe, now: Moment) {

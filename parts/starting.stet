@@ -11,6 +11,11 @@ fn Probation.refusal(self, proposal: Proposal<Value>, now: Moment) -> Refusal? {
   // With nothing to collect, a change would become known good though nobody had confirmed it.
   if proposal.needs.is_empty() { return :no_confirmations }
   if now + proposal.time_limit <= now { return :no_time }
+  for check, terms in proposal.terms {
+    if not proposal.needs.has(check) or not terms.can_be_met_within(proposal.time_limit) {
+      return :impossible_terms(check)
+    }
+  }
 
   // Such values can't be told apart, so nothing would show that one had overridden another.
   for field, change in proposal.changes {

@@ -181,6 +181,7 @@ internal spec fn has_same_terms<Value: Owned>(before: Trial<Value>, after: Trial
   after.id == before.id
     and identical(after.changes, before.changes)
     and identical(after.needs, before.needs)
+    and identical(after.terms, before.terms)
     and identical(after.builds_on, before.builds_on)
     and identical(after.combination, before.combination)
     and after.deadline <= before.deadline
@@ -218,6 +219,7 @@ spec fn is_trial_of<Value: Owned>(
 ) -> Bool {
   identical(trial.changes, proposal.changes)
     and identical(trial.needs, proposal.needs)
+    and identical(trial.terms, proposal.terms)
     and not trial.needs.is_empty()
     and trial.confirmed.is_empty()
     and trial.deadline == now + proposal.time_limit

@@ -22,6 +22,9 @@ pub data Proposal<Value: Owned> {
 
   // Whether to try it even if it has failed before. Set this when a person asks, and not in a loop.
   is_retry: Bool = false,
+
+  // The terms for any of its confirmations that one healthy or unhealthy report shouldn't decide.
+  terms: Map<Text, Terms> = Map(),
 }
 
 // Returns a proposal that changes nothing yet. Add to it with `set` and `unset`.
@@ -54,6 +57,17 @@ pub fn Proposal.as_retry(take self) -> Proposal<Value> {
   self
 }
 
+// Sets the terms for one of the confirmations that it needs, in place of any that it had.
+pub fn Proposal.with_terms(
+  take self,
+  check: Str,
+  passes: Size = 1,
+  soak: Duration = 0s,
+) -> Proposal<Value> {
+  @terms[check] = Terms { passes, soak }
+  self
+}
+
 fn Proposal.rests_on(self, trial: Trial<Value>) -> Bool {
   @builds_on.has(trial.id) or overlap(@changes, trial.changes)
 }
@@ -78,6 +92,8 @@ pub data Trial<Value: Owned> {
 
   // The latest trial to give one of its fields another value, even if that has been reverted since.
   last_overridden_by: TrialId?,
+
+  terms: Map<Text, Terms> = Map(),
 
   // What it has counted for each check that has reported. `progress` reads these.
   tallies: Map<Text, Tally> = Map(),

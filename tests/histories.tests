@@ -3,13 +3,15 @@ import json
 import probation { Edit, Probation, Probe, Proposal, Status }
 import random
 import ./helpers { fields }
-import ./model { Attempt, Field, Mishap, Model, Name, Values, id_of, includes }
+import ./model { Attempt, Demand, Field, Mishap, Model, Name, Values, id_of, includes }
 
 type Few = Int where 0 <= it <= 2
 type Seconds = Int where -100 <= it <= 100
 
 // Picks a trial by counting back from the next one to begin.
 type Pick = Int where 0 <= it <= 4
+
+pub data Ask { name: Name, passes: Pick, soak: Seconds }
 
 pub data Plan {
   changes: List<(Field, Few)>,
@@ -18,6 +20,7 @@ pub data Plan {
   restarts: Few,
   base: Pick?,
   is_retry: Bool,
+  terms: List<Ask> = [],
 }
 
 pub type Step =
@@ -117,6 +120,9 @@ fn Run.begin(edit self, plan: Plan) {
   proposal.builds_on = parents.map(i => id_of(i))
   proposal.restarts_allowed = plan.restarts
   proposal.is_retry = plan.is_retry
+  for ask in plan.terms {
+    proposal = proposal.with_terms(ask.name.name, ask.passes, ask.soak * 1s)
+  }
 
   attempt = Attempt {
     changes,
@@ -124,6 +130,7 @@ fn Run.begin(edit self, plan: Plan) {
     seconds_left: plan.seconds,
     restarts_left: plan.restarts,
     parents,
+    demands: plan.terms.map(ask => (ask.name, Demand { passes: ask.passes, soak: ask.soak })),
   }
 
   expect @state.begin(proposal, @model.now) == @model.begin(attempt, plan.is_retry)
@@ -206,6 +213,31 @@ fn likely_plan(edit rng: random.Rng, may_repeat: Bool) -> Plan {
   }
 }
 
+// These are weighted toward trials with terms, and enough reports to meet them.
+pub fn monitored_step(edit rng: random.Rng) -> Step {
+  name = if rng.below(5) == 0 { Name.operator } else { Name.ping }
+  match rng.below(20) {
+    0..=2 => :begin(monitored_plan(edit rng))
+    3..=8 => :start_probe(name)
+    9..=15 => :report(max(rng.below(6) - 3, 0), rng.below(4) > 0)
+    16 => :cancel(1)
+    17 => if rng.below(2) == 0 { :restart } else { :reload }
+    else => likely_step(edit rng, may_repeat: true)
+  }
+}
+
+fn monitored_plan(edit rng: random.Rng) -> Plan {
+  var plan = likely_plan(edit rng, may_repeat: true)
+  plan.seconds = 10 + rng.below(50)
+  if rng.below(4) > 0 { plan.needs.push_unique(:ping) }
+  for name in copy plan.needs {
+    if rng.below(4) == 0 { continue }
+    plan.terms.push(Ask { name, passes: 1 + rng.below(3), soak: rng.below(3) * 3 })
+  }
+
+  plan
+}
+
 test "it agrees with the model on any steps" (steps: List<(Seconds, Step)>) {
   var run = Run {}
   for (seconds, step) in steps { run.step(seconds, step) }
@@ -216,6 +248,11 @@ test "it agrees with the model on busy histories" (seed: u32) {
   for _ in 0..60 {
     run.step(rng.below(4) - 1, likely_step(edit rng, may_repeat: true))
   }
+}
+
+test "it agrees with the model on histories with terms" (seed: u32) {
+  var run = Run {}, rng = random.new(seed)
+  for _ in 0..80 { run.step(rng.below(4) - 1, monitored_step(edit rng)) }
 }
 
 test "without a retry, nothing brings a failed combination back" (seed: u32) {

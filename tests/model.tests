@@ -12,12 +12,15 @@ pub type Values = Map<Field, Int>
 
 pub type Stage = open | promoted | reverted
 
+pub data Demand { passes: Int = 1, soak: Int = 0 }
+
 pub data Attempt {
   changes: Values,
   needs: List<Name>,
   seconds_left: Int,
   restarts_left: Int,
   parents: List<Int>,
+  demands: List<(Name, Demand)>,
   got: List<Name> = [],
   stage: Stage = :open,
   cause: Cause? = none,
@@ -51,6 +54,10 @@ pub data Model {
 pub fn id_of(i: Int) -> TrialId { TrialId(i + 1) }
 
 pub fn Attempt.has_all(self) -> Bool { @needs.all(name => @got.has(name)) }
+
+fn Attempt.demand(self, name: Name) -> Demand {
+  @demands.last_where(((of, _)) => of == name)?.1 else Demand {}
+}
 
 // Returns the seconds that were left at each pass of its run, oldest first.
 fn Attempt.run(self, name: Name) -> List<Int> {
@@ -131,6 +138,16 @@ pub fn Model.begin(edit self, take attempt: Attempt, is_retry: Bool) -> Start {
   if attempt.changes.is_empty() { return :refused(:no_changes) }
   if attempt.needs.is_empty() { return :refused(:no_confirmations) }
   if attempt.seconds_left <= 0 { return :refused(:no_time) }
+  for (name, _) in attempt.demands {
+    demand = attempt.demand(name)
+    if demand.passes == 0
+        or demand.soak < 0
+        or demand.soak >= attempt.seconds_left
+        or not attempt.needs.has(name) {
+      return :refused(:impossible_terms(name.name))
+    }
+  }
+
   for i in attempt.parents {
     if @status(i) is :unknown | :reverted(_) { return :refused(:missing_base(id_of(i))) }
   }
@@ -185,6 +202,11 @@ pub fn Model.confirm(edit self, i: Int, name: Name) -> Receipt {
     :awaiting(_) | :confirmed => if not @attempts[i].needs.has(name) { return :not_asked }
   }
 
+  demand = @attempts[i].demand(name)
+  if (demand.passes != 1 or demand.soak != 0) and not @attempts[i].got.has(name) {
+    return :needs_reports
+  }
+
   @attempts[i].got.push(name)
   @settle()
   :accepted
@@ -221,7 +243,11 @@ pub fn Model.finish_check(edit self, which: Int, is_healthy: Bool) {
     edit attempt = @attempts[i]
     if running.hidden.has(i) or attempt.has_passed_since(running.name, which) { continue }
     attempt.diary.push(:pass(running.name, @checks.size, attempt.seconds_left))
-    attempt.got.push(running.name)
+    progress = attempt.progress(running.name)
+    demand = attempt.demand(running.name)
+    if progress.passes >= demand.passes and progress.span.seconds() >= demand.soak {
+      attempt.got.push(running.name)
+    }
   }
 
   @settle()

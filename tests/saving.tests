@@ -56,6 +56,16 @@ test "any time and any time limit can be saved" (now: Moment, time_limit: Durati
   expect loaded.trials == state.trials and loaded.failures == state.failures
 }
 
+test "any soak and any run can be saved" (now: Moment, soak: Duration, times: List<Moment>) {
+  var state = fresh()
+  proposal = change("a", 1, soak.abs() + 1s).with_terms("operator", 9, soak.abs())
+  _ = state.begin(proposal, now)
+  for time in times {
+    state.report(state.start_probe("operator"), :healthy, time)
+    expect json.decode<Probation<Int>>(json.encode(state)).trials == state.trials
+  }
+}
+
 test "a field that's set to none isn't read back as unset" {
   var state = Probation<Int?>.new(Map())
   expect state.begin(Proposal<Int?>.new(["operator"], 60s).set("a", none), at(0)) is :started(_)

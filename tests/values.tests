@@ -32,6 +32,7 @@ test "such a value is refused, even in a retry, after a lack of time and before 
   }
 
   expect state.begin(tune(untuned(0), 0s), at(0)) == :refused(:no_time)
+  expect state.begin(proposal.with_terms("ping", 0), at(0)) == :refused(:impossible_terms("ping"))
   expect state.begin(tune(Radio { gain: 1.0, port: 0 }), at(0)) == :started(TrialId(1))
 }
 
