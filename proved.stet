@@ -126,7 +126,8 @@ spec fn is_counting_down(
 
 // Once a trial has failed, no proposal for one of its fields brings back the settings that it was
 // tried with, unless it's a retry or that change has become known good in the meantime. A check
-// that began while the trial was overridden doesn't count as its failure.
+// that began while the trial was overridden doesn't count as its failure, and nor do misses in a
+// row that include one.
 // This goes by `settings()` alone, so it would catch a slip in what counts as a combination.
 pub fn try_again(
   edit state: Probation<Int>,
@@ -168,7 +169,8 @@ pub fn try_again(
 
     spec fails_now = state.has_failed(id)
       and not before.has_failed(id)
-      and not (call is :report(probe, _, _) and state.is_excused(id, probe))
+      and not (call is :report(probe, _, _)
+        and any trial in before.trials { trial.id == id and state.is_excused(trial, probe) })
     prove if fails_now {
       any trial in before.trials { trial.id == id }
     }

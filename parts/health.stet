@@ -32,9 +32,10 @@ pub fn Probation.start_probe(self, check: Str) -> Probe {
 // Passes in a check's result. It concerns the open trials that need a confirmation of the check's
 // name, and began before the probe did.
 //
-// An unhealthy result reverts them all, even those that were healthy before. The trials that had
-// overridden them are given the same cause. Of all these, only the ones whose values were in effect
-// when the probe began are remembered as failed.
+// An unhealthy result ends their runs, and reverts all that don't forgive it, even those that were
+// healthy before. The trials that had overridden those are given the same cause, unless they
+// forgive it themselves. Of all these, only the ones whose values were in effect when this probe
+// and those of their misses in a row began are remembered as failed.
 //
 // A healthy result is a pass for those whose values were in effect throughout, and gives the
 // confirmation once the run of passes meets their terms. The values of an overridden trial weren't
@@ -45,7 +46,7 @@ pub fn Probation.report(edit self, probe: Probe, health: Health, now: Moment) {
   claim @last_time == now
   claim gained_promoted(old @known_good, @known_good, old @trials, @record)
   claim every trial in old @trials {
-    @record.is_fair_to(trial, is_late(trial, now) or (not is_healthy and probe.is_about(trial)))
+    @record.is_fair_to(trial, is_late(trial, now) or (not is_healthy and probe.condemns(trial)))
   }
 
   claim every trial in old @trials {
@@ -83,11 +84,11 @@ pub fn Probation.report(edit self, probe: Probe, health: Health, now: Moment) {
 
   // Every other trial that fails is remembered, just as in any other call.
   claim every was in old @trials {
-    if @record.has_failed(was.id) and not @is_excused(was.id, probe) { @remembers(old self, was) }
+    if @record.has_failed(was.id) and not @is_excused(was, probe) { @remembers(old self, was) }
   }
 
   claim every was in old @trials {
-    if @record.has_failed_first(was.id, old @trials) and not @is_excused(was.id, probe) {
+    if @record.has_failed_first(was.id, old @trials) and not @is_excused(was, probe) {
       @accounts_for_latest(old self, was) or @has_cleared_latest(old self, was)
     }
   }
@@ -113,8 +114,6 @@ pub fn Probation.report(edit self, probe: Probe, health: Health, now: Moment) {
       prove every was in old @trials {
         if @record.has_failed(was.id) { advanced.accounts_for_latest(old self, was) }
       }
-
-      @count(probe, now)
     }
     :unhealthy => {
       @revert_unhealthy(probe, now)
@@ -144,16 +143,18 @@ pub fn Probation.report(edit self, probe: Probe, health: Health, now: Moment) {
       prove if not @record.has_any_expired(old @trials) { runs_as_before(old self, advanced) }
     }
   }
+
+  @count(probe, health, now)
 }
 
-// Reverts the suspects of a failed check, and remembers those that were running when it began.
+// Reverts the suspects of a failed check, and remembers those that it doesn't excuse.
 fn Probation.revert_unhealthy(edit self, probe: Probe, now: Moment) {
   claim only_reverted(old self, self) and @last_time == old @last_time
   claim every trial in @trials {
     any was in old @trials { identical(trial, was) }
   }
 
-  claim every trial in old @trials { @record.is_fair_to(trial, probe.is_about(trial)) }
+  claim every trial in old @trials { @record.is_fair_to(trial, probe.condemns(trial)) }
   claim every trial in old @trials {
     if probe.reaches(trial, old @trials, @record) {
       @record.cause_of(trial.id) == Cause.unhealthy(probe.check)
@@ -174,13 +175,17 @@ fn Probation.revert_unhealthy(edit self, probe: Probe, now: Moment) {
   }
 
   claim every trial in old @trials {
-    if @record.is_unhealthy(trial.id) and not probe.overridden.has(trial.id) {
+    if @record.is_unhealthy(trial.id) and not probe.has_doubt_about(trial) {
       @accounts_for(trial.combination) and @accounts_for_latest(old self, trial)
     }
   }
 
   suspects = probe.suspects(@trials)
-  culprits = suspects.filter((id, _) => not probe.overridden.has(id))
+  culprits = culprits_among(@trials, trial => if probe.excuses(trial) {
+    none
+  } else {
+    suspects.get(trial.id)
+  })
 
   @blame(culprits, now)
   @revert(suspects)
@@ -190,8 +195,9 @@ fn Probe.concerns<Value: Owned>(self, trial: Trial<Value>) -> Bool {
   trial.id < @next_id and trial.needs.has(@check)
 }
 
-// Returns the trials that a failed check concerns, those that overrode them before it began, and so
-// on upward. A trial is built on each that it overrides, so all of these would fall anyway.
+// Returns the trials that don't forgive a failed check, those that overrode them before it began,
+// and so on upward. A trial is built on each that it overrides, so all of these would fall anyway.
+// One that needs the check goes by its own terms alone.
 fn Probe.suspects<Value: Owned + Equal>(self, trials: [Trial<Value>]) -> Causes {
   proved require is_in_order(trials)
   claim every id, cause in result { is_open(trials, id) and cause == :unhealthy(@check) }
@@ -208,14 +214,15 @@ fn Probe.suspects<Value: Owned + Equal>(self, trials: [Trial<Value>]) -> Causes 
     }
 
     if trial.id >= @next_id { continue }
-    if @concerns(trial)
-        or trials.any(
-          under => suspects.has(under.id)
-            and trial.overrides(under)
-            and trial.builds_on.has(under.id)
-        ) {
-      suspects[trial.id] = :unhealthy(@check)
+    is_suspect = if @concerns(trial) {
+      @is_one_too_many(trial)
+    } else {
+      trials.any(
+        under => suspects.has(under.id) and trial.overrides(under) and trial.builds_on.has(under.id)
+      )
     }
+
+    if is_suspect { suspects[trial.id] = :unhealthy(@check) }
   }
 
   suspects

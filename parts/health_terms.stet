@@ -35,32 +35,39 @@ spec fn Probe.saw_cover<Value: Owned>(self, trial: Trial<Value>, under: Trial<Va
   trial.id < @next_id and trial.builds_on.has(under.id) and covers(trial, under)
 }
 
-// Whether the probe is about a trial, or saw it cover one of the suspects.
+// Whether the probe condemns a trial, or isn't about it and saw it cover one of the suspects.
 spec fn Probe.is_suspect<Value: Owned>(
   self,
   trial: Trial<Value>,
   trials: [Trial<Value>],
   suspects: Causes,
 ) -> Bool {
-  @is_about(trial) or any under in trials { suspects.has(under.id) and @saw_cover(trial, under) }
+  if @is_about(trial) { return @condemns(trial) }
+  any under in trials { suspects.has(under.id) and @saw_cover(trial, under) }
 }
 
-// Whether the probe is about a trial, or saw it cover one that's now reverted as unhealthy.
+// Whether the probe condemns a trial, or isn't about it and saw it cover one that's now reverted as
+// unhealthy.
 spec fn Probe.reaches<Value: Owned>(
   self,
   trial: Trial<Value>,
   trials: [Trial<Value>],
   record: Record,
 ) -> Bool {
-  @is_about(trial)
-    or any under in trials { record.is_unhealthy(under.id) and @saw_cover(trial, under) }
+  if @is_about(trial) { return @condemns(trial) }
+  any under in trials { record.is_unhealthy(under.id) and @saw_cover(trial, under) }
 }
 
 spec fn Record.is_unhealthy(self, id: TrialId) -> Bool { @cause_of(id) is some(:unhealthy(_)) }
 
-// Whether a trial is reverted as unhealthy, but was covered when the probe began.
-internal spec fn Probation.is_excused(self, id: TrialId, probe: Probe) -> Bool {
-  @record.is_unhealthy(id) and probe.overridden.has(id)
+// Whether a trial was covered when the probe began, or when that of one of its misses in a row did.
+spec fn Probe.has_doubt_about<Value: Owned>(self, trial: Trial<Value>) -> Bool {
+  @overridden.has(trial.id) or tally_of(trial, @check).was_overridden
+}
+
+// Whether such a trial is now reverted as unhealthy.
+internal spec fn Probation.is_excused(self, trial: Trial<Value>, probe: Probe) -> Bool {
+  @record.is_unhealthy(trial.id) and probe.has_doubt_about(trial)
 }
 
 // Whether each trial has noted the new trial that covers it, if there is one, and no other.

@@ -16,3 +16,21 @@ spec fn awaits_run<Value: Owned>(trial: Trial<Value>, check: Str) -> Bool {
     and trial.terms.get(check) is some(terms)
     and (terms.passes >= 2 or terms.soak > 0s)
 }
+
+internal spec fn terms_of<Value: Owned>(trial: Trial<Value>, check: Text) -> Terms {
+  trial.terms.get(check) else Terms { passes: 1, soak: 0s, misses: 0 }
+}
+
+internal spec fn tally_of<Value: Owned>(trial: Trial<Value>, check: Text) -> Tally {
+  trial.tallies.get(check) else Tally {}
+}
+
+// Whether an unhealthy report from this probe is a miss for a trial.
+spec fn Probe.is_miss_for<Value: Owned>(self, trial: Trial<Value>) -> Bool {
+  @is_about(trial) and @earlier_reports >= tally_of(trial, @check).last_miss
+}
+
+// Whether that miss is beyond those that the trial forgives.
+spec fn Probe.condemns<Value: Owned>(self, trial: Trial<Value>) -> Bool {
+  @is_miss_for(trial) and tally_of(trial, @check).misses + 1 > terms_of(trial, @check).misses
+}

@@ -6,6 +6,9 @@ pub data Terms {
   // The passes in a row that give the confirmation, and the time that they have to span.
   passes: Size = 1,
   soak: time.Seconds = 0s,
+
+  // The misses in a row to forgive.
+  misses: Size = 0,
 }
 
 // How far a trial has come with one check.
@@ -14,6 +17,7 @@ pub data Progress {
 
   // The time between the first and the latest of those passes.
   span: Duration,
+  misses: Size,
 }
 
 // Passes in a row. Their times are kept as what was left until the trial's deadline, which goes
@@ -24,8 +28,14 @@ pub data Run { passes: Size, left_at_first: time.Seconds, left_at_latest: time.S
 pub data Tally {
   run: Run? = none,
 
-  // The number of the report that was the latest pass, or 0 if there has been none.
+  // The misses in a row, and whether the trial was overridden when any of their probes began.
+  misses: Size = 0,
+  was_overridden: Bool = false,
+
+  // The numbers of the reports that were the latest pass or miss, and the latest miss. Each is 0
+  // until there has been one.
   last_counted: Size = 0,
+  last_miss: Size = 0,
 }
 
 pub Tally is Json { omits_defaults = true }
@@ -35,8 +45,12 @@ pub fn Probation.progress(self, id: TrialId, check: Str) -> Progress? {
   trial = try @trials.first_where(trial => trial.id == id)
   if not trial.needs.has(check) { return none }
 
-  run = trial.tally(check).run
-  Progress { passes: run?.passes else 0, span: run?.span() else 0s }
+  tally = trial.tally(check)
+  Progress {
+    passes: tally.run?.passes else 0,
+    span: tally.run?.span() else 0s,
+    misses: tally.misses,
+  }
 }
 
 fn Run.span(self) -> Duration { @left_at_first - @left_at_latest }
@@ -77,17 +91,60 @@ fn Probe.confirms<Value: Owned>(self, trial: Trial<Value>, now: Moment) -> Bool 
     and trial.terms_for(@check).are_met_by(tally.longer_run(trial.deadline - now))
 }
 
-// Gives a report its number, and has each trial that it speaks for count it.
-fn Probation.count(edit self, probe: Probe, now: Moment) {
+// Whether an unhealthy report is a miss beyond those that a trial forgives.
+fn Probe.is_one_too_many<Value: Owned>(self, trial: Trial<Value>) -> Bool {
+  tally = trial.tally(@check)
+  @began_after(tally.last_miss) and tally.misses >= trial.terms_for(@check).misses
+}
+
+// Whether a trial was overridden when this probe began, or when that of one of its misses did. If
+// so, another change may be what failed.
+fn Probe.excuses<Value: Owned>(self, trial: Trial<Value>) -> Bool {
+  @overridden.has(trial.id) or trial.tally(@check).was_overridden
+}
+
+// Gives a report its number, and has each trial that it speaks for count it. The trials that the
+// report ends have already gone.
+fn Probation.count(edit self, probe: Probe, health: Health, now: Moment) {
   @reports += 1
   for edit trial in @trials {
-    if not probe.vouches_for(trial) { continue }
+    if not probe.concerns(trial) { continue }
 
+    is_vouched_for = probe.vouches_for(trial)
+    was_overridden = probe.overridden.has(trial.id)
     time_left = trial.deadline - now
     edit tally = trial.tallies.get_or_insert(probe.check, Tally {})
-    if probe.began_after(tally.last_counted) {
-      tally.run = tally.longer_run(time_left)
-      tally.last_counted = @reports
+    match health {
+      :healthy => tally.add_healthy(probe, @reports, is_vouched_for, time_left)
+      :unhealthy => tally.add_unhealthy(probe, @reports, was_overridden)
     }
+  }
+}
+
+fn Tally.add_healthy(
+  edit self,
+  probe: Probe,
+  report: Size,
+  is_vouched_for: Bool,
+  time_left: Duration,
+) {
+  if probe.began_after(@last_miss) {
+    @misses = 0
+    @was_overridden = false
+  }
+
+  if is_vouched_for and probe.began_after(@last_counted) {
+    @run = @longer_run(time_left)
+    @last_counted = report
+  }
+}
+
+fn Tally.add_unhealthy(edit self, probe: Probe, report: Size, was_overridden: Bool) {
+  @run = none
+  if probe.began_after(@last_miss) {
+    @misses += 1
+    @was_overridden = @was_overridden or was_overridden
+    @last_counted = report
+    @last_miss = report
   }
 }

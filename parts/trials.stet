@@ -63,8 +63,9 @@ pub fn Proposal.with_terms(
   check: Str,
   passes: Size = 1,
   soak: Duration = 0s,
+  misses: Size = 0,
 ) -> Proposal<Value> {
-  @terms[check] = Terms { passes, soak }
+  @terms[check] = Terms { passes, soak, misses }
   self
 }
 

@@ -1,5 +1,6 @@
 // What the tests share. They see only what a user of the package would.
-import probation { Edit, Probation, Proposal, TrialId }
+import json
+import probation { Edit, Health, Probation, Progress, Proposal, TrialId }
 
 pub fn at(seconds: Int) -> Moment { Moment.epoch() + seconds * 1s }
 
@@ -23,4 +24,22 @@ pub fn start(edit state: Probation<Int>, proposal: Proposal<Int>, now: Moment = 
 // Returns each remembered failure's trial and combination.
 pub fn failed(state: Probation<Int>) -> List<(TrialId, Map<Text, Edit<Int>>)> {
   state.failures.map(failure => (failure.trial, failure.combination))
+}
+
+// Sets one field, if it has these confirmations within 600 s.
+pub fn pinged(field: Str, value: Int, needs: [Str] = ["ping"]) -> Proposal<Int> {
+  Proposal<Int>.new(needs, 600s).set(field, value)
+}
+
+// Reports at each of these times, with a probe that began just before.
+pub fn ping(edit state: Probation<Int>, health: Health, times: [Int]) {
+  for seconds in times { state.report(state.start_probe("ping"), health, at(seconds)) }
+}
+
+pub fn reload(edit state: Probation<Int>) {
+  state = json.decode<Probation<Int>>(json.encode(state))
+}
+
+pub fn progress(passes: Size, span: Duration, misses: Size = 0) -> Progress {
+  Progress { passes, span, misses }
 }

@@ -11,7 +11,7 @@ type Seconds = Int where -100 <= it <= 100
 // Picks a trial by counting back from the next one to begin.
 type Pick = Int where 0 <= it <= 4
 
-pub data Ask { name: Name, passes: Pick, soak: Seconds }
+pub data Ask { name: Name, passes: Pick, soak: Seconds, misses: Few }
 
 pub data Plan {
   changes: List<(Field, Few)>,
@@ -121,7 +121,7 @@ fn Run.begin(edit self, plan: Plan) {
   proposal.restarts_allowed = plan.restarts
   proposal.is_retry = plan.is_retry
   for ask in plan.terms {
-    proposal = proposal.with_terms(ask.name.name, ask.passes, ask.soak * 1s)
+    proposal = proposal.with_terms(ask.name.name, ask.passes, ask.soak * 1s, ask.misses)
   }
 
   attempt = Attempt {
@@ -130,7 +130,9 @@ fn Run.begin(edit self, plan: Plan) {
     seconds_left: plan.seconds,
     restarts_left: plan.restarts,
     parents,
-    demands: plan.terms.map(ask => (ask.name, Demand { passes: ask.passes, soak: ask.soak })),
+    demands: plan.terms.map(
+      ask => (ask.name, Demand { passes: ask.passes, soak: ask.soak, misses: ask.misses })
+    ),
   }
 
   expect @state.begin(proposal, @model.now) == @model.begin(attempt, plan.is_retry)
@@ -219,7 +221,7 @@ pub fn monitored_step(edit rng: random.Rng) -> Step {
   match rng.below(20) {
     0..=2 => :begin(monitored_plan(edit rng))
     3..=8 => :start_probe(name)
-    9..=15 => :report(max(rng.below(6) - 3, 0), rng.below(4) > 0)
+    9..=15 => :report(max(rng.below(6) - 3, 0), rng.below(3) > 0)
     16 => :cancel(1)
     17 => if rng.below(2) == 0 { :restart } else { :reload }
     else => likely_step(edit rng, may_repeat: true)
@@ -232,7 +234,12 @@ fn monitored_plan(edit rng: random.Rng) -> Plan {
   if rng.below(4) > 0 { plan.needs.push_unique(:ping) }
   for name in copy plan.needs {
     if rng.below(4) == 0 { continue }
-    plan.terms.push(Ask { name, passes: 1 + rng.below(3), soak: rng.below(3) * 3 })
+    plan.terms.push(Ask {
+      name,
+      passes: 1 + rng.below(3),
+      soak: rng.below(3) * 3,
+      misses: rng.below(3),
+    })
   }
 
   plan

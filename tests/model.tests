@@ -12,7 +12,7 @@ pub type Values = Map<Field, Int>
 
 pub type Stage = open | promoted | reverted
 
-pub data Demand { passes: Int = 1, soak: Int = 0 }
+pub data Demand { passes: Int = 1, soak: Int = 0, misses: Int = 0 }
 
 pub data Attempt {
   changes: Values,
@@ -32,7 +32,10 @@ pub data Attempt {
 // Something that happened to an attempt. `checks` is how many checks had begun by then.
 pub type Entry =
   | pass(name: Name, checks: Int, seconds_left: Int)
-  | interrupted  // It was overridden, or the program restarted.
+  | miss(name: Name, checks: Int, was_hidden: Bool)
+  | recovered(Name)  // A healthy report came from a check that began after the latest miss.
+  | bad_news(Name)   // Any unhealthy report, even one that isn't a miss.
+  | interrupted      // It was overridden, or the program restarted.
 
 // A health check that has begun, with the attempts that it has seen, those that were covered up at
 // its start, and those that have been at any time.
@@ -65,21 +68,38 @@ fn Attempt.run(self, name: Name) -> List<Int> {
   for entry in @diary {
     match entry {
       :pass(of, _, seconds_left) => if of == name { run.push(seconds_left) }
+      :bad_news(of) => if of == name { run.clear() }
       :interrupted => run.clear()
+      :miss(_, _, _) | :recovered(_) => {}
     }
   }
 
   run
 }
 
+// Returns, for each of its misses in a row, whether it was covered up when that check began.
+fn Attempt.misses(self, name: Name) -> List<Bool> {
+  start = @diary.find_last_where(entry => entry == :recovered(name)) else 0
+  @diary[start..].filter_map(entry => if entry is :miss(of, _, was_hidden) and of == name {
+    was_hidden
+  } else {
+    none
+  })
+}
+
 fn Attempt.progress(self, name: Name) -> Progress {
   run = @run(name)
-  Progress { passes: run.size, span: ((run.first() else 0) - (run.last() else 0)) * 1s }
+  span = ((run.first() else 0) - (run.last() else 0)) * 1s
+  Progress { passes: run.size, span, misses: @misses(name).size }
 }
 
 // Whether it has had a pass since the check at this position began.
 fn Attempt.has_passed_since(self, name: Name, which: Int) -> Bool {
   @diary.any(entry => entry is :pass(of, checks, _) and of == name and checks > which)
+}
+
+fn Attempt.has_missed_since(self, name: Name, which: Int) -> Bool {
+  @diary.any(entry => entry is :miss(of, checks, _) and of == name and checks > which)
 }
 
 pub fn Model.values(self, stages: [Stage]) -> Values {
@@ -238,9 +258,11 @@ pub fn Model.start_check(edit self, name: Name) {
 pub fn Model.finish_check(edit self, which: Int, is_healthy: Bool) {
   running = @checks[which]
   asking = @open().filter(i => i < running.seen and @attempts[i].needs.has(running.name))
-  if not is_healthy { return @fail_check(running, asking) }
+  if not is_healthy { return @fail_check(which, asking) }
   for i in asking {
     edit attempt = @attempts[i]
+    if attempt.has_missed_since(running.name, which) { continue }
+    attempt.diary.push(:recovered(running.name))
     if running.hidden.has(i) or attempt.has_passed_since(running.name, which) { continue }
     attempt.diary.push(:pass(running.name, @checks.size, attempt.seconds_left))
     progress = attempt.progress(running.name)
@@ -253,9 +275,21 @@ pub fn Model.finish_check(edit self, which: Int, is_healthy: Bool) {
   @settle()
 }
 
-fn Model.fail_check(edit self, check: Check, asking: List<Int>) {
-  seen = @open().filter(i => i < check.seen)
-  var sick = copy asking
+fn Model.fail_check(edit self, which: Int, asking: List<Int>) {
+  check = @checks[which]
+  for i in asking {
+    edit attempt = @attempts[i]
+    attempt.diary.push(:bad_news(check.name))
+    if attempt.has_missed_since(check.name, which) { continue }
+    attempt.diary.push(:miss(check.name, @checks.size, check.hidden_at_start.has(i)))
+  }
+
+  forgiving = asking.filter(
+    i => @attempts[i].misses(check.name).size <= @attempts[i].demand(check.name).misses
+  )
+
+  seen = @open().filter(i => i < check.seen and not forgiving.has(i))
+  var sick = asking.filter(i => not forgiving.has(i))
   for _ in seen {
     sick = seen.filter(
       j => sick.has(j)
@@ -263,7 +297,8 @@ fn Model.fail_check(edit self, check: Check, asking: List<Int>) {
     )
   }
 
-  @give_up(sick, _ => :unhealthy(check.name.name), spared: check.hidden_at_start)
+  spared = check.hidden_at_start + asking.filter(i => @attempts[i].misses(check.name).has(true))
+  @give_up(sick, _ => :unhealthy(check.name.name), spared)
 }
 
 pub fn Model.forget_verdicts(edit self, before: Int) {

@@ -1,20 +1,6 @@
 // Runs of passes. Each trial has 600 s.
-import json
-import probation { Health, Probation, Progress, Proposal, TrialId }
-import ./helpers { at, failed, fields, fresh, start }
-
-fn pinged(field: Str, value: Int, needs: [Str] = ["ping"]) -> Proposal<Int> {
-  Proposal<Int>.new(needs, 600s).set(field, value)
-}
-
-// Reports at each of these times, with a probe that began just before.
-fn ping(edit state: Probation<Int>, health: Health, times: [Int]) {
-  for seconds in times { state.report(state.start_probe("ping"), health, at(seconds)) }
-}
-
-fn reload(edit state: Probation<Int>) { state = json.decode<Probation<Int>>(json.encode(state)) }
-
-fn progress(passes: Size, span: Duration) -> Progress { Progress { passes, span } }
+import probation { Health, Probation, Proposal, TrialId }
+import ./helpers { at, failed, fields, fresh, ping, pinged, progress, reload, start }
 
 test "a trial counts its passes for each check, even once it has that confirmation" {
   var state = fresh()
