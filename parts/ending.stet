@@ -154,7 +154,13 @@ fn Probation.promote(edit self) {
     @record.add(trial.id, :promoted)
   }
 
-  promoted = @trials.filter(trial => not waiting.has(trial.id))
+  // Usually they all go, and then they needn't be copied.
+  promoted = if waiting.is_empty() {
+    @trials.take()
+  } else {
+    @trials.filter(trial => not waiting.has(trial.id))
+  }
+
   @trials.retain(trial => waiting.has(trial.id))
   @pardon(promoted)
   proof clears_alike(self, promoted, old @trials)

@@ -181,6 +181,8 @@ fn Probation.revert_unhealthy(edit self, probe: Probe, now: Moment) {
   }
 
   suspects = probe.suspects(@trials)
+  if suspects.is_empty() { return }
+
   culprits = culprits_among(@trials, trial => if probe.excuses(trial) {
     none
   } else {
