@@ -1,9 +1,9 @@
 // Watches random histories for what would hurt a user. These go by the settings that were really in
 // effect, and not by combinations or dependencies, so they don't share the model's idea of those.
-import probation { Edit, Probation, Proposal, Trial, TrialId }
+import probation { Cause, Edit, Probation, Proposal, Trial, TrialId }
 import random
 import ./helpers { fields }
-import ./histories { Run, Step, likely_step }
+import ./histories { Ask, Run, Step, likely_step, monitored_step }
 import ./model { Field }
 
 type Settings = Map<Text, Int>
@@ -14,11 +14,16 @@ data Scene { before: Probation<Int>, step: Step, after: Probation<Int>, now: Mom
 
 // The clock moves in calls of its own, so that each scene has one reason for what it changes. But
 // no call is made while the program is down.
-fn history(seed: u32) -> List<Scene> {
+fn history(seed: u32, has_terms: Bool = false) -> List<Scene> {
   var run = Run {}, rng = random.new(seed), scenes = List<Scene>()
-  for _ in 0..40 {
+  for _ in 0..(if has_terms { 80 } else { 40 }) {
     seconds = rng.below(4) - 1
-    next = likely_step(edit rng, may_repeat: true)
+    next = if has_terms {
+      monitored_step(edit rng)
+    } else {
+      likely_step(edit rng, may_repeat: true)
+    }
+
     downtime = if next is :restart and rng.below(2) == 0 { rng.below(20) } else { 0 }
     for (wait, step) in [(seconds, Step.advance), (downtime, next)] {
       before = copy run.state
@@ -116,8 +121,9 @@ test "settings are only refused if they bring back all of a change that failed" 
 
 test "a healthy report only counts for values that were in effect throughout the check" (
   seed: u32,
+  has_terms: Bool,
 ) {
-  scenes = history(seed)
+  scenes = history(seed, has_terms)
   for end, scene in scenes {
     if scene.step is not :report(_, true) { continue }
     start = probe_start(scenes[..=end]) else continue
@@ -134,10 +140,107 @@ test "a healthy report only counts for values that were in effect throughout the
   }
 }
 
-test "good news never changes the settings in effect" (seed: u32) {
-  for scene in history(seed) {
+test "good news never changes the settings in effect" (seed: u32, has_terms: Bool) {
+  for scene in history(seed, has_terms) {
     if scene.step is :confirm(_, _) | :report(_, true) {
       expect scene.after.settings() == scene.before.settings()
+    }
+  }
+}
+
+// Terms that a proposal gave, with its trial and the position of the scene that began it.
+data Promise { trial: Trial<Int>, ask: Ask, began: Int }
+
+fn promises(scenes: [Scene]) -> List<Promise> {
+  var found = List<Promise>()
+  for began, scene in scenes {
+    :begin(plan) = scene.step else continue
+    trial = scene.after.trials.last() else continue
+    if scene.before.status(trial.id) is not :unknown { continue }
+
+    // Later terms for a check replace earlier ones.
+    for _, ask in Map.of(plan.terms, ask => (ask.name, ask)) {
+      found.push(Promise { trial, ask, began })
+    }
+  }
+
+  found
+}
+
+// If the last of these scenes reports on the promise's check, from a probe that began after the
+// trial did, returns the position of the probe's start, and whether it was healthy.
+fn Promise.news(self, scenes: [Scene]) -> (Int, Bool)? {
+  :report(_, is_healthy) = (try scenes.last()).step else return none
+  start = try probe_start(scenes)
+  if start < @began or scenes[start].step != :start_probe(@ask.name) { return none }
+  (start, is_healthy)
+}
+
+// Whether these scenes have the passes and the soak, with nothing in between to cast doubt on them.
+fn Promise.is_kept_in(self, scenes: [Scene]) -> Bool {
+  var passes = 0, soaked = 0s, free_from = @began
+  for at in @began + 1..scenes.size {
+    scene = scenes[at]
+    news = @news(scenes[..=at])
+    if passes > 0 { soaked += max(scene.now - scenes[at - 1].now, 0s) }
+    if scene.step is :restart
+        or news is some((_, false))
+        or not shows(scene.after.settings(), @trial.changes) {
+      passes = 0
+      soaked = 0s
+      free_from = @began
+    } else if news is some((start, true))
+        and scenes[start..=at].all(during => shows(during.after.settings(), @trial.changes)) {
+      if start > free_from {
+        passes += 1
+        free_from = at
+      }
+
+      if passes >= @ask.passes and soaked >= @ask.soak * 1s { return true }
+    }
+  }
+
+  false
+}
+
+test "nothing becomes known good without the unbroken run that was asked for" (seed: u32) {
+  scenes = history(seed, has_terms: true)
+  for promise in promises(scenes) {
+    if promise.ask.passes == 1 and promise.ask.soak == 0 { continue }
+    end = scenes.find_where(scene => scene.after.status(promise.trial.id) is :promoted)
+      else continue
+    expect promise.is_kept_in(scenes[..=end])
+  }
+}
+
+// Returns where each probe began that has failed since the last sign of good health, which is a
+// healthy probe that began after all the bad news.
+fn Promise.failed_probes(self, scenes: [Scene]) -> Set<Int> {
+  var failed = Set<Int>(), last_bad = 0
+  for at in @began..scenes.size {
+    (start, is_healthy) = @news(scenes[..=at]) else continue
+    if not is_healthy {
+      failed.add(start)
+      last_bad = at
+    } else if start > last_bad {
+      failed.clear()
+    }
+  }
+
+  failed
+}
+
+test "misses that were allowed for never make a change unhealthy, or get it barred" (seed: u32) {
+  scenes = history(seed, has_terms: true)
+  for promise in promises(scenes) {
+    trial = promise.trial
+    cause = Cause.unhealthy(promise.ask.name.name)
+    end = scenes.find_where(scene => scene.after.status(trial.id) == :reverted(cause)) else continue
+    failed = promise.failed_probes(scenes[..=end])
+    expect failed.size > promise.ask.misses
+    if scenes[end].after.failures.any(failure => failure.trial == trial.id) {
+      expect failed.count(start => shows(scenes[start].after.settings(), trial.changes))
+        > promise.ask.misses
     }
   }
 }

@@ -1,6 +1,6 @@
 import json
 import probation { Probation, Proposal, TrialId }
-import ./helpers { at, change, fresh, start }
+import ./helpers { at, change, fields, fresh, ping, progress, start }
 
 // Has a promoted trial, a failed one, and two open ones that overlap.
 fn busy() -> Probation<Int> {
@@ -99,4 +99,25 @@ test "a saved state that holds a NaN still loads, and its failed NaN is remember
   state.advance(at(120))
   expect state.settings().keys() == ["x"] and state.known_good["x"].is_nan()
   expect state.failures.map(failure => failure.trial) == [TrialId(2)]
+}
+
+// Saved before there were terms. Trial 1 has had its ping and awaits the operator, and trial 2
+// awaits a ping.
+const saved_without_terms = `{"known_good":{"a":0,"b":0},"trials":[{"id":1,`
+  + `"changes":{"a":{"set":1}},"deadline":"1970-01-01T00:10:00.000Z","restarts_left":0,`
+  + `"needs":["ping","operator"],"confirmed":["ping"],"builds_on":[],`
+  + `"combination":{"a":{"set":1}}},{"id":2,"changes":{"b":{"set":1}},`
+  + `"deadline":"1970-01-01T00:10:10.000Z","restarts_left":0,"needs":["ping"],"confirmed":[],`
+  + `"builds_on":[],"combination":{"b":{"set":1}}}],"failures":[],`
+  + `"record":{"verdicts":[],"unreported":[]},"next_id":3,"last_time":"1970-01-01T00:00:10.000Z"}`
+
+test "a state that was saved before there were terms has the default ones" {
+  var state = json.decode<Probation<Int>>(saved_without_terms)
+  expect state.status(TrialId(1)) == :awaiting(["operator"])
+  expect state.progress(TrialId(1), "ping") == progress(0, 0s, 0)
+
+  is_healthy = each(true, false)
+  ping(edit state, if is_healthy { :healthy } else { :unhealthy }, [20])
+  expect state.known_good == fields([("a", 0), ("b", if is_healthy { 1 } else { 0 })])
+  expect state.failures.size == if is_healthy { 0 } else { 2 }
 }
