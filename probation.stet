@@ -85,6 +85,8 @@ pub type Probation<Value: Owned + Copy + Equal> {
   claim every pub method except [restart] { spends_no_restart(old @trials, @trials) }
   claim every pub method except [begin] { @next_id == old @next_id }
   claim every pub method { notes_covers(old self, self) }
+  claim every pub method except [report] { @reports == old @reports }
+  claim every pub method except [report, restart] { keeps_tallies(old self, self) }
   claim every pub method { revives_nothing(old self, self) }
   claim every pub method except [forget_verdicts] {
     every id, verdict in old @record.verdicts { @record.verdicts.get(id) == verdict }
@@ -441,6 +443,10 @@ pub fn Probation.restart(edit self, now: Moment) {
     any was in old @trials {
       was.id == trial.id and trial.restarts_left == max(was.restarts_left - 1, 0)
     }
+  }
+
+  claim every trial in @trials {
+    any was in old @trials { was.id == trial.id and has_lost_runs(was, trial) }
   }
 
   // However long the program was down, a change with no restart to spare is remembered, both as it

@@ -79,7 +79,7 @@ fn Probation.revert(edit self, culprits: Causes) {
 
 // Gives these trials a confirmation, and promotes whatever that makes ready.
 fn Probation.accept(edit self, ids: Set<TrialId>, name: Str) {
-  claim @next_id == old @next_id and @last_time == old @last_time
+  claim @next_id == old @next_id and @last_time == old @last_time and @reports == old @reports
   claim gained_promoted(old @known_good, @known_good, old @trials, @record)
   claim @spares_known_good() and @keeps_uncleared(old @failures, old @trials)
   claim every failure in @failures { not @has_cleared(old @trials, failure.combination) }
@@ -119,7 +119,7 @@ fn Probation.credit(edit self, ids: Set<TrialId>, name: Str) {
 
 // Moves each trial that has nothing left to wait for into the known good settings.
 fn Probation.promote(edit self) {
-  claim @next_id == old @next_id and @last_time == old @last_time
+  claim @next_id == old @next_id and @last_time == old @last_time and @reports == old @reports
   claim gained_promoted(old @known_good, @known_good, old @trials, @record)
   claim @spares_known_good() and @keeps_uncleared(old @failures, old @trials)
   claim every failure in @failures { not @has_cleared(old @trials, failure.combination) }

@@ -21,6 +21,7 @@ pub type Probe {
 // Call this once `settings()` are in effect, just before running the check with this name.
 pub fn Probation.start_probe(self, check: Str) -> Probe {
   claim result.check == check and Int(result.next_id) == @next_id
+  claim result.earlier_reports == @reports
   claim every trial in @trials {
     result.overridden.has(trial.id) == is_covered(@trials, trial)
   }
@@ -43,7 +44,7 @@ pub fn Probation.start_probe(self, check: Str) -> Probe {
 pub fn Probation.report(edit self, probe: Probe, health: Health, now: Moment) {
   spec is_healthy = health == :healthy
 
-  claim @last_time == now
+  claim @last_time == now and @reports == old @reports + 1
   claim gained_promoted(old @known_good, @known_good, old @trials, @record)
   claim every trial in old @trials {
     @record.is_fair_to(trial, is_late(trial, now) or (not is_healthy and probe.condemns(trial)))
@@ -64,14 +65,24 @@ pub fn Probation.report(edit self, probe: Probe, health: Health, now: Moment) {
 
   claim every trial in @trials {
     any was in old @trials {
-      is_credited(was, trial, probe.check, is_healthy and probe.has_tested(was))
+      is_credited(
+        Trial { ..was, tallies: trial.tallies },
+        trial,
+        probe.check,
+        is_healthy and probe.completes(was, trial.deadline - now),
+      ) and probe.is_counted(was, trial, health, @reports, now)
     }
   }
 
   claim every trial in old @trials {
     @record.is_promoted(trial.id)
       == (is_healthy
-        and has_all(trial, probe.check, probe.has_tested(trial) and now < trial.deadline)
+        and has_all(
+          trial,
+          probe.check,
+          probe.completes(trial, trial.deadline - setback(old @last_time, now) - now)
+            and now < trial.deadline,
+        )
         and @is_clear_under(trial))
   }
 
@@ -80,6 +91,25 @@ pub fn Probation.report(edit self, probe: Probe, health: Health, now: Moment) {
     (any earlier in old @failures { identical(failure, earlier) })
       or failure.cause == Cause.expired
       or probe.saw_running(failure.trial)
+  }
+
+  // Nor is it held against one that was overridden for an earlier miss in the row.
+  claim every failure in @failures {
+    (any earlier in old @failures { identical(failure, earlier) })
+      or failure.cause == Cause.expired
+      or any was in old @trials { was.id == failure.trial and not probe.has_doubt_about(was) }
+  }
+
+  // A miss that was allowed for never makes a trial unhealthy, or gets it barred.
+  claim every was in old @trials {
+    if was.needs.has(probe.check)
+        and tally_of(was, probe.check).misses < terms_of(was, probe.check).misses {
+      not @record.is_unhealthy(was.id) and every failure in @failures {
+        failure.trial != was.id
+          or is_late(was, now)
+          or any earlier in old @failures { identical(failure, earlier) }
+      }
+    }
   }
 
   // Every other trial that fails is remembered, just as in any other call.
@@ -99,9 +129,25 @@ pub fn Probation.report(edit self, probe: Probe, health: Health, now: Moment) {
     @record.is_reverted(was.id) or any trial in @trials { is_untouched(was, trial) }
   }
 
+  prove every was in old @trials {
+    every trial in @trials {
+      if was.id == trial.id {
+        is_untouched(was, trial) and trial.deadline == was.deadline - setback(old @last_time, now)
+      }
+    }
+  }
+
   match health {
     :healthy => {
-      @accept(ids_where(@trials, trial => probe.confirms(trial, now)), probe.check)
+      earned = ids_where(@trials, trial => probe.confirms(trial, now))
+      prove every was in old @trials {
+        earned.has(was.id)
+          == (is_open(@trials, was.id)
+            and not was.confirmed.has(probe.check)
+            and probe.completes(was, was.deadline - setback(old @last_time, now) - now))
+      }
+
+      @accept(earned, probe.check)
       prove every id: TrialId { @record.is_reverted(id) == advanced.record.is_reverted(id) }
       prove every was in old @trials {
         if @record.is_promoted(was.id) {
@@ -116,6 +162,15 @@ pub fn Probation.report(edit self, probe: Probe, health: Health, now: Moment) {
       }
     }
     :unhealthy => {
+      prove every was in old @trials {
+        every trial in @trials {
+          if was.id == trial.id {
+            probe.has_doubt_about(was) == probe.has_doubt_about(trial)
+              and probe.condemns(was) == probe.condemns(trial)
+          }
+        }
+      }
+
       @revert_unhealthy(probe, now)
       prove every was in old @trials {
         if advanced.record.is_reverted(was.id) {
@@ -144,7 +199,61 @@ pub fn Probation.report(edit self, probe: Probe, health: Health, now: Moment) {
     }
   }
 
+  spec judged = self
+  prove every trial in @trials {
+    any was in old @trials {
+      is_credited(
+        was,
+        trial,
+        probe.check,
+        is_healthy and probe.completes(was, trial.deadline - now),
+      ) and trial.deadline == was.deadline - setback(old @last_time, now)
+    }
+  }
+
+  prove every trial in old @trials {
+    @record.is_promoted(trial.id)
+      == (is_healthy
+        and has_all(
+          trial,
+          probe.check,
+          probe.completes(trial, trial.deadline - setback(old @last_time, now) - now)
+            and now < trial.deadline,
+        )
+        and @is_clear_under(trial))
+  }
+
+  prove every was in old @trials {
+    if @record.has_failed(was.id) and not @is_excused(was, probe) { @remembers(old self, was) }
+  }
+
+  prove every was in old @trials {
+    if @record.has_failed_first(was.id, old @trials) and not @is_excused(was, probe) {
+      @accounts_for_latest(old self, was) or @has_cleared_latest(old self, was)
+    }
+  }
+
+  prove @keeps_uncleared(old @failures, old @trials)
+  prove every failure in @failures { not @has_cleared(old @trials, failure.combination) }
+
   @count(probe, health, now)
+  prove every combination: Map<Text, Edit<Value>> {
+    @has_cleared(old @trials, combination) == judged.has_cleared(old @trials, combination)
+  }
+
+  prove every was in old @trials {
+    @has_cleared_latest(old self, was) == judged.has_cleared_latest(old self, was)
+  }
+
+  prove every was in old @trials {
+    every kept in judged.trials {
+      every trial in @trials {
+        if was.id == kept.id and kept.id == trial.id {
+          probe.is_counted(was, trial, health, @reports, now)
+        }
+      }
+    }
+  }
 }
 
 // Reverts the suspects of a failed check, and remembers those that it doesn't excuse.
@@ -171,7 +280,9 @@ fn Probation.revert_unhealthy(edit self, probe: Probe, now: Moment) {
         and @record.cause_of(failure.trial) == failure.cause
         and failure.at == now
         and probe.saw_running(failure.trial)
-        and any trial in old @trials { is_failure_of(failure, trial) })
+        and any trial in old @trials {
+          is_failure_of(failure, trial) and not probe.has_doubt_about(trial)
+        })
   }
 
   claim every trial in old @trials {

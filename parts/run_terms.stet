@@ -34,3 +34,99 @@ spec fn Probe.is_miss_for<Value: Owned>(self, trial: Trial<Value>) -> Bool {
 spec fn Probe.condemns<Value: Owned>(self, trial: Trial<Value>) -> Bool {
   @is_miss_for(trial) and tally_of(trial, @check).misses + 1 > terms_of(trial, @check).misses
 }
+
+// Whether a healthy report from this probe is a pass for a trial.
+internal spec fn Probe.is_pass_for<Value: Owned>(self, trial: Trial<Value>) -> Bool {
+  @has_tested(trial) and @earlier_reports >= tally_of(trial, @check).last_counted
+}
+
+// Whether that pass, with this long left until the deadline, leaves a run that meets its terms.
+spec fn Probe.completes<Value: Owned>(self, trial: Trial<Value>, time_left: Duration) -> Bool {
+  terms = terms_of(trial, @check)
+  @is_pass_for(trial) and match tally_of(trial, @check).run {
+    some(run) => run.passes + 1 >= terms.passes and run.left_at_first - time_left >= terms.soak
+    none => terms.passes <= 1 and terms.soak <= 0s
+  }
+}
+
+// Whether a trial has counted the report with this number as the rules say, and nothing else.
+spec fn Probe.is_counted<Value: Owned>(
+  self,
+  before: Trial<Value>,
+  after: Trial<Value>,
+  health: Health,
+  report: Size,
+  now: Moment,
+) -> Bool {
+  opaque
+
+  was = tally_of(before, @check)
+  tally = tally_of(after, @check)
+  is_pass = health == :healthy and @is_pass_for(before)
+  is_miss = health == :unhealthy and @is_miss_for(before)
+  is_clearing = health == :healthy and @is_about(before) and @earlier_reports >= was.last_miss
+  is_run_right = if is_pass {
+    is_one_longer(was.run, tally.run, after.deadline - now)
+  } else if health == :unhealthy and @is_about(before) {
+    tally.run is none
+  } else {
+    tally.run == was.run
+  }
+
+  is_run_right
+    and tally.misses
+      == (if is_miss { was.misses + 1 } else if is_clearing { 0 } else { was.misses })
+    and tally.was_overridden
+      == (if is_miss { @has_doubt_about(before) } else { was.was_overridden and not is_clearing })
+    and tally.last_counted == (if is_pass or is_miss { report } else { was.last_counted })
+    and tally.last_miss == (if is_miss { report } else { was.last_miss })
+    and every other: Text {
+      other == @check or tally_of(after, other) == tally_of(before, other)
+    }
+}
+
+spec fn is_one_longer(before: Run?, after: Run?, time_left: Duration) -> Bool {
+  after is some(run) and run.left_at_latest == time_left and match before {
+    some(was) => run.passes == was.passes + 1 and run.left_at_first == was.left_at_first
+    none => run.passes == 1 and run.left_at_first == time_left
+  }
+}
+
+// Whether each of a trial's runs has ended, and it has kept the rest of what it had counted.
+spec fn has_lost_runs<Value: Owned>(before: Trial<Value>, after: Trial<Value>) -> Bool {
+  every check: Text {
+    tally_of(after, check) == Tally { ..tally_of(before, check), run: none }
+  }
+}
+
+// Whether a new trial has counted nothing, those that it covers have lost their runs, and every
+// other trial has just what it had counted.
+spec fn keeps_tallies<Value: Owned + Copy + Equal>(
+  before: Probation<Value>,
+  after: Probation<Value>,
+) -> Bool {
+  every trial in after.trials {
+    if Int(trial.id) >= before.next_id {
+      trial.tallies.is_empty()
+    } else {
+      any was in before.trials {
+        was.id == trial.id
+          and if after.trials.last() is some(newest)
+              and Int(newest.id) >= before.next_id
+              and covers(newest, trial) {
+                has_lost_runs(was, trial)
+              } else {
+                identical(trial.tallies, was.tallies)
+              }
+      }
+    }
+  }
+}
+
+spec fn is_progress_of(progress: Progress, tally: Tally) -> Bool {
+  progress.misses == tally.misses and match tally.run {
+    some(run) =>
+      progress.passes == run.passes and progress.span == run.left_at_first - run.left_at_latest
+    none => progress.passes == 0 and progress.span == 0s
+  }
+}

@@ -42,6 +42,11 @@ pub Tally is Json { omits_defaults = true }
 
 // Returns how far an open trial had come with a check that it needs, at the end of the last call.
 pub fn Probation.progress(self, id: TrialId, check: Str) -> Progress? {
+  claim (result is not none) == any trial in @trials { trial.id == id and trial.needs.has(check) }
+  claim every trial in @trials {
+    if trial.id == id and result is some(found) { is_progress_of(found, tally_of(trial, check)) }
+  }
+
   trial = try @trials.first_where(trial => trial.id == id)
   if not trial.needs.has(check) { return none }
 
@@ -59,7 +64,11 @@ fn Terms.can_be_met_within(self, time_limit: Duration) -> Bool {
   @passes > 0 and 0s <= @soak < time_limit
 }
 
-fn Terms.are_met_by(self, run: Run) -> Bool { run.passes >= @passes and run.span() >= @soak }
+// Whether one more pass, with this long left, would make a run long enough.
+fn Terms.are_met_by_next(self, run: Run?, time_left: Duration) -> Bool {
+  span = (run?.left_at_first else time_left) - time_left
+  (run?.passes else 0) + 1 >= @passes and span >= @soak
+}
 
 fn Terms.needs_reports(self) -> Bool { @passes > 1 or @soak > 0s }
 
@@ -68,15 +77,9 @@ fn Trial.terms_for(self, check: Str) -> Terms { @terms.get(check) else Terms {} 
 fn Trial.tally(self, check: Str) -> Tally { @tallies.get(check) else Tally {} }
 
 fn Trial.end_runs(edit self) {
-  for _, edit tally in @tallies { tally.run = none }
-}
+  claim identical(self, Trial { ..old self, tallies: @tallies }) and has_lost_runs(old self, self)
 
-// Returns the run as one more pass would leave it.
-fn Tally.longer_run(self, time_left: Duration) -> Run {
-  match @run {
-    some(run) => Run { ..run, passes: run.passes + 1, left_at_latest: time_left }
-    none => Run { passes: 1, left_at_first: time_left, left_at_latest: time_left }
-  }
+  for _, edit tally in @tallies { tally.run = none }
 }
 
 // Whether the probe began after the report with this number was passed in.
@@ -84,15 +87,19 @@ fn Probe.began_after(self, report: Size) -> Bool { report <= @earlier_reports }
 
 // Whether a healthy report is the pass that gives a trial a confirmation that it's missing.
 fn Probe.confirms<Value: Owned>(self, trial: Trial<Value>, now: Moment) -> Bool {
+  claim result == (@completes(trial, trial.deadline - now) and not trial.confirmed.has(@check))
+
   if trial.confirmed.has(@check) or not @vouches_for(trial) { return false }
 
   tally = trial.tally(@check)
   @began_after(tally.last_counted)
-    and trial.terms_for(@check).are_met_by(tally.longer_run(trial.deadline - now))
+    and trial.terms_for(@check).are_met_by_next(tally.run, trial.deadline - now)
 }
 
 // Whether an unhealthy report is a miss beyond those that a trial forgives.
 fn Probe.is_one_too_many<Value: Owned>(self, trial: Trial<Value>) -> Bool {
+  claim if @is_about(trial) { result == @condemns(trial) }
+
   tally = trial.tally(@check)
   @began_after(tally.last_miss) and tally.misses >= trial.terms_for(@check).misses
 }
@@ -106,18 +113,31 @@ fn Probe.excuses<Value: Owned>(self, trial: Trial<Value>) -> Bool {
 // Gives a report its number, and has each trial that it speaks for count it. The trials that the
 // report ends have already gone.
 fn Probation.count(edit self, probe: Probe, health: Health, now: Moment) {
-  @reports += 1
-  for edit trial in @trials {
-    if not probe.concerns(trial) { continue }
-
-    is_vouched_for = probe.vouches_for(trial)
-    was_overridden = probe.overridden.has(trial.id)
-    time_left = trial.deadline - now
-    edit tally = trial.tallies.get_or_insert(probe.check, Tally {})
-    match health {
-      :healthy => tally.add_healthy(probe, @reports, is_vouched_for, time_left)
-      :unhealthy => tally.add_unhealthy(probe, @reports, was_overridden)
+  claim identical(self, Probation { ..old self, trials: @trials, reports: @reports })
+  claim @reports == old @reports + 1
+  claim every id: TrialId { is_open(@trials, id) == is_open(old @trials, id) }
+  claim every trial in @trials {
+    any was in old @trials {
+      identical(trial, Trial { ..was, tallies: trial.tallies })
+        and probe.is_counted(was, trial, health, @reports, now)
     }
+  }
+
+  @reports += 1
+  for edit trial in @trials { trial.count(probe, health, @reports, now) }
+}
+
+fn Trial.count(edit self, probe: Probe, health: Health, report: Size, now: Moment) {
+  claim identical(self, Trial { ..old self, tallies: @tallies })
+  claim probe.is_counted(old self, self, health, report, now)
+
+  if not probe.concerns(self) { return }
+
+  is_vouched_for = probe.vouches_for(self)
+  edit tally = @tallies.get_or_insert(probe.check, Tally {})
+  match health {
+    :healthy => tally.add_healthy(probe, report, is_vouched_for, @deadline - now)
+    :unhealthy => tally.add_unhealthy(probe, report, probe.overridden.has(@id))
   }
 }
 
@@ -134,7 +154,10 @@ fn Tally.add_healthy(
   }
 
   if is_vouched_for and probe.began_after(@last_counted) {
-    @run = @longer_run(time_left)
+    var run = @run else Run { passes: 0, left_at_first: time_left, left_at_latest: time_left }
+    run.passes += 1
+    run.left_at_latest = time_left
+    @run = run
     @last_counted = report
   }
 }

@@ -54,7 +54,19 @@ fn Probation.open(edit self, take trial: Trial<Value>) {
   claim @next_id == old @next_id + 1 and @trials.size == old @trials.size + 1
   claim identical(@trials[@trials.size - 1], old trial)
   claim every i, was in old @trials {
-    identical(@trials[i], Trial { ..was, last_overridden_by: @trials[i].last_overridden_by })
+    identical(@trials[i], Trial {
+      ..was,
+      last_overridden_by: @trials[i].last_overridden_by,
+      tallies: @trials[i].tallies,
+    })
+  }
+
+  claim every i, was in old @trials {
+    if covers(old trial, was) {
+      has_lost_runs(was, @trials[i])
+    } else {
+      identical(@trials[i].tallies, was.tallies)
+    }
   }
 
   claim every i, was in old @trials {

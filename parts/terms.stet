@@ -64,6 +64,7 @@ spec fn only_reverted<Value: Owned + Copy + Equal>(
 ) -> Bool {
   identical(after.known_good, before.known_good)
     and after.next_id == before.next_id
+    and after.reports == before.reports
     and (every trial in after.trials {
       any was in before.trials { is_untouched(was, trial) }
     })
