@@ -1,8 +1,8 @@
 // Laws about several calls, which are only here for their proofs. Users can't import this file.
 import ./probation {
-  Edit, Failure, Health, Probation, Probe, Proposal, Trial, TrialId, are_in_effect, disagrees,
-  has_same_terms, has_same_values, is_covered, is_in_effect, is_open, is_remembered, shares_field,
-  shows, shows_all, value_of,
+  Edit, Failure, Health, Probation, Probe, Proposal, Terms, Trial, TrialId, are_in_effect,
+  awaits_run, disagrees, has_same_terms, has_same_values, is_covered, is_in_effect, is_one_longer,
+  is_open, is_remembered, shares_field, shows, shows_all, tally_of, terms_of, value_of,
 }
 
 // Each call that can change the state.
@@ -491,4 +491,243 @@ pub fn fail_check(
 
 spec fn shows_trial(state: Probation<Int>, settings: Map<Text, Int>, id: TrialId) -> Bool {
   any trial in state.trials { trial.id == id and shows_all(settings, trial.changes) }
+}
+
+// A call, in a series whose reports all come from real probes. Each names its probe by position.
+pub type Step = start_probe(Text) | report(Size, Health, Moment) | other(Call)
+
+// What someone who watches the calls and `settings()` has seen of a trial since the last break.
+spec data Streak { passes: Int, span: Duration }
+
+// A trial whose terms ask for several passes or a soak isn't promoted until it has had that many
+// healthy reports, each from a probe that began after the last was reported, and that far apart.
+// Between the first and the last of them there's no restart and no unhealthy report for the check,
+// and `settings()` show all of its change after every call.
+pub fn soak(
+  edit state: Probation<Int>,
+  proposal: Proposal<Int>,
+  check: Text,
+  start: Moment,
+  steps: [Step],
+) -> ProofOnly<Bool> {
+  claim result
+
+  terms = proposal.terms.get(check) else return proof_only(true)
+  if terms.passes == 1 and terms.soak == 0s { return proof_only(true) }
+  :started(id) = state.begin(proposal, start) else return proof_only(true)
+
+  var probes = List<Probe>(), now = start
+  spec var streak = Streak { passes: 0, span: 0s }
+  spec var first_fresh = 0  // The position of the first probe to begin after the latest pass.
+  spec var has_soaked = false
+  for step in steps {
+    invariant state.has_begun(id) and state.was_last_told(now)
+    invariant streak.passes >= 0 and streak.span >= 0s and 0 <= first_fresh <= probes.size
+    invariant every probe in probes {
+      state.has_given(probe) and probe.reports_before() <= state.reports_so_far()
+    }
+
+    invariant has_soaked or state.status(id) is not :promoted
+    invariant every trial in state.trials {
+      if trial.id == id {
+        identical(trial.changes, proposal.changes)
+          and trial.needs.has(check)
+          and trial.terms.get(check) == terms
+      }
+    }
+
+    invariant every trial in state.trials {
+      every probe in probes {
+        if trial.id == id {
+          probe.began_with(id)
+            and if probe.has_tested(trial) { not is_covered(state.trials, trial) }
+        }
+      }
+    }
+
+    invariant every trial in state.trials {
+      every i in 0..first_fresh {
+        if trial.id == id {
+          probes[i].reports_before() < tally_of(trial, check).last_counted
+        }
+      }
+    }
+
+    invariant every trial in state.trials {
+      if trial.id == id and not has_soaked {
+        not trial.confirmed.has(check) and is_within(state, trial, check, streak, now)
+      }
+    }
+
+    call = match step {
+      :start_probe(name) => {
+        probes.push(state.start_probe(name))
+        continue
+      }
+      :report(which, health, at) => Call.report(probes.get(which) else continue, health, at)
+      :other(:report(_, _, _)) => continue
+      :other(other) => other
+    }
+
+    spec before = state
+    make_watched(edit state, call, id, check, now)
+    settings = state.settings()
+    spec gone_by = max((call.time() else now) - now, 0s)
+    now = call.time() else now
+
+    // The trial's own count only picks which of the reports that qualify to go by.
+    spec is_pass = step is :report(which, :healthy, _)
+      and which >= first_fresh
+      and probes[which].is_for(check)
+      and any was in before.trials { was.id == id and probes[which].is_pass_for(was) }
+
+    spec is_break = call is :restart(_)
+      or (call is :report(probe, :unhealthy, _) and probe.is_for(check))
+      or not shows_all(settings, proposal.changes)
+
+    prove every was in before.trials {
+      if was.id == id { is_pass == call.is_pass_for(was, check) }
+    }
+
+    prove every trial in state.trials {
+      if trial.id == id and not is_covered(state.trials, trial) {
+        shows_all(settings, proposal.changes)
+      }
+    }
+
+    prove every trial in state.trials {
+      every probe in probes {
+        if trial.id == id and probe.has_tested(trial) { not is_covered(state.trials, trial) }
+      }
+    }
+
+    spec streak = Streak {
+      passes: streak.passes + if is_pass { 1 } else { 0 },
+      span: if streak.passes > 0 { streak.span + gone_by } else { 0s },
+    }
+
+    spec has_soaked =
+      has_soaked or (is_pass and streak.passes >= terms.passes and streak.span >= terms.soak)
+    spec first_fresh = if is_pass { probes.size } else { first_fresh }
+    spec streak = if is_break { Streak { passes: 0, span: 0s } } else { streak }
+  }
+
+  proof_only(has_soaked or state.status(id) is not :promoted)
+}
+
+// Whether a trial's run has no more passes than the streak, and began no earlier.
+spec fn is_within(
+  state: Probation<Int>,
+  trial: Trial<Int>,
+  check: Text,
+  streak: Streak,
+  now: Moment,
+) -> Bool {
+  if tally_of(trial, check).run is some(run) {
+    not is_covered(state.trials, trial)
+      and 0 < run.passes <= streak.passes
+      and run.left_at_first - (trial.deadline - now) <= streak.span
+  }
+}
+
+spec fn Call.is_pass_for(self, trial: Trial<Int>, check: Text) -> Bool {
+  self is :report(probe, :healthy, _) and probe.is_for(check) and probe.is_pass_for(trial)
+}
+
+// Makes a call, and sums up what any call can do to one trial's run for one check.
+fn make_watched(edit state: Probation<Int>, call: Call, id: TrialId, check: Text, last: Moment) {
+  proved require state.has_begun(id) and state.was_last_told(last)
+
+  spec before = old state
+  spec now = call.time() else last
+  spec gone_by = max(now - last, 0s)
+
+  claim state.has_begun(id) and state.was_last_told(now)
+  claim state.reports_so_far() >= before.reports_so_far()
+  claim every probe: Probe {
+    if before.has_given(probe) { state.has_given(probe) }
+  }
+
+  claim every trial in state.trials {
+    if trial.id == id {
+      any was in before.trials { was.id == id }
+    }
+  }
+
+  claim every trial in state.trials {
+    every was in before.trials {
+      if trial.id == id and was.id == id { has_same_terms(was, trial) }
+    }
+  }
+
+  claim every trial in state.trials {
+    every was in before.trials {
+      if trial.id == id and was.id == id and was.needs.has(check) and not was.confirmed.has(check) {
+        trial.deadline - now == (was.deadline - last) - gone_by and now < trial.deadline
+      }
+    }
+  }
+
+  claim every trial in state.trials {
+    every was in before.trials {
+      every probe: Probe {
+        if trial.id == id and was.id == id and before.has_given(probe) and probe.has_tested(trial) {
+          probe.has_tested(was)
+            and (is_covered(before.trials, was) or not is_covered(state.trials, trial))
+        }
+      }
+    }
+  }
+
+  // A pass makes every probe that has already begun stale.
+  claim every trial in state.trials {
+    every was in before.trials {
+      if trial.id == id and was.id == id {
+        tally_of(trial, check).last_counted > before.reports_so_far()
+          or (tally_of(trial, check).last_counted == tally_of(was, check).last_counted
+            and not call.is_pass_for(was, check))
+      }
+    }
+  }
+
+  // A run survives no override, restart or unhealthy report, and only a pass lengthens it.
+  claim every trial in state.trials {
+    every was in before.trials {
+      if trial.id == id and was.id == id and tally_of(trial, check).run is not none {
+        (is_covered(before.trials, was) or not is_covered(state.trials, trial))
+          and call is not :restart(_)
+          and not (call is :report(probe, :unhealthy, _)
+            and probe.is_for(check)
+            and probe.began_with(id)
+            and was.needs.has(check))
+          and if call.is_pass_for(was, check) {
+            is_one_longer(
+              tally_of(was, check).run,
+              tally_of(trial, check).run,
+              trial.deadline - now,
+            )
+          } else {
+            tally_of(trial, check).run == tally_of(was, check).run
+          }
+      }
+    }
+  }
+
+  claim if state.status(id) is :promoted {
+    before.status(id) is :promoted or any was in before.trials { was.id == id }
+  }
+
+  // Only the pass that completes a run gives a confirmation that takes one.
+  claim every was in before.trials {
+    if was.id == id
+        and awaits_run(was, check)
+        and (state.status(id) is :promoted
+          or any trial in state.trials { trial.id == id and trial.confirmed.has(check) }) {
+      call is :report(probe, :healthy, _)
+        and probe.is_for(check)
+        and probe.completes(was, (was.deadline - last) - gone_by)
+    }
+  }
+
+  make(edit state, call)
 }

@@ -10,7 +10,7 @@ spec fn has_impossible_terms<Value: Owned>(proposal: Proposal<Value>, check: Tex
 }
 
 // Whether a trial is missing a confirmation that takes several passes, or a soak.
-spec fn awaits_run<Value: Owned>(trial: Trial<Value>, check: Str) -> Bool {
+internal spec fn awaits_run<Value: Owned>(trial: Trial<Value>, check: Str) -> Bool {
   trial.needs.has(check)
     and not trial.confirmed.has(check)
     and trial.terms.get(check) is some(terms)
@@ -41,7 +41,11 @@ internal spec fn Probe.is_pass_for<Value: Owned>(self, trial: Trial<Value>) -> B
 }
 
 // Whether that pass, with this long left until the deadline, leaves a run that meets its terms.
-spec fn Probe.completes<Value: Owned>(self, trial: Trial<Value>, time_left: Duration) -> Bool {
+internal spec fn Probe.completes<Value: Owned>(
+  self,
+  trial: Trial<Value>,
+  time_left: Duration,
+) -> Bool {
   terms = terms_of(trial, @check)
   @is_pass_for(trial) and match tally_of(trial, @check).run {
     some(run) => run.passes + 1 >= terms.passes and run.left_at_first - time_left >= terms.soak
@@ -85,7 +89,7 @@ spec fn Probe.is_counted<Value: Owned>(
     }
 }
 
-spec fn is_one_longer(before: Run?, after: Run?, time_left: Duration) -> Bool {
+internal spec fn is_one_longer(before: Run?, after: Run?, time_left: Duration) -> Bool {
   after is some(run) and run.left_at_latest == time_left and match before {
     some(was) => run.passes == was.passes + 1 and run.left_at_first == was.left_at_first
     none => run.passes == 1 and run.left_at_first == time_left
@@ -130,3 +134,12 @@ spec fn is_progress_of(progress: Progress, tally: Tally) -> Bool {
     none => progress.passes == 0 and progress.span == 0s
   }
 }
+
+// These let the laws in proved.stet speak of private fields.
+internal spec fn Probe.is_for(self, check: Text) -> Bool { @check == check }
+
+internal spec fn Probe.reports_before(self) -> Int { @earlier_reports }
+
+internal spec fn Probe.began_with(self, id: TrialId) -> Bool { id < @next_id }
+
+internal spec fn Probation.reports_so_far(self) -> Int { @reports }
