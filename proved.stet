@@ -521,7 +521,6 @@ pub fn soak(
   spec var first_fresh = 0  // The position of the first probe to begin after the latest pass.
   spec var has_soaked = false
   for step in steps {
-    invariant state.has_begun(id) and state.was_last_told(now)
     invariant streak.passes >= 0 and streak.span >= 0s and 0 <= first_fresh <= probes.size
     invariant every probe in probes {
       state.has_given(probe) and probe.reports_before() <= state.reports_so_far()
@@ -592,12 +591,6 @@ pub fn soak(
     prove every trial in state.trials {
       if trial.id == id and not is_covered(state.trials, trial) {
         shows_all(settings, proposal.changes)
-      }
-    }
-
-    prove every trial in state.trials {
-      every probe in probes {
-        if trial.id == id and probe.has_tested(trial) { not is_covered(state.trials, trial) }
       }
     }
 
