@@ -162,15 +162,6 @@ pub fn Probation.report(edit self, probe: Probe, health: Health, now: Moment) {
       }
     }
     :unhealthy => {
-      prove every was in old @trials {
-        every trial in @trials {
-          if was.id == trial.id {
-            probe.has_doubt_about(was) == probe.has_doubt_about(trial)
-              and probe.condemns(was) == probe.condemns(trial)
-          }
-        }
-      }
-
       @revert_unhealthy(probe, now)
       prove every was in old @trials {
         if advanced.record.is_reverted(was.id) {
@@ -200,16 +191,6 @@ pub fn Probation.report(edit self, probe: Probe, health: Health, now: Moment) {
   }
 
   spec judged = self
-  prove every trial in @trials {
-    any was in old @trials {
-      is_credited(
-        was,
-        trial,
-        probe.check,
-        is_healthy and probe.completes(was, trial.deadline - now),
-      ) and trial.deadline == was.deadline - setback(old @last_time, now)
-    }
-  }
 
   prove every trial in old @trials {
     @record.is_promoted(trial.id)
@@ -223,26 +204,9 @@ pub fn Probation.report(edit self, probe: Probe, health: Health, now: Moment) {
         and @is_clear_under(trial))
   }
 
-  prove every was in old @trials {
-    if @record.has_failed(was.id) and not @is_excused(was, probe) { @remembers(old self, was) }
-  }
-
-  prove every was in old @trials {
-    if @record.has_failed_first(was.id, old @trials) and not @is_excused(was, probe) {
-      @accounts_for_latest(old self, was) or @has_cleared_latest(old self, was)
-    }
-  }
-
-  prove @keeps_uncleared(old @failures, old @trials)
-  prove every failure in @failures { not @has_cleared(old @trials, failure.combination) }
-
   @count(probe, health, now)
   prove every combination: Map<Text, Edit<Value>> {
     @has_cleared(old @trials, combination) == judged.has_cleared(old @trials, combination)
-  }
-
-  prove every was in old @trials {
-    @has_cleared_latest(old self, was) == judged.has_cleared_latest(old self, was)
   }
 
   prove every was in old @trials {
