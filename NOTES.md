@@ -30,6 +30,7 @@
 - A healthy report is a pass if it speaks for the trial, no trial has overridden it since the probe began, and the probe began after the trial's latest pass or miss was reported. "After" goes by the order of the calls, and not by the clock. A probe from before a restart can still be the first pass of a new run.
 - An unhealthy report whose probe began before the trial's latest miss was reported is forgiven, and isn't a miss, even if the misses have gone back to zero since. It still ends the run.
 - A trial that forgives a report doesn't pass the cause `:unhealthy` on to those that override it.
+- Terms only protect their own trial. If another trial has the same values and doesn't forgive a miss, they're remembered as its failure. A trial whose misses leave it no time for a run expires, and is remembered.
 - A trial from a state that was saved before there were terms starts with no passes and no misses, and keeps its confirmations.
 - A promoted change is final. Only a new trial undoes it.
 - `now` is the time of the call. If it's earlier than the last one, the clock is taken to have been set back, and each trial keeps the time that it had left at the last call.

@@ -33,8 +33,9 @@ Settings are named fields, whose values can be of any one type that can be copie
 | Call | What it does |
 |-|-|
 | `begin(proposal, now)` | Puts a change on trial, or says why it's refused. |
-| `confirm(id, name, now)` | Gives a trial one of its confirmations. |
-| `start_probe(check)`, `report(probe, health, now)` | Go before and after a health check. The result confirms or reverts the trials that need a confirmation of that name. |
+| `confirm(id, name, now)` | Gives a trial one of its confirmations by hand. |
+| `start_probe(check)`, `report(probe, health, now)` | Go before and after a health check. The result counts for the trials that need a confirmation of that name, and may confirm or revert them. |
+| `progress(id, check)` | Returns an open trial's passes in a row, the time that they span, and its misses in a row. It's none unless the trial is open and needs that check. |
 | `reject(id, now)`, `cancel(id, now)` | Revert a trial early. Only `reject` counts as a failure. |
 | `advance(now)`, `next_deadline()` | Revert what's overdue, and say when that's next needed. |
 | `restart(now)` | Reverts each unconfirmed trial that's overdue or has no restart to spare. They're judged together, by the settings that were running. |
@@ -42,17 +43,62 @@ Settings are named fields, whose values can be of any one type that can be copie
 | `take_events()` | Returns the promotions and reverts since it was last called. They're kept and saved until then. |
 | `forget_failures(matches)`, `forget_verdicts(before)` | Drop old history, which is otherwise kept for good. |
 
-A proposal is built with `set`, `unset`, `building_on(id)`, `allowing_restarts(count)` and `as_retry()`.
+A proposal is built with `set`, `unset`, `building_on(id)`, `allowing_restarts(count)`, `with_terms(check, passes, soak, misses)` and `as_retry()`.
 
 - **A trial builds on** those that it names, those that touch one of its fields, and those that keep it from completing a failed combination. It's promoted only after they are, and is reverted if any of them is.
 - **A failure is remembered** when a trial expires, is rejected or runs out of restarts, or when an unhealthy report is held against it. A proposal that would bring that combination of values back is refused, unless it's `as_retry()`.
-- **An unhealthy report is held against the change that was running.** It gives the cause `:unhealthy(check)` to the trials that it speaks for, and to each that began before the probe and overrides one with that cause, whatever confirmations it needs or has. Of these, only those that no trial was overriding when the probe began are remembered.
-- **A healthy report doesn't count for a trial whose values a later one overrides,** since they weren't tested. If that trial then expires, it's remembered, and takes the later one with it. So to replace a trial that's waiting for a health check, cancel it first.
+- **An unhealthy report is held against the change that was running.** It gives the cause `:unhealthy(check)` to the trials that it speaks for, and to each that began before the probe and overrides one with that cause, whatever confirmations it needs or has. The exception is a trial that needs the check and forgives this report, which can only fall as built on another. Of those with the cause, only the ones that no trial was overriding when the probe began, or when the probe of any of their misses in a row began, are remembered.
+- **A healthy report isn't a pass for a trial whose values a later one overrides,** since they weren't tested. If that trial then expires, it's remembered, and takes the later one with it. So to replace a trial that's waiting for a health check, cancel it first.
 - **A failure doesn't tie together trials that were already open,** so they can leave a failed combination in effect, even as known good. Say that a is 0, a = 1 and b = 1 are on trial, and a = 0 fails on top of b = 1. If b = 1 is then confirmed and a = 1 expires, the failed pair is known good. If you know that two changes belong together, use `building_on`.
 
 **If the clock may be set back, also call `advance` every second or so.** The time since the last call is lost when that happens, so a program that only wakes at the deadline could give a trial its whole limit again.
 
 It's meant for up to hundreds of trials open at once. A thousand on one field take about 40 ms to begin, and 2 MB to save. A thousand that each build on the last and add a field take 9 MB, and about 25 ms to revert together.
+
+## Judging a change by a run of checks
+One report decides, unless you give terms for its check. This change needs three pings in a row that span a minute, and forgives one miss at a time.
+
+```stet
+import local/probation { Health, Probation, Proposal }
+
+fn main() {
+  start = Clock.now()
+  var router = Probation<Int>.new(Map.of_pairs([("mtu", 1500)]))
+
+  mtu = Proposal<Int>.new(needs: ["ping"], time_limit: 10m)
+    .set("mtu", 9000)
+    .with_terms("ping", passes: 3, soak: 1m, misses: 1)
+  :started(trial) = router.begin(mtu, start) else return
+
+  // There's a ping every 20 seconds, and the second is lost.
+  for i, health in [Health.healthy, :unhealthy, :healthy, :healthy, :healthy, :healthy] {
+    probe = router.start_probe("ping")  // Then run the check.
+    router.report(probe, health, start + i * 20s)
+    Console.print(match router.progress(trial, "ping") {
+      some(got) => "passes: {got.passes} in {got.span.seconds()} s, misses: {got.misses}"
+      none => "{router.status(trial)}"
+    })
+  }
+}
+```
+It prints:
+```text
+passes: 1 in 0 s, misses: 0
+passes: 0 in 0 s, misses: 1
+passes: 1 in 0 s, misses: 0
+passes: 2 in 20 s, misses: 0
+passes: 3 in 40 s, misses: 0
+promoted
+```
+
+The defaults are one pass, no soak and no misses. Each trial counts for itself, for each check, for as long as it's open. Terms and progress are saved with the state, but a build from before there were terms ignores them.
+
+- **A pass** is a healthy report whose probe began after the trial's latest pass or miss was reported, with no override since. So start each probe after you've reported the last: repeated reports and overlapping probes count once.
+- **The confirmation is given at a pass** that leaves the run with enough passes, and with at least the soak since its first. Time alone never gives it, and the deadline still applies, so allow time for a run to start again. A confirmation that has been given is never lost.
+- **A run ends** at any unhealthy report that speaks for the trial, when a trial that overrides it begins, and at a restart. Setting the clock back neither adds time to it nor removes any.
+- **A miss** is an unhealthy report whose probe began after the trial's latest miss was reported. A healthy report from such a probe sets the misses to zero. Both hold while the trial is overridden, and a restart keeps the misses. The first miss beyond those that it forgives reverts the trial.
+- **A missing confirmation that takes several passes or a soak can't be given by hand.** `confirm` answers `:needs_reports`.
+- **Terms are refused as `:impossible_terms(check)`** if they have no passes, if the soak is negative or isn't shorter than the time limit, or if the proposal doesn't need that check. Giving terms twice for a check replaces the first.
 
 ## The demo
 demo/main.stet keeps a router's settings in router.json, and is a good program to start from. Build it with `stet build demo/main.stet -o tmp/router`, and then:
@@ -80,18 +126,24 @@ The proofs are checked with Int for the values. Those about a whole series of ca
 - A new trial builds on the open ones that it names or overlaps. Unless it's a retry, it also builds on each that contradicts a remembered failure, if the new trial supplies part of that failure and the rest of its values are known good or on trial. It builds on no other open trial.
 
 **Health reports**
-- A report speaks only for the trials that need its check and began before its probe. An unhealthy one reverts them all.
-- Once the overdue trials have gone, the cause `:unhealthy` is given to just those, and to each trial from before the probe that's built on and overrides one with that cause.
-- A failed check is never held against a trial unless `settings()` showed all of its change when the probe began, and no later trial was overriding it.
-- A healthy report confirms those that are in time and that no later trial has overridden since the probe began. It never confirms a trial unless `settings()` showed all of its change from then on.
+- A report speaks only for the trials that need its check and began before its probe. An unhealthy one reverts those for which it's a miss beyond the ones that they forgive.
+- Once the overdue trials have gone, the cause `:unhealthy` is given to just those, and to each trial from before the probe that doesn't need the check, and is built on and overrides one with that cause.
+- A failed check is never held against a trial unless `settings()` showed all of its change when the probe began, and no later trial was overriding it, then or when the probe of any of its misses in a row began.
+- A healthy report confirms just those that are in time, and for which it's a pass that leaves a run that meets their terms. It never confirms a trial unless `settings()` showed all of its change from the start of the probe on.
+
+**Runs of checks**
+- A trial whose terms ask for several passes or a soak isn't promoted until it has had that many healthy reports, each from a probe that began after the one before was reported, with the soak between the first and the last. In between there's no restart, no unhealthy report that speaks for it about that check, and no call after which `settings()` don't show all of its change. That holds whatever is confirmed by hand, and however the clock jumps.
+- A report never makes a trial unhealthy if the trial needs that check and has a miss to spare, and only remembers it as failed if it's overdue.
+- Each report counts passes and misses by the rules above, and `progress` shows those counts. An override or a restart ends a trial's runs and keeps its misses, and no other call changes either.
+- A trial keeps the terms that were proposed, and never begins with terms that can't be met. `confirm` answers `:needs_reports` just when an open trial is missing that confirmation and it takes several passes or a soak.
 
 **Failures**
-- A trial that expires, is unhealthy, is rejected or runs out of restarts is remembered with the combination that it began with, unless that's known good, the same call clears it, or the trial was overridden when the failed check began. No other trial is remembered.
+- A trial that expires, is unhealthy, is rejected or runs out of restarts is remembered with the combination that it began with, unless that's known good, the same call clears it, or the trial was overridden when the failed check, or one of its misses in a row, began. No other trial is remembered.
 - If its change is still in effect, the values that its combination's fields have by then are remembered too. Where `reject` or `report` first reverts overdue trials and then fails others, this is proved just for the overdue ones.
 - A restart remembers each unconfirmed trial that has no restart to spare in both of those ways, however long the program was down.
 - A combination stays remembered until you forget it or it's cleared, and no longer. It's cleared when the known good settings have it. A promoted trial's values count for that, even if a later trial replaces them in the same call.
 - A proposal that would complete a remembered failure is refused, unless it's a retry. Each refusal's reason is true, so `:failed_before` means that every value of that failure would be back.
-- Once a trial has failed, no proposal for one of its fields brings back the `settings()` that it was first tried with, unless that's a retry, you've called `forget_failures`, or its change has been known good since it began. A check that began while it was overridden doesn't count as its failure.
+- Once a trial has failed, no proposal for one of its fields brings back the `settings()` that it was first tried with, unless that's a retry, you've called `forget_failures`, or its change has been known good since it began. A check that began while it was overridden doesn't count as its failure, and nor do misses in a row that include one.
 - While a trial that isn't a retry stays open, no series of reverts leaves it part of a combination that was remembered as failed when it began. With promotions or new trials in between, this is only tested.
 
 **The demo**
@@ -104,11 +156,11 @@ Random histories are compared with a plain model after each call, and are watche
 - That saving and loading loses nothing. The proofs about a series of calls have no reload in it.
 - That each verdict is reported as one event, and in what order.
 - Which trial a cause or a refusal names when several would be true, and which confirmations a status lists as missing.
-- That `Proposal.new`, `set` and the other builders make the proposal that you asked for.
+- That `Proposal.new`, `set`, `with_terms` and the other builders make the proposal that you asked for.
 - That no trial begins with a value that doesn't equal itself, since every Int does.
 - Values of other types, and some of the messages.
 
-test/long_chains.stet times the revert of a thousand trials. The demo is tested with crashes, power cuts, a full or failing disk and commands that run at once.
+test/long_chains.stet times the revert of a thousand trials, and test/readme.sh runs the examples on this page. The demo is tested with crashes, power cuts, a full or failing disk and commands that run at once.
 
 ## What's checked at run time
-A loaded state is rejected if its ids are out of order or reused, if a trial builds on a later or a reverted one, or if an unconfirmed trial was already overdue when it was saved. The rest is taken on trust, including that no dependency is missing.
+A loaded state is rejected if its ids are out of order or reused, if a trial builds on a later or a reverted one, or if an unconfirmed trial was already overdue when it was saved. The rest is taken on trust, including that no dependency is missing, and the terms and counts.
