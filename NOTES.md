@@ -1,8 +1,7 @@
 # Notes
 
 ## Open questions
-- Is a trial remembered if one report is its own miss too many, and also fails a trial that it overrides, but it was itself overridden when an earlier one of its misses began? As an overriding trial it would be, and by its own misses it wouldn't. For now it isn't, since the misses that tested its values were all allowed for (rule 12).
-- When terms are given twice for a check, where does that check come in "the first such check given"? For now it keeps its first place, as a field that's set twice does.
+None.
 
 ## Rules that must always hold
 1. My known good state only ever gets changes that had every one of their confirmations in time.
@@ -17,12 +16,17 @@
 10. No trial begins with a value that doesn't equal itself.
 11. No change becomes known good until it has had an unbroken run of the passes and soak that I asked for, with its values in effect throughout.
 12. A miss that I allowed for never makes that change unhealthy or gets it barred.
+13. Once a new time left is accepted, the trial expires after exactly that time, unless it's fully confirmed, reverted or given another before then.
+14. Giving one trial a new time left never changes how long another has, even one under it or built on it.
 
 ## Other rules
 - A confirmation at the very moment of the deadline is too late.
 - Confirming a later trial doesn't confirm the ones under it.
 - A failed combination is the values of the failed trial's fields, and of the fields of the trials that it was built on, when it began. If other trials have changed the latter by the time that it fails, and its own values are still in effect, the newer values are remembered as a second failure. Values that came and went in between aren't, even if the same call has only just reverted them as overdue, unless that call is `restart`. A change that would bring all of a failure's values back is refused, even if it changes other fields too.
 - A proposal is refused for the first of these that applies: it has no changes, no confirmations or no time; its terms for a check can't be met (the first such check is named); a value doesn't equal itself (its first such field is named); it builds on a reverted or unknown trial; it has failed before.
+- A check whose terms are given twice keeps its first place among those, as a field that's set twice does.
+- A new time left gets the first of these answers that applies, and only the last moves the deadline: there's no such trial; it has been reverted, even if by this call, as overdue; it has no deadline, being promoted or fully confirmed; the time is zero or negative; accepted.
+- A new time left changes nothing else about the trial, so its passes, its misses and the time that it has soaked all stay. It's accepted even if it's too short for the soak, and the trial is then remembered if it expires.
 - A trial that has all its confirmations no longer has a deadline or a limit on restarts. A miss beyond those that it forgives can still revert it while it waits for an earlier trial.
 - Confirmations last through the restarts that a trial allows. A change that takes effect at boot should need one that's only given after the boot.
 - A repeated confirmation is accepted and does nothing, even if only health reports could have given it, and so is any confirmation of a promoted trial.
@@ -30,6 +34,7 @@
 - A healthy report is a pass if it speaks for the trial, no trial has overridden it since the probe began, and the probe began after the trial's latest pass or miss was reported. "After" goes by the order of the calls, and not by the clock. A probe from before a restart can still be the first pass of a new run.
 - An unhealthy report whose probe began before the trial's latest miss was reported is forgiven, and isn't a miss, even if the misses have gone back to zero since. It still ends the run.
 - A trial that forgives a report doesn't pass the cause `:unhealthy` on to those that override it.
+- A trial that was overridden for an earlier miss in the row isn't remembered, even if the same report fails a trial that it overrides.
 - Terms only protect their own trial. If another trial has the same values and doesn't forgive a miss, they're remembered as its failure. A trial whose misses leave it no time for a run expires, and is remembered.
 - A trial from a state that was saved before there were terms starts with no passes and no misses, and keeps its confirmations.
 - A promoted change is final. Only a new trial undoes it.
