@@ -148,6 +148,14 @@ pub type Receipt =
   | needs_reports    // It takes several passes or a soak, so only health reports can give it.
   | unknown_trial
 
+// What came of giving a trial a new time left.
+pub type TimeReceipt =
+  | accepted         // Its deadline has moved.
+  | too_late(Cause)  // The trial has been reverted, and stays so.
+  | no_deadline      // It's promoted, or has all its confirmations.
+  | no_time          // The time left is zero or negative.
+  | unknown_trial
+
 // Starts from settings that are known to work.
 pub fn Probation.new(take known_good: Map<Text, Value>) -> Probation<Value> {
   claim identical(result.known_good, old known_good)
@@ -361,6 +369,29 @@ pub fn Probation.confirm(edit self, id: TrialId, name: Str, now: Moment) -> Rece
   }
 
   proof clears_alike(self, advanced.trials, old @trials)
+  :accepted
+}
+
+// Moves the deadline of a trial that's waiting for a confirmation to this long after `now`, whether
+// that's later or sooner than it was. Nothing else about the trial changes.
+pub fn Probation.set_time_left(
+  edit self,
+  id: TrialId,
+  time_left: Duration,
+  now: Moment,
+) -> TimeReceipt {
+  @advance(now)
+  edit trial = @trials.first_where(trial => trial.id == id) else {
+    return match @record.verdicts.get(id) {
+      some(:promoted) => :no_deadline
+      some(:reverted(cause)) => :too_late(cause)
+      none => :unknown_trial
+    }
+  }
+
+  if trial.is_confirmed() { return :no_deadline }
+  if time_left <= 0s { return :no_time }
+  trial.move_deadline(now + time_left)
   :accepted
 }
 

@@ -64,3 +64,15 @@ Receipt is Shown {
     }
   }
 }
+
+TimeReceipt is Shown {
+  fn text(self) -> Text {
+    match self {
+      :accepted => Receipt.accepted.text()
+      :too_late(cause) => Receipt.too_late(cause).text()
+      :no_deadline => "the trial has no deadline"
+      :no_time => Refusal.no_time.text()
+      :unknown_trial => Receipt.unknown_trial.text()
+    }
+  }
+}

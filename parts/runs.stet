@@ -82,6 +82,19 @@ fn Trial.end_runs(edit self) {
   for _, edit tally in @tallies { tally.run = none }
 }
 
+// A run's times count back from the deadline, so they have to move with it. Otherwise a sooner
+// deadline would pass for time that the trial had soaked, and a later one would take some away.
+fn Trial.move_deadline(edit self, deadline: Moment) {
+  added = deadline - @deadline
+  @deadline = deadline
+  for _, edit tally in @tallies {
+    if edit tally.run is some(run) {
+      run.left_at_first += added
+      run.left_at_latest += added
+    }
+  }
+}
+
 // Whether the probe began after the report with this number was passed in.
 fn Probe.began_after(self, report: Size) -> Bool { report <= @earlier_reports }
 

@@ -66,6 +66,19 @@ test "any soak and any run can be saved" (now: Moment, soak: Duration, times: Li
   }
 }
 
+test "any new time left can be saved, and so can the run that it moves" (
+  changes: List<(Duration, Moment)>,
+  now: Moment,
+) {
+  var state = fresh()
+  _ = state.begin(change("a", 1).with_terms("operator", 9), now)
+  state.report(state.start_probe("operator"), :healthy, now)
+  for (time_left, time) in changes {
+    _ = state.set_time_left(TrialId(1), time_left, time)
+    expect json.decode<Probation<Int>>(json.encode(state)).trials == state.trials
+  }
+}
+
 test "a field that's set to none isn't read back as unset" {
   var state = Probation<Int?>.new(Map())
   expect state.begin(Proposal<Int?>.new(["operator"], 60s).set("a", none), at(0)) is :started(_)
