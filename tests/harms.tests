@@ -2,9 +2,9 @@
 // effect, and not by combinations or dependencies, so they don't share the model's idea of those.
 import probation { Cause, Edit, Probation, Proposal, Trial, TrialId }
 import random
-import ./helpers { fields }
+import ./helpers { at, fields }
 import ./histories { Ask, Run, Step, likely_step, monitored_step }
-import ./model { Field }
+import ./model { Field, id_of }
 
 type Settings = Map<Text, Int>
 type Changes = Map<Text, Edit<Int>>
@@ -241,6 +241,29 @@ test "misses that were allowed for never make a change unhealthy, or get it barr
     if scenes[end].after.failures.any(failure => failure.trial == trial.id) {
       expect failed.count(start => shows(scenes[start].after.settings(), trial.changes))
         > promise.ask.misses
+    }
+  }
+}
+
+// This keeps its own count of each trial's time, and never looks at a deadline.
+test "a trial expires just when the time that it was last given runs out" (
+  seed: u32,
+  has_terms: Bool,
+) {
+  var left = Map<TrialId, Duration>(), last = at(0), begun = 0
+  for scene in history(seed, has_terms) {
+    for _, edit time in left { time -= max(scene.now - last, 0s) }
+    last = scene.now
+    for trial in scene.before.trials {
+      is_due = not trial.is_confirmed() and left[trial.id] <= 0s
+      expect is_due == (scene.after.status(trial.id) == :reverted(:expired))
+    }
+
+    if scene.step is :begin(plan) and scene.after.status(id_of(begun)) is :awaiting(_) {
+      left[id_of(begun)] = plan.seconds * 1s
+      begun += 1
+    } else if scene.step is :set_time_left(pick, seconds) and seconds > 0 {
+      left[id_of(max(begun - pick, 0))] = seconds * 1s
     }
   }
 }

@@ -26,6 +26,7 @@ pub data Plan {
 pub type Step =
   | begin(Plan)
   | confirm(Pick, Name)
+  | set_time_left(Pick, Seconds)
   | reject(Pick)
   | cancel(Pick)
   | start_probe(Name)
@@ -47,7 +48,8 @@ fn Run.index(self, pick: Pick) -> Int { max(@model.attempts.size - pick, 0) }
 
 fn Run.passes_time(self, step: Step) -> Bool {
   match step {
-    :begin(_) | :confirm(_, _) | :reject(_) | :cancel(_) | :restart | :advance => true
+    :begin(_) | :confirm(_, _) | :set_time_left(_, _) => true
+    :reject(_) | :cancel(_) | :restart | :advance => true
     :report(_, _) => not @probes.is_empty()
     :start_probe(_) | :reload | :take_events | :forget_verdicts(_) | :forget_failures(_) => false
   }
@@ -71,6 +73,10 @@ pub fn Run.step(edit self, seconds: Int, step: Step) {
     :confirm(pick, name) => {
       i = @index(pick)
       expect @state.confirm(id_of(i), name.name, now) == @model.confirm(i, name)
+    }
+    :set_time_left(pick, left) => {
+      i = @index(pick)
+      expect @state.set_time_left(id_of(i), left * 1s, now) == @model.set_time_left(i, left)
     }
     :reject(pick) =>
       expect @state.reject(id_of(@index(pick)), now) == @model.stop(@index(pick), :rejected)
@@ -187,7 +193,7 @@ fn as_part(changes: Map<Text, Edit<Int>>) -> Values {
 // Only with `may_repeat` do they ask for a failure to be tried again or forgotten.
 pub fn likely_step(edit rng: random.Rng, may_repeat: Bool) -> Step {
   name = Name.all[rng.below(2)]
-  match rng.below(22) {
+  match rng.below(24) {
     0..=6 => :begin(likely_plan(edit rng, may_repeat))
     7..=11 => :confirm(1 + rng.below(4), name)
     12 => :reject(1 + rng.below(4))
@@ -196,6 +202,7 @@ pub fn likely_step(edit rng: random.Rng, may_repeat: Bool) -> Step {
     16..=18 => :report(rng.below(3), rng.below(4) > 0)
     19 => if rng.below(2) == 0 { :restart } else { :advance }
     20 => :reload
+    21 | 22 => :set_time_left(1 + rng.below(4), rng.below(22) - 1)
     else => match rng.below(3) {
       0 if may_repeat => :forget_failures(Field.all[rng.below(3)])
       1 => :forget_verdicts(rng.below(5))
@@ -218,12 +225,13 @@ fn likely_plan(edit rng: random.Rng, may_repeat: Bool) -> Plan {
 // These are weighted toward trials with terms, and enough reports to meet them.
 pub fn monitored_step(edit rng: random.Rng) -> Step {
   name = if rng.below(5) == 0 { Name.operator } else { Name.ping }
-  match rng.below(20) {
+  match rng.below(21) {
     0..=2 => :begin(monitored_plan(edit rng))
     3..=8 => :start_probe(name)
     9..=15 => :report(max(rng.below(6) - 3, 0), rng.below(3) > 0)
     16 => :cancel(1)
     17 => if rng.below(2) == 0 { :restart } else { :reload }
+    18 => :set_time_left(1 + rng.below(2), 1 + rng.below(60))
     else => likely_step(edit rng, may_repeat: true)
   }
 }

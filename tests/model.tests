@@ -1,7 +1,7 @@
 // A slow, plain model of the rules, which shares only the types of its answers with the package. It
 // keeps every trial for good, counts down each one's seconds, and works the settings out from the
 // start each time.
-import probation { Cause, Event, Progress, Receipt, Start, Status, TrialId }
+import probation { Cause, Event, Progress, Receipt, Start, Status, TimeReceipt, TrialId }
 import ./helpers { at }
 
 pub type Field = a | b | c
@@ -21,6 +21,7 @@ pub data Attempt {
   restarts_left: Int,
   parents: List<Int>,
   demands: List<(Name, Demand)>,
+  age: Int = 0,  // The seconds that have gone by since it began.
   got: List<Name> = [],
   stage: Stage = :open,
   cause: Cause? = none,
@@ -31,7 +32,7 @@ pub data Attempt {
 
 // Something that happened to an attempt. `checks` is how many checks had begun by then.
 pub type Entry =
-  | pass(name: Name, checks: Int, seconds_left: Int)
+  | pass(name: Name, checks: Int, age: Int)
   | miss(name: Name, checks: Int, was_hidden: Bool)
   | recovered(Name)  // A healthy report came from a check that began after the latest miss.
   | bad_news(Name)   // Any unhealthy report, even one that isn't a miss.
@@ -62,12 +63,12 @@ fn Attempt.demand(self, name: Name) -> Demand {
   @demands.last_where(((of, _)) => of == name)?.1 else Demand {}
 }
 
-// Returns the seconds that were left at each pass of its run, oldest first.
+// Returns its age at each pass of its run, oldest first.
 fn Attempt.run(self, name: Name) -> List<Int> {
   var run = List<Int>()
   for entry in @diary {
     match entry {
-      :pass(of, _, seconds_left) => if of == name { run.push(seconds_left) }
+      :pass(of, _, age) => if of == name { run.push(age) }
       :bad_news(of) => if of == name { run.clear() }
       :interrupted => run.clear()
       :miss(_, _, _) | :recovered(_) => {}
@@ -89,7 +90,7 @@ fn Attempt.misses(self, name: Name) -> List<Bool> {
 
 fn Attempt.progress(self, name: Name) -> Progress {
   run = @run(name)
-  span = ((run.first() else 0) - (run.last() else 0)) * 1s
+  span = ((run.last() else 0) - (run.first() else 0)) * 1s
   Progress { passes: run.size, span, misses: @misses(name).size }
 }
 
@@ -207,7 +208,10 @@ fn Model.may_get(self, changes: Values, field: Field, value: Int) -> Bool {
 
 pub fn Model.wait(edit self, seconds: Int) {
   @now += seconds * 1s
-  for i in @open() { @attempts[i].seconds_left -= max(seconds, 0) }
+  for i in @open() {
+    @attempts[i].seconds_left -= max(seconds, 0)
+    @attempts[i].age += max(seconds, 0)
+  }
 }
 
 fn Model.overdue(self) -> List<Int> { @unconfirmed().filter(i => @attempts[i].seconds_left <= 0) }
@@ -229,6 +233,18 @@ pub fn Model.confirm(edit self, i: Int, name: Name) -> Receipt {
 
   @attempts[i].got.push(name)
   @settle()
+  :accepted
+}
+
+pub fn Model.set_time_left(edit self, i: Int, seconds: Int) -> TimeReceipt {
+  match @status(i) {
+    :unknown => return :unknown_trial
+    :reverted(cause) => return :too_late(cause)
+    :promoted | :confirmed => return :no_deadline
+    :awaiting(_) => if seconds <= 0 { return :no_time }
+  }
+
+  @attempts[i].seconds_left = seconds
   :accepted
 }
 
@@ -264,7 +280,7 @@ pub fn Model.finish_check(edit self, which: Int, is_healthy: Bool) {
     if attempt.has_missed_since(running.name, which) { continue }
     attempt.diary.push(:recovered(running.name))
     if running.hidden.has(i) or attempt.has_passed_since(running.name, which) { continue }
-    attempt.diary.push(:pass(running.name, @checks.size, attempt.seconds_left))
+    attempt.diary.push(:pass(running.name, @checks.size, attempt.age))
     progress = attempt.progress(running.name)
     demand = attempt.demand(running.name)
     if progress.passes >= demand.passes and progress.span.seconds() >= demand.soak {
