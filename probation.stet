@@ -82,11 +82,12 @@ pub type Probation<Value: Owned + Copy + Equal> {
   }
 
   claim every pub method { keeps_terms(old self, self) }
+  claim every pub method except [set_time_left] { keeps_deadlines(old self, self) }
   claim every pub method except [restart] { spends_no_restart(old @trials, @trials) }
   claim every pub method except [begin] { @next_id == old @next_id }
   claim every pub method { notes_covers(old self, self) }
   claim every pub method except [report] { @reports == old @reports }
-  claim every pub method except [report, restart] { keeps_tallies(old self, self) }
+  claim every pub method except [report, restart, set_time_left] { keeps_tallies(old self, self) }
   claim every pub method { revives_nothing(old self, self) }
   claim every pub method except [forget_verdicts] {
     every id, verdict in old @record.verdicts { @record.verdicts.get(id) == verdict }
@@ -380,6 +381,39 @@ pub fn Probation.set_time_left(
   time_left: Duration,
   now: Moment,
 ) -> TimeReceipt {
+  claim @last_time == now
+  claim every trial in old @trials { @record.is_fair_to(trial, is_late(trial, now)) }
+  claim every trial in old @trials { @record.has_true_cause(trial, old @trials, now, none) }
+  claim match result {
+    :accepted => is_waiting(@trials, id) and time_left > 0s
+    :too_late(cause) => @record.cause_of(id) == cause
+    :no_deadline =>
+      @record.is_promoted(id) or (is_open(@trials, id) and not is_waiting(@trials, id))
+    :no_time => is_waiting(@trials, id) and time_left <= 0s
+    :unknown_trial => not is_open(@trials, id) and not @record.verdicts.has(id)
+  }
+
+  // Only this trial's deadline moves, and only if that's accepted. The others just follow the
+  // clock.
+  claim if result is not :accepted { only_reverted(old self, self) }
+  claim every trial in @trials {
+    any was in old @trials {
+      deadline = was.deadline - setback(old @last_time, now)
+      if trial.id == id and result is :accepted {
+        trial.deadline == now + time_left and is_moved(was, trial, trial.deadline - deadline)
+      } else {
+        identical(trial, Trial { ..was, deadline })
+      }
+    }
+  }
+
+  // Moving a deadline neither adds to a soak nor takes from it.
+  claim every trial in @trials {
+    every was in old @trials {
+      if trial.id == was.id { keeps_spans(was, trial) }
+    }
+  }
+
   @advance(now)
   edit trial = @trials.first_where(trial => trial.id == id) else {
     return match @record.verdicts.get(id) {

@@ -103,6 +103,36 @@ spec fn has_lost_runs<Value: Owned>(before: Trial<Value>, after: Trial<Value>) -
   }
 }
 
+// Whether a trial differs only in its deadline, and in having this much more left at each pass.
+spec fn is_moved<Value: Owned>(before: Trial<Value>, after: Trial<Value>, added: Duration) -> Bool {
+  identical(after, Trial { ..before, deadline: after.deadline, tallies: after.tallies })
+    and every check: Text {
+      was = tally_of(before, check)
+      tally_of(after, check) == Tally { ..was, run: moved_by(was.run, added) }
+    }
+}
+
+internal spec fn moved_by(run: Run?, added: Duration) -> Run? {
+  was = try run
+  Run {
+    passes: was.passes,
+    left_at_first: was.left_at_first + added,
+    left_at_latest: was.left_at_latest + added,
+  }
+}
+
+// Whether each run spans the time that it did, unless its times have reached the end of Duration's
+// range.
+spec fn keeps_spans<Value: Owned>(before: Trial<Value>, after: Trial<Value>) -> Bool {
+  every check: Text {
+    if tally_of(before, check).run is some(was) {
+      tally_of(after, check).run is some(run)
+        and (run.left_at_first - run.left_at_latest == was.left_at_first - was.left_at_latest
+          or max(run.left_at_first.abs(), run.left_at_latest.abs()).micros() == 1 << 60)
+    }
+  }
+}
+
 // Whether a new trial has counted nothing, those that it covers have lost their runs, and every
 // other trial has just what it had counted.
 spec fn keeps_tallies<Value: Owned + Copy + Equal>(

@@ -85,6 +85,8 @@ fn Trial.end_runs(edit self) {
 // A run's times count back from the deadline, so they have to move with it. Otherwise a sooner
 // deadline would pass for time that the trial had soaked, and a later one would take some away.
 fn Trial.move_deadline(edit self, deadline: Moment) {
+  claim @deadline == deadline and is_moved(old self, self, deadline - old @deadline)
+
   added = deadline - @deadline
   @deadline = deadline
   for _, edit tally in @tallies {

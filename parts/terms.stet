@@ -18,6 +18,10 @@ spec fn lacks_confirmation<Value: Owned>(trial: Trial<Value>) -> Bool {
   any name in trial.needs { not trial.confirmed.has(name) }
 }
 
+spec fn is_waiting<Value: Owned>(trials: [Trial<Value>], id: TrialId) -> Bool {
+  any trial in trials { trial.id == id and lacks_confirmation(trial) }
+}
+
 spec fn is_late<Value: Owned>(trial: Trial<Value>, now: Moment) -> Bool {
   lacks_confirmation(trial) and now >= trial.deadline
 }
@@ -165,14 +169,24 @@ spec fn setback(earlier: Moment?, later: Moment?) -> Duration {
 }
 
 // Whether each trial that's still open has the same change and terms, and has lost no confirmation.
-// Its deadline has gone back just as far as the clock has, and otherwise hasn't moved.
 spec fn keeps_terms<Value: Owned + Copy + Equal>(
   before: Probation<Value>,
   after: Probation<Value>,
 ) -> Bool {
   every trial in after.trials {
+    Int(trial.id) >= before.next_id or any was in before.trials { has_same_terms(was, trial) }
+  }
+}
+
+// Whether each one's deadline has gone back just as far as the clock has, and otherwise hasn't
+// moved.
+spec fn keeps_deadlines<Value: Owned + Copy + Equal>(
+  before: Probation<Value>,
+  after: Probation<Value>,
+) -> Bool {
+  every trial in after.trials {
     Int(trial.id) >= before.next_id or any was in before.trials {
-      has_same_terms(was, trial)
+      was.id == trial.id
         and trial.deadline == was.deadline - setback(before.last_time, after.last_time)
     }
   }
@@ -185,7 +199,6 @@ internal spec fn has_same_terms<Value: Owned>(before: Trial<Value>, after: Trial
     and identical(after.terms, before.terms)
     and identical(after.builds_on, before.builds_on)
     and identical(after.combination, before.combination)
-    and after.deadline <= before.deadline
     and after.restarts_left <= before.restarts_left
     and every name in before.confirmed { after.confirmed.has(name) }
 }
