@@ -2,7 +2,7 @@
 import ./probation {
   Edit, Failure, Health, Probation, Probe, Proposal, Terms, Trial, TrialId, are_in_effect,
   awaits_run, disagrees, has_same_terms, has_same_values, is_covered, is_in_effect, is_one_longer,
-  is_open, is_remembered, shares_field, shows, shows_all, tally_of, terms_of, value_of,
+  is_open, is_remembered, moved_by, shares_field, shows, shows_all, tally_of, terms_of, value_of,
 }
 
 // Each call that can change the state.
@@ -10,6 +10,7 @@ pub type Call =
   | begin(Proposal<Int>, Moment)
   | confirm(TrialId, Text, Moment)
   | report(Probe, Health, Moment)
+  | set_time_left(TrialId, Duration, Moment)
   | reject(TrialId, Moment)
   | cancel(TrialId, Moment)
   | restart(Moment)
@@ -23,6 +24,7 @@ inline fn make(edit state: Probation<Int>, call: Call) {
     :begin(proposal, now) => _ = state.begin(proposal, now)
     :confirm(id, name, now) => _ = state.confirm(id, name, now)
     :report(probe, health, now) => state.report(probe, health, now)
+    :set_time_left(id, time_left, now) => _ = state.set_time_left(id, time_left, now)
     :reject(id, now) => _ = state.reject(id, now)
     :cancel(id, now) => _ = state.cancel(id, now)
     :restart(now) => state.restart(now)
@@ -35,7 +37,7 @@ inline fn make(edit state: Probation<Int>, call: Call) {
 
 fn Call.time(self) -> Moment? {
   match self {
-    :begin(_, now) | :confirm(_, _, now) | :report(_, _, now) => now
+    :begin(_, now) | :confirm(_, _, now) | :report(_, _, now) | :set_time_left(_, _, now) => now
     :reject(_, now) | :cancel(_, now) | :restart(now) | :advance(now) => now
     :take_events | :forget_verdicts(_) | :forget_failures(_) => none
   }
@@ -69,29 +71,36 @@ pub fn confirm_too_late(
 }
 
 // Adds up the steps that the clock takes forward, and ignores those that it takes back.
-pub data Stopwatch { now: Moment, elapsed: Duration = 0s }
+pub data Stopwatch { now: Moment, limit: Duration, elapsed: Duration }
 
-// However the clock jumps, and however often the program restarts, an unconfirmed trial has exactly
-// its time limit less the time that has gone by, and isn't open once that's used up.
+// The limit is the time that's given, unless that reaches past the last Moment.
+fn Stopwatch.new(now: Moment, time: Duration) -> Stopwatch {
+  Stopwatch { now, limit: (now + time) - now, elapsed: 0s }
+}
+
+// However the clock jumps, however often the program restarts, and whatever time other trials are
+// given, an unconfirmed trial has exactly the time that it was last given less the time that has
+// gone by since, and isn't open once that's used up.
 pub fn count_down(
   edit state: Probation<Int>,
   proposal: Proposal<Int>,
   start: Moment,
   calls: [Call],
 ) -> (TrialId, Stopwatch)? {
-  // This is the proposal's limit, unless that reaches past the last Moment.
-  spec limit = (start + proposal.time_limit) - start
-
-  claim if result is some((id, watch)) { is_counting_down(state, id, limit, watch) }
+  claim if result is some((id, watch)) { is_counting_down(state, id, watch) }
 
   :started(id) = state.begin(proposal, start) else return none
-  var watch = Stopwatch { now: start }
+  var watch = Stopwatch.new(start, proposal.time_limit)
   for call in calls {
     invariant state.has_begun(id) and state.was_last_told(watch.now) and watch.elapsed >= 0s
-    invariant is_counting_down(state, id, limit, watch)
+    invariant is_counting_down(state, id, watch)
 
     spec before = state
     make(edit state, call)
+    if call is :set_time_left(target, time_left, now) and target == id and time_left > 0s {
+      watch = Stopwatch.new(now, time_left)
+      continue
+    }
 
     // Without this step, the invariant takes a long search.
     prove every trial in state.trials {
@@ -104,22 +113,17 @@ pub fn count_down(
     }
 
     if call.time() is some(now) {
-      watch = Stopwatch { now, elapsed: watch.elapsed + max(now - watch.now, 0s) }
+      watch = Stopwatch { ..watch, now, elapsed: watch.elapsed + max(now - watch.now, 0s) }
     }
   }
 
   (id, watch)
 }
 
-spec fn is_counting_down(
-  state: Probation<Int>,
-  id: TrialId,
-  limit: Duration,
-  watch: Stopwatch,
-) -> Bool {
+spec fn is_counting_down(state: Probation<Int>, id: TrialId, watch: Stopwatch) -> Bool {
   every trial in state.trials {
     if trial.id == id and any name in trial.needs { not trial.confirmed.has(name) } {
-      watch.elapsed < limit and trial.deadline - watch.now == limit - watch.elapsed
+      watch.elapsed < watch.limit and trial.deadline - watch.now == watch.limit - watch.elapsed
     }
   }
 }
@@ -236,8 +240,10 @@ proof fn clears_part(
   claim if state.has_cleared(trials, whole) { state.has_cleared(trials, part) }
 }
 
+// Whether a call can end trials by a revert, but can't begin or promote one.
 fn Call.only_reverts(self) -> Bool {
   self is :reject(_, _) | :cancel(_, _) | :restart(_) | :advance(_) | :report(_, :unhealthy, _)
+    or self is :set_time_left(_, _, _)
 }
 
 // While a trial that isn't a retry stays open, no reverts leave it part of a combination that had
@@ -656,7 +662,9 @@ fn make_watched(edit state: Probation<Int>, call: Call, id: TrialId, check: Text
   claim every trial in state.trials {
     every was in before.trials {
       if trial.id == id and was.id == id and was.needs.has(check) and not was.confirmed.has(check) {
-        trial.deadline - now == (was.deadline - last) - gone_by and now < trial.deadline
+        now < trial.deadline
+          and (call is :set_time_left(_, _, _)
+            or trial.deadline - now == (was.deadline - last) - gone_by)
       }
     }
   }
@@ -699,6 +707,9 @@ fn make_watched(edit state: Probation<Int>, call: Call, id: TrialId, check: Text
               tally_of(trial, check).run,
               trial.deadline - now,
             )
+          } else if call is :set_time_left(_, _, _) {
+            added = trial.deadline - (was.deadline - max(last - now, 0s))
+            tally_of(trial, check).run == moved_by(tally_of(was, check).run, added)
           } else {
             tally_of(trial, check).run == tally_of(was, check).run
           }
