@@ -27,6 +27,7 @@ None.
 - A check whose terms are given twice keeps its first place among those, as a field that's set twice does.
 - A new time left gets the first of these answers that applies, and only the last moves the deadline: there's no such trial; it has been reverted, even if by this call, as overdue; it has no deadline, being promoted or fully confirmed; the time is zero or negative; accepted.
 - A new time left changes nothing else about the trial, so its passes, its misses and the time that it has soaked all stay. It's accepted even if it's too short for the soak, and the trial is then remembered if it expires.
+- A time limit or a time left that reaches past the last Moment ends there. If that's over 36,000 years after a run's first pass, the run can lose some of its soak, but never gains any.
 - A trial that has all its confirmations no longer has a deadline or a limit on restarts. A miss beyond those that it forgives can still revert it while it waits for an earlier trial.
 - Confirmations last through the restarts that a trial allows. A change that takes effect at boot should need one that's only given after the boot.
 - A repeated confirmation is accepted and does nothing, even if only health reports could have given it, and so is any confirmation of a promoted trial.

@@ -36,6 +36,7 @@ Settings are named fields, whose values can be of any one type that can be copie
 | `confirm(id, name, now)` | Gives a trial one of its confirmations by hand. |
 | `start_probe(check)`, `report(probe, health, now)` | Go before and after a health check. The result counts for the trials that need a confirmation of that name, and may confirm or revert them. |
 | `progress(id, check)` | Returns an open trial's passes in a row, the time that they span, and its misses in a row. It's none unless the trial is open and needs that check. |
+| `set_time_left(id, time_left, now)` | Moves the deadline of a trial that's waiting for a confirmation to that long after `now`, or says why it can't. |
 | `reject(id, now)`, `cancel(id, now)` | Revert a trial early. Only `reject` counts as a failure. |
 | `advance(now)`, `next_deadline()` | Revert what's overdue, and say when that's next needed. |
 | `restart(now)` | Reverts each unconfirmed trial that's overdue or has no restart to spare. They're judged together, by the settings that were running. |
@@ -100,6 +101,36 @@ The defaults are one pass, no soak and no misses. Each trial counts for itself, 
 - **A missing confirmation that takes several passes or a soak can't be given by hand.** `confirm` answers `:needs_reports`.
 - **Terms are refused as `:impossible_terms(check)`** if they have no passes, if the soak is negative or isn't shorter than the time limit, or if the proposal doesn't need that check. Giving terms twice for a check replaces the first.
 
+## Changing how long a trial has left
+`set_time_left` makes a deadline later or sooner, by any positive time and as often as you like. The trial keeps everything else, including its confirmations, passes, soak and misses, and there's no event.
+
+```stet
+import local/probation { Probation, Proposal }
+
+fn main() {
+  start = Clock.now()
+  var router = Probation<Int>.new(Map.of_pairs([("mtu", 1500)]))
+
+  mtu = Proposal<Int>.new(needs: ["operator"], time_limit: 1h).set("mtu", 9000)
+  :started(trial) = router.begin(mtu, start) else return
+
+  // Ten minutes in, settle it within five more. Once those are up, it's too late to add any.
+  Console.print("{router.set_time_left(trial, 5m, start + 10m)}")
+  Console.print("{router.set_time_left(trial, 5m, start + 15m)}")
+}
+```
+It prints:
+```text
+accepted
+too late: the trial was reverted because it wasn't confirmed in time
+```
+
+The answer is the first of these that applies, and only the last moves the deadline: `:unknown_trial`, `:too_late(cause)` if it has been reverted, `:no_deadline` if it's promoted or has all its confirmations, `:no_time` if the time is zero or negative, and `:accepted`.
+
+- **Ask for `next_deadline()` again afterward,** since it may now be sooner than the timer that you've set.
+- **No other trial's deadline moves.** A trial still falls when one under it expires, so give each of those more time too.
+- **A time that's too short for the soak is accepted.** The trial then expires and is remembered. To drop a change without that, `cancel` it.
+
 ## The demo
 demo/main.stet keeps a router's settings in router.json, and is a good program to start from. Build it with `stet build demo/main.stet -o tmp/router`, and then:
 
@@ -121,7 +152,8 @@ The proofs are checked with Int for the values. Those about a whole series of ca
 
 **Deadlines and reverts**
 - After any call that takes the time, no unconfirmed trial is open past its deadline.
-- A deadline moves only when the clock is set back, and by just as much. So a trial expires after exactly its time limit, counted in the steps forward between the times that you pass in.
+- A deadline moves only when that trial's new time left is accepted, or when the clock is set back, and then by just as much. So an unconfirmed trial expires after exactly its time limit or the time left that it was last given, whatever other trials are given. That's counted in the steps forward between the times that you pass in, and no deadline is later than the last Moment, some 18,000 years away.
+- A new time left is accepted just when it's positive, and the trial is still open and missing a confirmation once the overdue ones have gone. Any other answer is the first that applies. It changes nothing about the trial but its deadline, and the times of its passes, which count back from that.
 - A call that takes the time reverts exactly the trials that are overdue, those that it's aimed at or that are out of restarts, and those built on a reverted one. Each is given a true cause, and no trial disappears without a verdict.
 - A new trial builds on the open ones that it names or overlaps. Unless it's a retry, it also builds on each that contradicts a remembered failure, if the new trial supplies part of that failure and the rest of its values are known good or on trial. It builds on no other open trial.
 
@@ -132,9 +164,9 @@ The proofs are checked with Int for the values. Those about a whole series of ca
 - A healthy report confirms just those that are in time, and for which it's a pass that leaves a run that meets their terms. It never confirms a trial unless `settings()` showed all of its change from the start of the probe on.
 
 **Runs of checks**
-- A trial whose terms ask for several passes or a soak isn't promoted until it has had that many healthy reports, each from a probe that began after the one before was reported, with the soak between the first and the last. In between there's no restart, no unhealthy report that speaks for it about that check, and no call after which `settings()` don't show all of its change. That holds whatever is confirmed by hand, and however the clock jumps.
+- A trial whose terms ask for several passes or a soak isn't promoted until it has had that many healthy reports, each from a probe that began after the one before was reported, with the soak between the first and the last. In between there's no restart, no unhealthy report that speaks for it about that check, and no call after which `settings()` don't show all of its change. That holds whatever is confirmed by hand, whatever time left it's given, and however the clock jumps.
 - A report never makes a trial unhealthy if the trial needs that check and has a miss to spare, and only remembers it as failed if it's overdue.
-- Each report counts passes and misses by the rules above, and `progress` shows those counts. An override or a restart ends a trial's runs and keeps its misses, and no other call changes either.
+- Each report counts passes and misses by the rules above, and `progress` shows those counts. An override or a restart ends a trial's runs and keeps its misses, and no other call changes either. A new time left keeps the time that a run spans, unless that leaves a pass 36,000 years from the deadline, which is all that a Duration holds.
 - A trial keeps the terms that were proposed, and never begins with terms that can't be met. `confirm` answers `:needs_reports` just when an open trial is missing that confirmation and it takes several passes or a soak.
 
 **Failures**
@@ -154,7 +186,7 @@ The proofs are checked with Int for the values. Those about a whole series of ca
 ## What's only tested
 Random histories are compared with a plain model after each call, and are watched for harm that shows in `settings()`. They and the example tests check the rules above, and these:
 - That saving and loading loses nothing. The proofs about a series of calls have no reload in it.
-- That each verdict is reported as one event, and in what order.
+- That each verdict is reported as one event, and in what order, and that a new time left isn't one.
 - Which trial a cause or a refusal names when several would be true, and which confirmations a status lists as missing.
 - That `Proposal.new`, `set`, `with_terms` and the other builders make the proposal that you asked for.
 - That no trial begins with a value that doesn't equal itself, since every Int does.
