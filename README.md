@@ -142,50 +142,53 @@ demo/main.stet keeps a router's settings in router.json, and is a good program t
     ./router try port 0 5 # Refused.
 
 ## What's proved
-The proofs are checked with Int for the values. Those about a whole series of calls are in proved.stet.
+The proofs are checked with Int for the values. Those about a whole series of calls are in proved.stet, and have no saving or loading in between.
+
+**Deadlines and soaks are proved by the times that you pass in, and not by real time.** Each step forward counts as time gone by, and a step back counts as none. So a clock that jumps ahead, even to correct itself, can expire a trial or complete its soak early. One that's set back can let in a confirmation that was really late.
 
 **Settings and confirmations**
-- `settings()` are the known good ones with just the open trials on top, and the latest trial wins a field.
+- `settings()` are the known good ones with just the open trials on top. Where several trials touch a field, the latest decides it.
 - The known good settings change only by gaining the changes of promoted trials. A trial is promoted only when it has had every confirmation before its deadline, and nothing that it's built on is open or reverted.
-- An open trial never loses a confirmation. A confirmation that it accepts, or a healthy report, promotes every trial that it makes ready.
+- An open trial never loses a confirmation. The call that makes a trial ready for promotion also promotes it.
 - A trial that has ended is never open again. One that's confirmed too late stays reverted, whatever calls and times follow, though its status is `:unknown` once you forget its verdict.
 
 **Deadlines and reverts**
 - After any call that takes the time, no unconfirmed trial is open past its deadline.
-- A deadline moves only when that trial's new time left is accepted, or when the clock is set back, and then by just as much. So an unconfirmed trial expires after exactly its time limit or the time left that it was last given, whatever other trials are given. That's counted in the steps forward between the times that you pass in, and no deadline is later than the last Moment, some 18,000 years away.
-- A new time left is accepted just when it's positive, and the trial is still open and missing a confirmation once the overdue ones have gone. Any other answer is the first that applies. It changes nothing about the trial but its deadline, and the times of its passes, which count back from that.
+- A trial that stays unconfirmed expires after exactly its time limit, or the time left that it was last given, unless it's reverted first. Its deadline goes back with the clock, and doesn't move when another trial is given a new time left.
+- A new time left is accepted just when it's positive, and the trial is still open and missing a confirmation once the overdue ones have gone. Otherwise the answer is the first that applies. The trial keeps everything but its deadline, including its passes, soak and misses.
+- Those two rules hold up to the last Moment, some 18,000 years away. A deadline past that is cut short, and a soak may be too.
 - A call that takes the time reverts exactly the trials that are overdue, those that it's aimed at or that are out of restarts, and those built on a reverted one. Each is given a true cause, and no trial disappears without a verdict.
-- A new trial builds on the open ones that it names or overlaps. Unless it's a retry, it also builds on each that contradicts a remembered failure, if the new trial supplies part of that failure and the rest of its values are known good or on trial. It builds on no other open trial.
+- A new trial builds on just the open ones that it names or shares a field with, and, unless it's a retry, those that keep it from completing a remembered failure. That means a failure whose values the new trial sets in part, and whose other values are known good or on trial. It builds on each trial that gives one of that failure's fields a different value.
 
 **Health reports**
 - A report speaks only for the trials that need its check and began before its probe. An unhealthy one reverts those for which it's a miss beyond the ones that they forgive.
-- Once the overdue trials have gone, the cause `:unhealthy` is given to just those, and to each trial from before the probe that doesn't need the check, and is built on and overrides one with that cause.
-- A failed check is never held against a trial unless `settings()` showed all of its change when the probe began, and no later trial was overriding it, then or when the probe of any of its misses in a row began.
-- A healthy report confirms just those that are in time, and for which it's a pass that leaves a run that meets their terms. It never confirms a trial unless `settings()` showed all of its change from the start of the probe on.
+- Those get the cause `:unhealthy`, unless they're overdue or fall with a trial that is. The cause passes up to each trial that overrides and is built on one that has it, if that trial began before the probe and doesn't need the check. No other trial gets it.
+- A failed check is held against a trial only if `settings()` showed all of its change when the probe began. It's never held against one that was overridden then, or when the probe of an earlier miss in the row began.
+- A healthy report confirms a trial just when it comes in time, and is a pass that completes the run that the trial asked for. It never does so unless `settings()` showed all of the trial's change from the start of the probe on.
 
 **Runs of checks**
-- A trial whose terms ask for several passes or a soak isn't promoted until it has had that many healthy reports, each from a probe that began after the one before was reported, with the soak between the first and the last. In between there's no restart, no unhealthy report that speaks for it about that check, and no call after which `settings()` don't show all of its change. That holds whatever is confirmed by hand, whatever time left it's given, and however the clock jumps.
-- A report never makes a trial unhealthy if the trial needs that check and has a miss to spare, and only remembers it as failed if it's overdue.
-- Each report counts passes and misses by the rules above, and `progress` shows those counts. An override or a restart ends a trial's runs and keeps its misses, and no other call changes either. A new time left keeps the time that a run spans, unless that leaves a pass 36,000 years from the deadline, which is all that a Duration holds.
-- A trial keeps the terms that were proposed, and never begins with terms that can't be met. `confirm` answers `:needs_reports` just when an open trial is missing that confirmation and it takes several passes or a soak.
+- A trial whose terms ask for several passes or a soak isn't promoted until it has had that many healthy reports, each from a probe that began after the one before was reported, with the soak between the first and the last. Throughout that run, `settings()` show all of its change, there's no restart, and no report on that check that speaks for it is unhealthy. Neither a confirmation by hand nor a new time left gets around that.
+- If a trial needs a check and has a miss to spare, a report on that check never makes it unhealthy, and fails it only if it's overdue. It can still fall with a trial under it, and its values can still be barred as another trial's failure.
+- Each report counts passes and misses by the rules above, and `progress` shows those counts. An override or a restart ends a trial's runs and keeps its misses, and no other call changes those counts.
+- A trial keeps the terms that were proposed, and never begins with terms that can't be met. A new time left may still be too short for them. `confirm` answers `:needs_reports` just when an open trial is missing that confirmation and it takes several passes or a soak.
 
 **Failures**
-- A trial that expires, is unhealthy, is rejected or runs out of restarts is remembered with the combination that it began with, unless that's known good, the same call clears it, or the trial was overridden when the failed check, or one of its misses in a row, began. No other trial is remembered.
-- If its change is still in effect, the values that its combination's fields have by then are remembered too. Where `reject` or `report` first reverts overdue trials and then fails others, this is proved just for the overdue ones.
+- A trial *fails* if it expires, is rejected or runs out of restarts, or is unhealthy without having been overridden as above. Its *combination* is the values that its own fields, and those of the trials under it, had when it began. A failed trial's combination is remembered, unless it's known good or the same call clears it. No other trial is remembered.
+- If its change is still in effect when it fails, the values that those fields have by then are remembered too. Where `reject` or `report` first reverts overdue trials and then fails others, this is proved just for the overdue ones.
 - A restart remembers each unconfirmed trial that has no restart to spare in both of those ways, however long the program was down.
-- A combination stays remembered until you forget it or it's cleared, and no longer. It's cleared when the known good settings have it. A promoted trial's values count for that, even if a later trial replaces them in the same call.
+- A combination stays remembered until you forget it or it's cleared, and no longer. It's cleared when the known good settings have it. A promoted trial's values count for that even if a later trial replaces them in the same call, but not if that one sets another of the combination's fields.
 - A proposal that would complete a remembered failure is refused, unless it's a retry. Each refusal's reason is true, so `:failed_before` means that every value of that failure would be back.
-- Once a trial has failed, no proposal for one of its fields brings back the `settings()` that it was first tried with, unless that's a retry, you've called `forget_failures`, or its change has been known good since it began. A check that began while it was overridden doesn't count as its failure, and nor do misses in a row that include one.
-- While a trial that isn't a retry stays open, no series of reverts leaves it part of a combination that was remembered as failed when it began. With promotions or new trials in between, this is only tested.
+- Once a trial has failed, no proposal for one of its fields brings back the `settings()` that it was first tried with. The exceptions are a retry, a call to `forget_failures`, and a change that has been known good at some point since the trial began.
+- Reverting other trials never leaves an open trial as part of a combination that was remembered as failed when it began, unless it's a retry. With promotions or new trials in between, this is only tested. A failure that comes after it began gives no such protection, as "Using it" shows.
 
 **The demo**
-- Once it has loaded the state, it puts settings into effect, even if it can't save. That they're the right ones is only tested.
+- Once it has loaded the state, it puts settings into effect, even if it can't save. That they're the right ones is only tested, and they can be wrong if it can't save and the clock is set back too (REVIEWS.md).
 
 `stet prove` lists some steps in parts/health.stet as "not proved, since this program doesn't build their code". That's about the demo, which never calls `report`. They're proved for the package, as `stet prove proved.stet` shows, and a false step there fails `stet prove`.
 
 ## What's only tested
 Random histories are compared with a plain model after each call, and are watched for harm that shows in `settings()`. They and the example tests check the rules above, and these:
-- That saving and loading loses nothing. The proofs about a series of calls have no reload in it.
+- That saving and loading loses nothing.
 - That each verdict is reported as one event, and in what order, and that a new time left isn't one.
 - Which trial a cause or a refusal names when several would be true, and which confirmations a status lists as missing.
 - That `Proposal.new`, `set`, `with_terms` and the other builders make the proposal that you asked for.
