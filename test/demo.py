@@ -54,9 +54,10 @@ class Scene:
     def wait_until(self, seconds):
         time.sleep(max(0, self.zero + seconds - time.monotonic()))
 
-    def start(self, command, output=subprocess.PIPE, folder="."):
+    def start(self, command, output=subprocess.PIPE, folder=".", can_save=True):
+        limit = [] if can_save else ["sh", "-c", 'trap "" XFSZ; ulimit -f 0; exec "$@"', "sh"]
         process = subprocess.Popen(
-            [self.program, *command.split()],
+            [*limit, self.program, *command.split()],
             cwd=self.folder / folder, stdout=output, stderr=output, text=True,
         )
         self.processes.append(process)

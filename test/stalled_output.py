@@ -32,10 +32,39 @@ def a_stalled_watch_delays_no_confirmation(scene, kind):
     expect(scene.run("boot"), ["settings: mtu=1400 port=22"])
 
 
+def the_others_go_on_and_it_ends_with_the_current_settings(scene, kind, command, can_save):
+    scene.run("try mtu 1400 600")
+    output = Output(kind)
+    scene.start_clock()
+    stalled = scene.start(command, output.writer, can_save=can_save)
+    scene.wait_until(1)
+
+    # One change becomes known good meanwhile, and another is overdue with nobody to take it back.
+    scene.run("boot", within=1)
+    trial = scene.run("try ttl 9 600")[0].split()[1]
+    scene.run(f"confirm {trial}")
+    scene.run("try dns none 1")
+    scene.start_clock()
+    scene.wait_until(1.1)
+
+    printed = [line for line in output.resume(stalled) if line.startswith("settings:")]
+    mtu = 1400 if command == "confirm 1" and can_save else 1500
+    expect(printed[-1], f"settings: mtu={mtu} port=22 ttl=9")
+    expect(stalled.returncode, 0 if can_save else 1)
+    expect(scene.run("boot")[-1], printed[-1])
+
+
 kinds = ["terminal", "pipe"]
 cases = [
     (case, kind)
     for case in [a_stalled_confirm_delays_no_revert, a_stalled_watch_delays_no_confirmation]
     for kind in kinds
+]
+cases += [
+    (the_others_go_on_and_it_ends_with_the_current_settings, kind, command, can_save)
+    for kind in kinds
+    for command in ["try port 0 600", "try port 0 0", "confirm 1", "confirm 9", "boot", "watch"]
+    for can_save in [True, False]
+    if can_save or command != "watch"  # That one would go on trying for ever.
 ]
 run_cases(cases, at_once=8)
