@@ -18,6 +18,8 @@ None.
 12. A miss that I allowed for never makes that change unhealthy or gets it barred.
 13. Once a new time left is accepted, the trial expires after exactly that time, unless it's fully confirmed, reverted or given another before then.
 14. Giving one trial a new time left never changes how long another has, even one under it or built on it.
+15. While the demo's `watch` runs, an unconfirmed change is taken back on time, even if the file fails, the clock goes back or another command's output stalls.
+16. A change that the demo told me is promoted stays known good.
 
 ## Other rules
 - A confirmation at the very moment of the deadline is too late.
@@ -44,4 +46,5 @@ None.
 - A trial that only fell with another isn't remembered as failed, but one that was overdue itself is.
 - A combination that the known good settings have is never remembered as failed, so confirming a retry clears its failure. That holds even if a later trial that's promoted in the same call replaces the retry's values, but not if that trial sets one of the failure's other fields, since that may be what made the retry work.
 - The demo prints the settings after every call, which stands for putting them into effect. If it can't save, it still takes back what's due, begins and confirms nothing, and exits with 1, except that `watch` tries again each second. A crash just after a save can lose the line that reports an event.
+- A command whose output stalls holds up the others for 50 ms. When it resumes, it takes back what's due, and prints the settings again if they have changed or a trial has just ended. A problem with the file at that point is logged, and doesn't change its exit code.
 - Values are compared with `==`. A state that was saved before rule 10 may have trials and failures whose values don't equal themselves, and all those count as one value.

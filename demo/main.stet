@@ -12,20 +12,29 @@ import tasks
 
 const state_file: Path = "router.json"
 
+// How long the other commands may be kept waiting for this one's output.
+const patience = 50ms
+
+// What one run of the program keeps from each of its steps to the next.
+type Session {
+  // The settings that the last step printed, if its output stalled. They may be out of date.
+  late_settings: Map<Text, Text>? = none,
+}
+
 fn main() {
   match Env.args() {
     ["try", field, value, seconds] => {
       proposal = Proposal<Text>.new(["operator"], number(seconds) * 1s).set(field, "{value}")
-      _ = step((edit router, now) => match router.begin(proposal, now) {
+      call_once((edit router, now) => match router.begin(proposal, now) {
         :started(id) => "trial {id} has begun"
         :refused(reason) => "refused, because {reason}"
       })
     }
     ["confirm", word] => {
       id = TrialId(number(word))
-      _ = step((edit router, now) => "{router.confirm(id, "operator", now)}")
+      call_once((edit router, now) => "{router.confirm(id, "operator", now)}")
     }
-    ["boot"] => _ = step((edit router, now) => {
+    ["boot"] => call_once((edit router, now) => {
       router.restart(now)
       none
     })
@@ -34,29 +43,53 @@ fn main() {
   }
 }
 
+fn call_once(call: fn(edit Probation<Text>, Moment) -> Text?) {
+  var session = Session {}
+  _ = session.step(call) catch problem {
+    session.catch_up()
+    fail problem
+  }
+
+  session.catch_up()
+}
+
+// Brings the settings up to date after a stall. The exit code stays that of the command's own call.
+fn Session.catch_up(edit self) {
+  while @late_settings is not none {
+    _ = @step(advance) catch problem {
+      Log.line("while catching up: {problem}")
+      return
+    }
+  }
+}
+
 // It wakes at least once a second, since another run may begin a trial or the clock may be set.
 fn watch() {
+  var session = Session {}
   loop {
-    next = step((edit router, now) => {
-      router.advance(now)
-      none
-    }) catch io.Error(problem) {
+    next = session.step(advance) catch io.Error(problem) {
       // If this gave up, nothing would be left to take a bad change back.
       Log.line("trying again: {problem}")
       Clock.now() + 1s
     }
 
+    if next is none and session.late_settings is not none { continue }
     deadline = next else return
     if tasks.sleep(min(deadline - Clock.now(), 1s)) is not :woke { return }
   }
 }
 
-// Makes one call, which may have something to say, and returns the next deadline.
-fn step(call: fn(edit Probation<Text>, Moment) -> Text?) -> Moment? {
-  // A revert can't wait for the disk, and an earlier run may have ended before it could apply one.
-  claim after load returned _ { print_settings called }
+fn advance(edit router: Probation<Text>, now: Moment) -> Text? {
+  router.advance(now)
+  none
+}
 
-  _lock = io.lock("./")
+// Makes one call, which may have something to say, and returns the next deadline.
+fn Session.step(edit self, call: fn(edit Probation<Text>, Moment) -> Text?) -> Moment? {
+  // A revert can't wait for the disk, and an earlier run may have ended before it could apply one.
+  claim after load returned _ { Session.print_settings called }
+
+  lock = io.lock("./")
   var router = load()
   now = Clock.now()
   were_open = router.trials.map(trial => trial.id)
@@ -70,13 +103,13 @@ fn step(call: fn(edit Probation<Text>, Moment) -> Text?) -> Moment? {
       _ = router.cancel(newest, now)
     }
 
-    print_settings(router.settings())
+    @print_settings([], router.settings(), lock)
     fail problem
   }
 
-  if answer is some(text) { Console.print(text) }
-  for event in events { Console.print("{event}") }
-  print_settings(router.settings())
+  var news: List<Text> = if answer is some(text) { [text] } else { [] }
+  for event in events { news.push("{event}") }
+  @print_settings(news, router.settings(), lock)
   router.next_deadline()
 }
 
@@ -91,8 +124,39 @@ fn load() -> Probation<Text> {
 }
 
 // A real router would put them into effect here, and leave alone any that already are.
-fn print_settings(settings: Map<Text, Text>) {
-  Console.print("settings: {settings.map((field, value) => "{field}={value}").sorted().join(" ")}")
+fn Session.print_settings(edit self, news: [Text], settings: Map<Text, Text>, take lock: io.Lock) {
+  // If it always printed again after a stall, a slow reader could keep it going for ever.
+  if @late_settings.take() == settings and news.is_empty() { return }
+
+  fields = settings.map((field, value) => "{field}={value}").sorted().join(" ")
+  text = news.map(line => "{line}\n").join("") + "settings: {fields}\n"
+  if not print_in_turn(text, lock) { @late_settings = settings }
+}
+
+// Holds the lock while it prints, so that settings take effect in the order that they were saved.
+// If the output stalls, it lets the others go ahead, and returns false once it has finished.
+fn print_in_turn(text: Str, take lock: io.Lock) -> Bool {
+  var held: io.Lock? = lock
+  (is_in_turn, is_written) = tasks.race(
+    () => {
+      has_stalled = tasks.sleep(patience) is :woke
+      held = none
+      not has_stalled
+    },
+    () => tasks.uncanceled(forever, () => {
+      io.write_stdout(text) catch _ { return false }
+      true
+    }),
+  )
+
+  // An ordinary print meets the same fault. A closed pipe then ends the program, and any other
+  // fault shows in its exit code, so a log on a full disk doesn't stop `watch`.
+  if not is_written {
+    Stdout.write(text)
+    _ = Stdout.flush()
+  }
+
+  is_in_turn
 }
 
 fn number(word: Str) -> Int {

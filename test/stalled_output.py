@@ -54,6 +54,13 @@ def the_others_go_on_and_it_ends_with_the_current_settings(scene, kind, command,
     expect(scene.run("boot")[-1], printed[-1])
 
 
+def output_to_a_full_disk_only_shows_in_the_exit_code(scene):
+    scene.run("try port 0 2")
+    with open("/dev/full", "w") as output:
+        expect(scene.start("watch", output).wait(10), 101)
+    expect(scene.run("boot"), ["settings: mtu=1500 port=22"])  # It has nothing left to revert.
+
+
 kinds = ["terminal", "pipe"]
 cases = [
     (case, kind)
@@ -67,4 +74,5 @@ cases += [
     for can_save in [True, False]
     if can_save or command != "watch"  # That one would go on trying for ever.
 ]
+cases.append((output_to_a_full_disk_only_shows_in_the_exit_code,))
 run_cases(cases, at_once=8)
