@@ -1,4 +1,7 @@
-import server/scenarios { check_all_or_nothing, check_concurrent, run_command, start_command }
+import server/scenarios {
+  HostProcess, check_all_or_nothing, check_concurrent, read_file, remove_file, run_command,
+  start_command, write_file,
+}
 
 fn with_router(scene: fn()) { scenarios.run(main, autostart: false, scene) }
 
@@ -101,5 +104,87 @@ test "a command that can't save takes back what's due, and puts nothing new into
       each(("try port 1 600", 1400), ("try mtu 9 600", 1400), ("confirm 2", 1400), ("boot", 1500))
     outcome = run_command(arguments)
     expect outcome.exit_code == 1 and outcome.stdout == "settings: mtu={mtu} port=22\n"
+  })
+}
+
+fn last_settings(stdout: Str) -> Text? {
+  stdout.lines().last_where(line => line.starts_with("settings: "))?.trim_prefix("settings: ")
+}
+
+fn set_readable(is_readable: Bool) {
+  scenarios.main_host().edit_disk(disk => {
+    disk.denied = if is_readable { [] } else { ["router.json"] }
+  })
+}
+
+// Starts to watch port = 0, which has 5 s, with mtu = 1400 known good.
+fn watch_bad_port() -> HostProcess {
+  for arguments in ["try mtu 1400 60", "confirm 1", "try port 0 5"] { _ = run_command(arguments) }
+  start_command("watch")
+}
+
+// Call this once the file works again, and the bad port has been taken back.
+fn expect_it_stays_back(watcher: HostProcess) {
+  printed = watcher.stdout().size
+  expect watcher.wait_for_exit(2s) == 0
+  expect not watcher.stdout()[printed..].contains("port=0")
+  expect watcher.stdout().count("trial 2 was reverted because it wasn't confirmed in time") == 1
+  expect run_command("boot").stdout == "settings: mtu=1400 port=22\n"
+  expect run_command("try port 0 5").stdout
+    .starts_with("refused, because it repeats what failed in trial 2")
+}
+
+test "`watch` takes a change back while its file is empty or unreadable, and leaves that alone"
+    with scenarios {
+  with_router(() => {
+    watcher = watch_bad_port()
+    scenarios.wait(1.5s)
+    saved = read_file("router.json") else panic("it has been saved")
+    is_emptied = each(true, false)
+    if is_emptied { write_file("router.json", "") } else { set_readable(false) }
+    scenarios.wait(5.5s)
+    expect last_settings(watcher.stdout()) == "mtu=1400 port=22"
+    expect watcher.exit_code() is none and watcher.stderr().contains("trying again")
+
+    scenarios.wait(3s)
+    set_readable(true)
+    expect read_file("router.json") == if is_emptied { "" } else { saved }
+    write_file("router.json", saved)
+    expect_it_stays_back(watcher)
+  })
+}
+
+test "`watch` saves its file again if that's removed" with scenarios {
+  with_router(() => {
+    watcher = watch_bad_port()
+    scenarios.wait(1.5s)
+    remove_file("router.json")
+    scenarios.wait(2.5s)
+    expect last_settings(watcher.stdout()) == "mtu=1400 port=0"
+    scenarios.wait(3s)
+    expect last_settings(watcher.stdout()) == "mtu=1400 port=22" and watcher.exit_code() == 0
+    expect not watcher.stdout().contains("mtu=1500")
+    expect_it_stays_back(watcher)
+  })
+}
+
+test "a command that starts on a damaged file fails, and leaves it as it is" with scenarios {
+  with_router(() => {
+    write_file("router.json", "")
+    outcome = run_command(each("watch", "boot", "confirm 1", "try port 0 5"))
+    expect outcome.exit_code == 1 and outcome.stdout == ""
+    expect read_file("router.json") == ""
+  })
+}
+
+test "a `watch` that has never read its file prints nothing until it can" with scenarios {
+  with_router(() => {
+    _ = run_command("try port 0 5")
+    set_readable(false)
+    watcher = start_command("watch")
+    scenarios.wait(7s)
+    expect watcher.stdout() == "" and watcher.exit_code() is none
+    set_readable(true)
+    expect watcher.wait_for_exit(2s) == 0 and last_settings(watcher.stdout()) == "mtu=1500 port=22"
   })
 }
