@@ -188,3 +188,67 @@ test "a `watch` that has never read its file prints nothing until it can" with s
     expect watcher.wait_for_exit(2s) == 0 and last_settings(watcher.stdout()) == "mtu=1500 port=22"
   })
 }
+
+// Something that happens to the machine.
+type Mishap =
+  | nothing
+  | cut_short(u8)  // Just this much of the file is left.
+  | overwritten    // It holds some other JSON.
+  | removed
+  | put_back  // What was cut short or overwritten is put back.
+  | readable(Bool)
+  | disk(DiskState)
+
+table DiskState | fault: scenarios.DiskFault {
+  working       | :ok
+  full          | :full
+  failing       | :error
+  failing_late  | :error_after(1)  // The next save reaches the file, and still fails.
+}
+
+type Mishaps = List<Mishap> where it.size <= 16
+
+// While the file is damaged, this has what it holds and what it held before.
+type Damage { left: Text, original: Text }
+
+fn suffer(mishap: Mishap, edit damage: Damage?) {
+  if damage is some(done) { expect read_file("router.json") == done.left }
+  match mishap {
+    :nothing => {}
+    :cut_short(_) | :overwritten => if (damage?.original else read_file("router.json"))
+        is some(original) {
+      left = if mishap is :cut_short(size) { original.first_bytes(size) } else { "\{}" }
+      write_file("router.json", left)
+      damage = Damage { left, original }
+    }
+    :removed => {
+      remove_file("router.json")
+      damage = none
+    }
+    :put_back => if damage.take() is some(done) { write_file("router.json", done.original) }
+    :readable(is_readable) => set_readable(is_readable)
+    :disk(state) => scenarios.set_disk_fault(state.fault, optional: true)
+  }
+}
+
+test "whatever goes wrong, `watch` keeps a change until its deadline, and no longer" (
+  mishaps: Mishaps,
+) with scenarios {
+  with_router(() => {
+    watcher = watch_bad_port()
+    var damage: Damage? = none
+    scenarios.wait(250ms)
+    for turn in 0..16 {
+      port = if 250ms + turn * 500ms < 5s { 0 } else { 22 }
+      expect last_settings(watcher.stdout()) == "mtu=1400 port={port}"
+      if watcher.exit_code() is none { suffer(mishaps.get(turn) else :nothing, edit damage) }
+      scenarios.wait(500ms)
+    }
+
+    for repair in [Mishap.disk(:working), :readable(true), :put_back] {
+      suffer(repair, edit damage)
+    }
+
+    expect_it_stays_back(watcher)
+  })
+}
