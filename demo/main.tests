@@ -189,6 +189,44 @@ test "a `watch` that has never read its file prints nothing until it can" with s
   })
 }
 
+// Starts to watch port = 0, and 1.5 s later sets the clock back, and keeps it from saving.
+fn watch_through_setback(is_full: Bool) -> HostProcess {
+  _ = run_command("try port 0 5")
+  watcher = start_command("watch")
+  scenarios.wait(1.5s)
+  if is_full { scenarios.set_disk_fault(:full) } else { set_readable(false) }
+  scenarios.move_clock(-1h)
+  scenarios.wait(5.5s)
+  expect last_settings(watcher.stdout()) == "mtu=1500 port=22"
+
+  scenarios.wait(3.2s)
+  if is_full { scenarios.set_disk_fault(:ok) } else { set_readable(true) }
+  watcher
+}
+
+test "`watch` takes a change back though it can't save and the clock is set back" with scenarios {
+  with_router(() => {
+    watcher = watch_through_setback(is_full: each(true, false))
+    printed = watcher.stdout().size
+    expect watcher.wait_for_exit(1.8s) == 0
+    expect not watcher.stdout()[printed..].contains("port=0")
+    expect run_command("try port 0 5").stdout
+      .starts_with("refused, because it repeats what failed in trial 1")
+  })
+}
+
+test "a promotion that another command saves outranks a revert that `watch` couldn't"
+    with scenarios {
+  with_router(() => {
+    watcher = watch_through_setback(is_full: each(true, false))
+    expect run_command("confirm 1").stdout.contains("trial 1 was promoted")
+    expect watcher.wait_for_exit(1.8s) == 0
+    expect last_settings(watcher.stdout()) == "mtu=1500 port=0"
+    expect not watcher.stdout().contains("reverted")
+    expect run_command("boot").stdout == "settings: mtu=1500 port=0\n"
+  })
+}
+
 // Something that happens to the machine.
 type Mishap =
   | nothing
