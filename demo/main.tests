@@ -236,12 +236,18 @@ type Mishap =
   | put_back  // What was cut short or overwritten is put back.
   | readable(Bool)
   | disk(DiskState)
+  | clock_set_back(Setback)
 
 table DiskState | fault: scenarios.DiskFault {
   working       | :ok
   full          | :full
   failing       | :error
   failing_late  | :error_after(1)  // The next save reaches the file, and still fails.
+}
+
+table Setback | time: Duration {
+  slight      | 400ms
+  large       | 1h
 }
 
 type Mishaps = List<Mishap> where it.size <= 16
@@ -266,6 +272,7 @@ fn suffer(mishap: Mishap, edit damage: Damage?) {
     :put_back => if damage.take() is some(done) { write_file("router.json", done.original) }
     :readable(is_readable) => set_readable(is_readable)
     :disk(state) => scenarios.set_disk_fault(state.fault, optional: true)
+    :clock_set_back(setback) => scenarios.move_clock(0s - setback.time)
   }
 }
 
