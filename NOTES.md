@@ -46,5 +46,7 @@ None.
 - A trial that only fell with another isn't remembered as failed, but one that was overdue itself is.
 - A combination that the known good settings have is never remembered as failed, so confirming a retry clears its failure. That holds even if a later trial that's promoted in the same call replaces the retry's values, but not if that trial sets one of the failure's other fields, since that may be what made the retry work.
 - The demo prints the settings after every call, which stands for putting them into effect. If it can't save, it still takes back what's due, begins and confirms nothing, and exits with 1, except that `watch` tries again each second. A crash just after a save can lose the line that reports an event.
+- Once a run of the demo has read or saved a state, it goes on from that whenever the file is missing, damaged or unreadable. That's `watch`, or any command that resumes after a stall. It reports a revert in a line of its own only once that's saved, and `watch` doesn't exit until then.
+- While the file has only what that run last read or wrote, the run keeps its own reverts, and counts the time that really goes by, even if the clock is set back. Any other state in the file decides, even an older copy.
 - A command whose output stalls holds up the others for 50 ms. When it resumes, it takes back what's due, and prints the settings again if they have changed or a trial has just ended. A problem with the file at that point is logged, and doesn't change its exit code.
 - Values are compared with `==`. A state that was saved before rule 10 may have trials and failures whose values don't equal themselves, and all those count as one value.

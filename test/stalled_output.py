@@ -1,5 +1,7 @@
 #!/usr/bin/env python3
 """Stalls the output of the demo's commands, by a paused terminal or by a pipe that nobody reads."""
+import time
+
 from demo import Output, expect, run_cases
 
 
@@ -54,6 +56,21 @@ def the_others_go_on_and_it_ends_with_the_current_settings(scene, kind, command,
     expect(scene.run("boot")[-1], printed[-1])
 
 
+def it_takes_back_what_is_due_though_the_file_was_emptied_meanwhile(scene, kind):
+    output = Output(kind)
+    stalled = scene.start("try port 0 2", output.writer)
+    state_file = scene.folder / "router.json"
+    while not state_file.exists():
+        expect(stalled.poll(), None)
+        time.sleep(0.1)
+    state_file.write_text("")
+    time.sleep(2)
+
+    printed = [line for line in output.resume(stalled) if line.startswith("settings:")]
+    expect(printed, ["settings: mtu=1500 port=0", "settings: mtu=1500 port=22"])
+    expect((stalled.returncode, state_file.read_text()), (0, ""))
+
+
 def output_to_a_full_disk_only_shows_in_the_exit_code(scene):
     scene.run("try port 0 2")
     with open("/dev/full", "w") as output:
@@ -64,7 +81,11 @@ def output_to_a_full_disk_only_shows_in_the_exit_code(scene):
 kinds = ["terminal", "pipe"]
 cases = [
     (case, kind)
-    for case in [a_stalled_confirm_delays_no_revert, a_stalled_watch_delays_no_confirmation]
+    for case in [
+        a_stalled_confirm_delays_no_revert,
+        a_stalled_watch_delays_no_confirmation,
+        it_takes_back_what_is_due_though_the_file_was_emptied_meanwhile,
+    ]
     for kind in kinds
 ]
 cases += [
