@@ -35,5 +35,32 @@ def every_trial_gets_its_own_id_and_is_saved(scene):
     assert (scene.folder / "second/router.json").is_symlink()
 
 
+# Each has the links that take folders a and b to one file. TOP is the folder that they're in.
+layouts = {
+    "relative": {"b/router.json": "../a/router.json"},
+    "absolute": {"b/router.json": "TOP/a/router.json"},
+    "both to another name": {"a/router.json": "../c/state", "b/router.json": "../c/state"},
+    "a name beside it": {"a/router.json": "state", "b/router.json": "../a/state"},
+    "a chain": {"b/router.json": "../c/next", "c/next": "../a/router.json"},
+    "a linked folder": {"b/router.json": "../c/way/router.json", "c/way": "../a"},
+}
+
+
+def however_they_are_linked_no_trial_is_lost(scene, layout, has_file):
+    for folder in "abc":
+        (scene.folder / folder).mkdir()
+    for link, target in layouts[layout].items():
+        (scene.folder / link).symlink_to(target.replace("TOP", str(scene.folder)))
+    if has_file:
+        scene.run("boot", "a")
+    begin_twenty_at_once(scene, ["a", "b"])
+    assert all((scene.folder / link).is_symlink() for link in layouts[layout])
+
+
 cases = [(a_confirmation_is_kept,)] * 50 + [(every_trial_gets_its_own_id_and_is_saved,)]
+cases += [
+    (however_they_are_linked_no_trial_is_lost, layout, has_file)
+    for layout in layouts
+    for has_file in [True, False]
+]
 run_cases(cases, at_once=1)
