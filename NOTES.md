@@ -49,4 +49,5 @@ None.
 - Once a run of the demo has read or saved a state, it goes on from that whenever the file is missing, damaged or unreadable. That's `watch`, or any command that resumes after a stall. It reports a revert in a line of its own only once that's saved, and `watch` doesn't exit until then.
 - While the file has only what that run last read or wrote, the run keeps its own reverts, and counts the time that really goes by, even if the clock is set back. Any other state in the file decides, even an older copy.
 - A command whose output stalls holds up the others for 50 ms. When it resumes, it takes back what's due, and prints the settings again if they have changed or a trial has just ended. A problem with the file at that point is logged, and doesn't change its exit code.
+- The demo follows a symbolic link afresh at each step. If the file that it leads to is removed, that's saved again. If the link itself is removed, a plain file takes its place.
 - Values are compared with `==`. A state that was saved before rule 10 may have trials and failures whose values don't equal themselves, and all those count as one value.

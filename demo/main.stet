@@ -5,6 +5,7 @@
 //   boot                      Says that the router has restarted.
 //   watch                     Waits until no trial is open.
 import error
+import file_details
 import io
 import json
 import probation { Probation, Proposal, TrialId }
@@ -95,16 +96,18 @@ fn Session.step(edit self, call: Call) {
   claim after load returned _ { Session.print_settings called }
 
   var lock: io.Lock? = none
-  var memory = {
-    lock = io.lock("./")
-    load(@memory)
+  var (file, memory) = {
+    // Folders may share the file by links, so commands take turns at the folder that really has it.
+    target = file_details.resolve_link(state_file)
+    lock = io.lock("{target.parent() else "."}/")
+    (target, load(target, @memory))
   } catch problem {
     @go_on_without_file(lock)
     fail problem
   }
 
   // Saving comes first. If a change crashes the router, the next boot then knows what to blame.
-  news = memory.call_and_save(call) catch problem {
+  news = memory.call_and_save(call, file) catch problem {
     if memory.last_seen is not none { @memory = memory }
     @print_settings([], memory.router.settings(), lock)
     fail problem
@@ -126,9 +129,9 @@ fn Session.go_on_without_file(edit self, take lock: io.Lock?) {
 }
 
 // Returns the state to go on from. That's the one in memory, unless the file has another command's.
-fn load(memory: Memory?) -> Memory {
+fn load(file: Path, memory: Memory?) -> Memory {
   // Starting afresh from a file that's only damaged would lose the known good settings.
-  saved = io.read(state_file) catch io.Error { reason: :missing, .. } {
+  saved = io.read(file) catch io.Error { reason: :missing, .. } {
     return memory else Memory { router: factory_state() }
   }
 
@@ -143,7 +146,7 @@ fn load(memory: Memory?) -> Memory {
 
 // Returns the lines that say what happened. If it can't save, it only keeps the reverts, and their
 // events wait for a later save.
-fn Memory.call_and_save(edit self, call: Call) -> List<Text> {
+fn Memory.call_and_save(edit self, call: Call, file: Path) -> List<Text> {
   now = @read_clock()
   if call is :restart { @router.restart(now) } else { @router.advance(now) }
 
@@ -161,7 +164,7 @@ fn Memory.call_and_save(edit self, call: Call) -> List<Text> {
   for event in router.take_events() { news.push("{event}") }
   encoded = json.encode(router)
   @last_written = encoded
-  io.save(state_file, encoded)
+  io.save(file, encoded)
   @last_seen = encoded
   @router = router
   news

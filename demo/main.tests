@@ -1,3 +1,4 @@
+import file_details
 import server/scenarios {
   HostProcess, check_all_or_nothing, check_concurrent, read_file, remove_file, run_command,
   start_command, write_file,
@@ -164,6 +165,20 @@ test "`watch` saves its file again if that's removed" with scenarios {
     scenarios.wait(3s)
     expect last_settings(watcher.stdout()) == "mtu=1400 port=22" and watcher.exit_code() == 0
     expect not watcher.stdout().contains("mtu=1500")
+    expect_it_stays_back(watcher)
+  })
+}
+
+test "`watch` saves a removed file where its link leads" with scenarios {
+  with_router(() => {
+    write_file("shared/other", "")
+    host = scenarios.main_host()
+    host.run_function(() => file_details.make_symlink("shared/state", "router.json") catch _ {})
+    watcher = watch_bad_port()
+    scenarios.wait(1.5s)
+    remove_file("shared/state")
+    scenarios.wait(5.5s)
+    expect read_file("shared/state") is not none
     expect_it_stays_back(watcher)
   })
 }
