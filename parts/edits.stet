@@ -77,5 +77,31 @@ fn holds<Value: Owned + Copy + Equal>(
   changes.all((field, change) => is_same(current(settings, field), change))
 }
 
+// Whether the changes give this field a value that the settings don't have.
+fn lacks<Value: Owned + Copy + Equal>(
+  settings: Map<Text, Value>,
+  changes: Map<Text, Edit<Value>>,
+  field: Str,
+) -> Bool {
+  changes.get(field) is some(change) and not is_same(current(settings, field), change)
+}
+
+fn first_lacking<Value: Owned + Copy + Equal>(
+  settings: Map<Text, Value>,
+  changes: Map<Text, Edit<Value>>,
+) -> Text? {
+  claim if result is some(field) {
+    lacks(settings, changes, field)
+  } else {
+    shows_all(settings, changes)
+  }
+
+  for field, change in changes {
+    if not is_same(current(settings, field), change) { return field }
+  }
+
+  none
+}
+
 // No new trial has a NaN, but a saved one or its failure may, and `==` alone would never match it.
 fn is_same<T: Equal>(a: T, b: T) -> Bool { a == b or (a != a and b != b) }

@@ -85,6 +85,19 @@ internal spec fn Probation.has_cleared(
   }
 }
 
+// Whether the map has just the fields that these trials set, each with the latest trial to do so.
+spec fn are_last_setters<Value: Owned>(
+  setters: Map<Text, TrialId>,
+  trials: [Trial<Value>],
+) -> Bool {
+  (every trial in trials {
+    every field, _ in trial.changes { setters.get(field) is some(id) and trial.id <= id }
+  })
+    and every field, id in setters {
+      any trial in trials { trial.id == id and trial.changes.has(field) }
+    }
+}
+
 // Whether each of the first trials that's promoted is among the others, with the same change.
 spec fn Record.has_promoted_among<Value: Owned>(
   self,

@@ -203,10 +203,60 @@ fn Probation.pardon(edit self, promoted: [Trial<Value>]) {
   claim every failure in @failures { not @has_cleared(promoted, failure.combination) }
   claim adds_none(old @failures, @failures)
 
-  @failures.retain(
-    failure => not holds(@known_good, failure.combination)
-      and not promoted.any(trial => trial.clears(failure.combination, @known_good, promoted))
+  setters = last_setters(promoted)
+  var unmet = ""
+  for at, failure in @failures.take() {
+    invariant @spares_known_good() and adds_none(old @failures, @failures)
+    invariant every kept in @failures { not @has_cleared(promoted, kept.combination) }
+    invariant every done in (old @failures)[..at] {
+      shows_all(@known_good, done.combination)
+        or @has_cleared(promoted, done.combination)
+        or any kept in @failures { identical(kept, done) }
+    }
+
+    if not @is_cleared(failure.combination, promoted, setters, edit unmet) {
+      @failures.push(failure)
+    }
+  }
+}
+
+// Whether a combination is known good, or one of the promoted trials has shown it to work.
+//
+// It looks for a field whose value isn't the known good one, and leaves that in `unmet`. The
+// failures of a chain tend to share such a field, so the next call tries it first.
+fn Probation.is_cleared(
+  self,
+  combination: Map<Text, Edit<Value>>,
+  promoted: [Trial<Value>],
+  setters: Map<Text, TrialId>,
+  edit unmet: Text,
+) -> Bool {
+  proved require every trial in promoted { @record.is_promoted(trial.id) }
+  proved require are_last_setters(setters, promoted)
+  claim result == (shows_all(@known_good, combination) or @has_cleared(promoted, combination))
+
+  if not lacks(@known_good, combination, unmet) {
+    unmet = first_lacking(@known_good, combination) else return true
+  }
+
+  // Only a trial that sets that field can have shown its value to work.
+  promoted.any(
+    trial => trial.changes.has(unmet) and trial.clears(combination, @known_good, setters)
   )
+}
+
+// Returns the latest of these trials to set each field.
+fn last_setters<Value: Owned>(trials: [Trial<Value>]) -> Map<Text, TrialId> {
+  claim are_last_setters(result, trials)
+
+  var setters = Map<Text, TrialId>()
+  for trial in trials {
+    for field, _ in trial.changes {
+      setters[field] = max(trial.id, setters.get(field) else trial.id)
+    }
+  }
+
+  setters
 }
 
 // Whether a promoted trial has shown a combination to work. A later one that's promoted along with
@@ -216,11 +266,11 @@ fn Trial.clears<Value: Owned + Copy + Equal>(
   self,
   combination: Map<Text, Edit<Value>>,
   known_good: Map<Text, Value>,
-  promoted: [Trial<Value>],
+  setters: Map<Text, TrialId>,
 ) -> Bool {
   combination.all((field, value) => match @changes.get(field) {
     some(change) => is_same(change, value)
     none => is_same(current(known_good, field), value)
-      and not promoted.any(later => later.id > @id and later.changes.has(field))
+      and not (setters.get(field) is some(last) and last > @id)
   })
 }
