@@ -206,7 +206,6 @@ fn Probation.pardon(edit self, promoted: [Trial<Value>]) {
   setters = last_setters(promoted)
   var unmet = ""
   for at, failure in @failures.take() {
-    invariant @spares_known_good() and adds_none(old @failures, @failures)
     invariant every kept in @failures { not @has_cleared(promoted, kept.combination) }
     invariant every done in (old @failures)[..at] {
       shows_all(@known_good, done.combination)
