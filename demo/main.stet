@@ -33,8 +33,8 @@ type Memory {
 
   // The JSON that this run last read or saved, and that it last tried to save. Even a save that
   // fails may reach the file. Any other state that's found there came from another command.
-  last_seen: Text? = none,
-  last_written: Text? = none,
+  last_seen: List<u8>? = none,
+  last_written: List<u8>? = none,
 
   // When this run last passed the time in, by the date and by a clock that can't be set.
   last_call: (Moment, MonotonicTime)? = none,
@@ -108,13 +108,13 @@ fn Session.step(edit self, call: Call) {
 
   // Saving comes first. If a change crashes the router, the next boot then knows what to blame.
   news = memory.call_and_save(call, file) catch problem {
-    if memory.last_seen is not none { @memory = memory }
     @print_settings([], memory.router.settings(), lock)
+    if memory.last_seen is not none { @memory = memory }
     fail problem
   }
 
-  @memory = memory
   @print_settings(news, memory.router.settings(), lock)
+  @memory = memory
 }
 
 // Takes back what's due by the state that it remembers, and leaves the file alone.
@@ -124,7 +124,8 @@ fn Session.go_on_without_file(edit self, take lock: io.Lock?) {
     return
   }
 
-  memory.router.advance(memory.read_clock())
+  now = memory.read_clock()
+  memory.router.advance(now)
   @print_settings([], memory.router.settings(), lock)
 }
 
@@ -135,13 +136,12 @@ fn load(file: Path, memory: Memory?) -> Memory {
     return memory else Memory { router: factory_state() }
   }
 
-  router = json.decode<Probation<Text>>(saved)
-  found = json.encode(router)
+  found = copy saved.trim()  // Whoever puts the file back may add a newline.
   if memory is some(own) and (own.last_seen == found or own.last_written == found) {
     return Memory { ..own, last_seen: found }
   }
 
-  Memory { router, last_seen: found }
+  Memory { router: json.decode<Probation<Text>>(saved), last_seen: found }
 }
 
 // Returns the lines that say what happened. If it can't save, it only keeps the reverts, and their
@@ -162,7 +162,7 @@ fn Memory.call_and_save(edit self, call: Call, file: Path) -> List<Text> {
   }
 
   for event in router.take_events() { news.push("{event}") }
-  encoded = json.encode(router)
+  encoded = json.encode(router).into_bytes()
   @last_written = encoded
   io.save(file, encoded)
   @last_seen = encoded

@@ -248,7 +248,7 @@ type Mishap =
   | cut_short(u8)  // Just this much of the file is left.
   | overwritten    // It holds some other JSON.
   | removed
-  | put_back  // What was cut short or overwritten is put back.
+  | put_back  // What was cut short or overwritten is put back, as by `echo`.
   | readable(Bool)
   | disk(DiskState)
   | clock_set_back(Setback)
@@ -274,8 +274,8 @@ fn suffer(mishap: Mishap, edit damage: Damage?) {
   if damage is some(done) { expect read_file("router.json") == done.left }
   match mishap {
     :nothing => {}
-    :cut_short(_) | :overwritten => if (damage?.original else read_file("router.json"))
-        is some(original) {
+    :cut_short(_) | :overwritten => {
+      original = damage?.original else read_file("router.json") else return
       left = if mishap is :cut_short(size) { original.first_bytes(size) } else { "\{}" }
       write_file("router.json", left)
       damage = Damage { left, original }
@@ -284,7 +284,7 @@ fn suffer(mishap: Mishap, edit damage: Damage?) {
       remove_file("router.json")
       damage = none
     }
-    :put_back => if damage.take() is some(done) { write_file("router.json", done.original) }
+    :put_back => if damage.take() is some(done) { write_file("router.json", "{done.original}\n") }
     :readable(is_readable) => set_readable(is_readable)
     :disk(state) => scenarios.set_disk_fault(state.fault, optional: true)
     :clock_set_back(setback) => scenarios.move_clock(0s - setback.time)
