@@ -1,7 +1,8 @@
 # Notes
 
 ## Open questions
-None.
+1. Should the demo keep a second copy of its state? Rule 16 needs one if the file is removed after a promotion, and before `watch` next reads it. Today `watch` saves the older state that it has, as the ticket says to, and that trial then expires.
+2. What should `try` and `confirm` do if a save fails at its last sync, when the new file is already in place? Today they exit with 1, but the next run finds their change (bug 5 in REVIEWS.md). That's an exception to "begins and confirms nothing" below.
 
 ## Rules that must always hold
 1. My known good state only ever gets changes that had every one of their confirmations in time.
@@ -47,7 +48,7 @@ None.
 - A combination that the known good settings have is never remembered as failed, so confirming a retry clears its failure. That holds even if a later trial that's promoted in the same call replaces the retry's values, but not if that trial sets one of the failure's other fields, since that may be what made the retry work.
 - The demo prints the settings after every call, which stands for putting them into effect. If it can't save, it still takes back what's due, begins and confirms nothing, and exits with 1, except that `watch` tries again each second. A crash just after a save can lose the line that reports an event.
 - Once a run of the demo has read or saved a state, it goes on from that whenever the file is missing, damaged or unreadable. That's `watch`, or any command that resumes after a stall. It reports a revert in a line of its own only once that's saved, and `watch` doesn't exit until then.
-- While the file has only what that run last read or wrote, the run keeps its own reverts, and counts the time that really goes by, even if the clock is set back. Any other state in the file decides, even an older copy.
+- A state in the file counts as different unless it's just what that run last read or tried to save, apart from white space around it. So another command's save decides even if it only noted the time.
 - A command whose output stalls holds up the others for 50 ms. When it resumes, it takes back what's due, and prints the settings again if they have changed or a trial has just ended. A problem with the file at that point is logged, and doesn't change its exit code.
 - The demo follows a symbolic link afresh at each step. If the file that it leads to is removed, that's saved again. If the link itself is removed, a plain file takes its place.
 - Values are compared with `==`. A state that was saved before rule 10 may have trials and failures whose values don't equal themselves, and all those count as one value.

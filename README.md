@@ -28,7 +28,7 @@ Settings are named fields, whose values can be of any one type that can be copie
 ## Using it
 **After every call that takes the time, save the state, and then put `settings()` into effect.** Even a call that refuses first reverts whatever is overdue. Call `advance` when `next_deadline()` comes, and `restart` before any other call each time your program starts. Save with `json.encode(state)`, and load with `json.decode<Probation<Value>>(saved)`.
 
-**If the save fails, `cancel` any trial that the call began, and put `settings()` into effect anyway.** A bad setting may be what filled the disk. Keep trying to save, since a revert that isn't saved is lost at the next load, and the trial is then open until its deadline.
+**If the save fails, `cancel` any trial that the call began, and put `settings()` into effect anyway.** A bad setting may be what filled the disk. Keep trying to save, since a revert that isn't saved is lost at the next load, and the trial is then open until its deadline. Meanwhile go on from the state in memory, and don't reload the older one.
 
 | Call | What it does |
 |-|-|
@@ -54,7 +54,7 @@ A proposal is built with `set`, `unset`, `building_on(id)`, `allowing_restarts(c
 
 **If the clock may be set back, also call `advance` every second or so.** The time since the last call is lost when that happens, so a program that only wakes at the deadline could give a trial its whole limit again.
 
-It's meant for up to hundreds of trials open at once. A thousand on one field take about 40 ms to begin, and 2 MB to save. A thousand that each build on the last and add a field take 9 MB, and about 25 ms to revert together.
+It's meant for up to hundreds of trials open at once. A thousand on one field take about 40 ms to begin, and 2 MB to save. A thousand that each build on the last and add a field take 9 MB, and about 25 ms to revert together. If they fail and are begun again with a value corrected, one healthy report promotes them in about 20 ms.
 
 ## Judging a change by a run of checks
 One report decides, unless you give terms for its check. This change needs three pings in a row that span a minute, and forgives one miss at a time.
@@ -141,6 +141,19 @@ demo/main.stet keeps a router's settings in router.json, and is a good program t
     ./router watch        # Within five seconds, the port is 22 again.
     ./router try port 0 5 # Refused.
 
+Printing the settings stands for putting them into effect. While `watch` runs, a change that isn't confirmed is taken back on time:
+- **If the file is missing, damaged or unreadable,** `watch` goes on from the state that it last read. It saves a missing file again. It leaves a damaged or unreadable one alone, logs the problem, and tries again each second until that works.
+- **If it can't save, or the clock is set back, or both,** it goes on counting in memory. What it has taken back stays so when the file works again, and is remembered as failed.
+- **If another command's output stalls,** as in a paused terminal or an unread pipe, that command lets the others go ahead. When it resumes, it prints the settings again if they have changed.
+
+Commands that run at once act as if one ran after the other, even from folders that share the file through a symbolic link.
+
+It has these limits:
+- **If another command has saved a different state meanwhile, that state decides,** even if it brings back a change that `watch` took back and couldn't save. So does an older copy that you put back. A command that starts while the file is missing starts from the factory settings.
+- **A slow save can delay a revert,** whichever command makes it. So can a slow read, a command that's suspended while it has the lock, and a stall in `watch`'s own output or log.
+- **`watch` reads the file once a second.** What another command has saved since is lost if the file is then removed, even a promotion.
+- **Setting the clock back can cost up to a second each time,** if another command saves just before or after.
+
 ## What's proved
 The proofs are checked with Int for the values. Those about a whole series of calls are in proved.stet, and have no saving or loading in between.
 
@@ -182,7 +195,7 @@ The proofs are checked with Int for the values. Those about a whole series of ca
 - Reverting other trials never leaves an open trial as part of a combination that was remembered as failed when it began, unless it's a retry. With promotions or new trials in between, this is only tested. A failure that comes after it began gives no such protection, as "Using it" shows.
 
 **The demo**
-- Once it has loaded the state, it puts settings into effect, even if it can't save. That they're the right ones is only tested, and they can be wrong if it can't save and the clock is set back too (REVIEWS.md).
+- Once it has loaded the state, it calls the function that puts settings into effect, even if it can't save. That they're the right ones, that they get printed, and all else under "The demo" above is only tested.
 
 `stet prove` lists some steps in parts/health.stet as "not proved, since this program doesn't build their code". That's about the demo, which never calls `report`. They're proved for the package, as `stet prove proved.stet` shows, and a false step there fails `stet prove`.
 
@@ -195,7 +208,7 @@ Random histories are compared with a plain model after each call, and are watche
 - That no trial begins with a value that doesn't equal itself, since every Int does.
 - Values of other types, and some of the messages.
 
-test/long_chains.stet times the revert of a thousand trials, and test/readme.sh runs the examples on this page. The demo is tested with crashes, power cuts, a full or failing disk and commands that run at once.
+test/long_chains.stet times the revert of a thousand trials, test/corrected_chains.stet times their promotion, and test/readme.sh runs the examples on this page. The demo is tested with crashes, power cuts and commands that run at once, and `watch` with random series of faults in the file, the disk and the clock. test/stalled_output.py and test/linked_folders.py run the built demo with real terminals, pipes and links, and need Python 3 on Linux.
 
 ## What's checked at run time
 A loaded state is rejected if its ids are out of order or reused, if a trial builds on a later or a reverted one, or if an unconfirmed trial was already overdue when it was saved. The rest is taken on trust, including that no dependency is missing, and the terms and counts.
