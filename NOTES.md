@@ -1,9 +1,5 @@
 # Notes
 
-## Open questions
-1. Should the demo keep a second copy of its state? Rule 16 needs one if the file is removed after a promotion, and before `watch` next reads it. Today `watch` saves the older state that it has, as the ticket says to, and that trial then expires.
-2. What should `try` and `confirm` do if a save fails at its last sync, when the new file is already in place? Today they exit with 1, but the next run finds their change (bug 5 in REVIEWS.md). That's an exception to "begins and confirms nothing" below.
-
 ## Rules that must always hold
 1. My known good state only ever gets changes that had every one of their confirmations in time.
 2. A change that I don't confirm is taken back at its deadline, even if the clock is set back or the program restarts.
@@ -19,8 +15,8 @@
 12. A miss that I allowed for never makes that change unhealthy or gets it barred.
 13. Once a new time left is accepted, the trial expires after exactly that time, unless it's fully confirmed, reverted or given another before then.
 14. Giving one trial a new time left never changes how long another has, even one under it or built on it.
-15. While the demo's `watch` runs, an unconfirmed change is taken back on time, even if the file fails, the clock goes back or another command's output stalls.
-16. A change that the demo told me is promoted stays known good.
+15. Within the limits that README.md gives, while the demo's `watch` runs, an unconfirmed change is taken back on time, even if the file fails, the clock goes back or another command's output stalls.
+16. Within the limits that README.md gives, a change that the demo told me is promoted stays known good.
 
 ## Other rules
 - A confirmation at the very moment of the deadline is too late.
@@ -46,7 +42,7 @@
 - If several trials directly under one are reverted together, it names the earliest as its cause. Trials that end together are reported oldest first. Every call but `restart` reverts and reports the overdue ones first, so a trial that falls with one of those isn't blamed by that `reject` or `report`.
 - A trial that only fell with another isn't remembered as failed, but one that was overdue itself is.
 - A combination that the known good settings have is never remembered as failed, so confirming a retry clears its failure. That holds even if a later trial that's promoted in the same call replaces the retry's values, but not if that trial sets one of the failure's other fields, since that may be what made the retry work.
-- The demo prints the settings after every call, which stands for putting them into effect. If it can't save, it still takes back what's due, begins and confirms nothing, and exits with 1, except that `watch` tries again each second. A crash just after a save can lose the line that reports an event.
+- The demo prints the settings after every call, which stands for putting them into effect. If it can't save, it still takes back what's due, begins and confirms nothing, and exits with 1, except that `watch` tries again each second. But a save that fails at its last sync has already replaced the file, so a `try` or `confirm` that exits with 1 may still have been saved. A crash just after a save can lose the line that reports an event.
 - Once a run of the demo has read or saved a state, it goes on from that whenever the file is missing, damaged or unreadable. That's `watch`, or any command that resumes after a stall. It reports a revert in a line of its own only once that's saved, and `watch` doesn't exit until then.
 - A state in the file counts as different unless it's just what that run last read or tried to save, apart from white space around it. So another command's save decides even if it only noted the time.
 - A command whose output stalls holds up the others for 50 ms. When it resumes, it takes back what's due, and prints the settings again if they have changed or a trial has just ended. A problem with the file at that point is logged, and doesn't change its exit code.
