@@ -30,6 +30,53 @@ test "a boot takes back what wasn't confirmed" with scenarios {
   })
 }
 
+test "a command that isn't understood fails, and does nothing" with scenarios {
+  with_router(() => {
+    (arguments, complaint) = each(
+      ("", "usage"),
+      ("try mtu 1400", "usage"),
+      ("try mtu 1400 soon", "expected a whole number"),
+      ("confirm one", "expected a whole number"),
+    )
+
+    outcome = run_command(arguments)
+    expect outcome.exit_code == 1 and outcome.stderr.contains(complaint)
+    expect outcome.stdout == "" and read_file("router.json") is none
+  })
+}
+
+test "a refusal isn't a failure, and is followed by the settings" with scenarios {
+  with_router(() => {
+    for (arguments, answer) in [
+      ("try mtu 1400 0", "refused, because it allows no time"),
+      ("confirm 9", "there's no such trial"),
+    ] {
+      outcome = run_command(arguments)
+      expect outcome.exit_code == 0 and outcome.stdout == "{answer}\nsettings: mtu=1500 port=22\n"
+    }
+  })
+}
+
+test "`watch` also waits for a trial that begins while it runs" with scenarios {
+  with_router(() => {
+    _ = run_command("try mtu 1400 3")
+    watcher = start_command("watch")
+    scenarios.wait(1.5s)
+    _ = run_command("try port 0 5")
+    scenarios.wait(2.5s)
+    expect watcher.exit_code() is none
+    expect watcher.stdout().ends_with("settings: mtu=1500 port=0\n")
+
+    expect watcher.wait_for_exit(4s) == 0
+    expect watcher.stdout().lines().filter(line => line.starts_with("trial ")) == [
+      "trial 1 was reverted because it wasn't confirmed in time",
+      "trial 2 was reverted because it wasn't confirmed in time",
+    ]
+
+    expect watcher.stdout().ends_with("settings: mtu=1500 port=22\n")
+  })
+}
+
 table Command | arguments: Str {
   change      | "try port 1 600"
   confirm     | "confirm 1"

@@ -35,6 +35,24 @@ def every_trial_gets_its_own_id_and_is_saved(scene):
     assert (scene.folder / "second/router.json").is_symlink()
 
 
+def a_removed_link_gives_way_to_a_plain_file(scene):
+    for command in ["try mtu 1400 60", "confirm 1", "try port 0 5"]:
+        scene.run(command)
+    scene.start_clock()
+    link_second_folder(scene)
+    first, second = scene.folder / "router.json", scene.folder / "second/router.json"
+    watch = scene.start("watch", folder="second")
+    scene.wait_until(1.5)
+    second.unlink()
+    saved = first.read_bytes()
+
+    expect(finish(watch, within=5.5)[-1], "settings: mtu=1400 port=22")
+    assert second.is_file() and not second.is_symlink()
+    answer = scene.run("try port 0 5", "second")[0]
+    expect(answer, "refused, because it repeats what failed in trial 2")
+    expect(first.read_bytes(), saved)
+
+
 # Each has the links that take folders a and b to one file. TOP is the folder that they're in.
 layouts = {
     "relative": {"b/router.json": "../a/router.json"},
@@ -63,4 +81,5 @@ cases += [
     for layout in layouts
     for has_file in [True, False]
 ]
+cases.append((a_removed_link_gives_way_to_a_plain_file,))
 run_cases(cases, at_once=1)

@@ -1,5 +1,5 @@
 import probation { Health, Probation, Proposal }
-import ./helpers { at, change, failed, fields, fresh, start }
+import ./helpers { at, change, failed, fields, fresh, ping, start }
 
 fn pinged(field: Str, value: Int) -> Proposal<Int> {
   Proposal<Int>.new(["ping"], 60s).set(field, value)
@@ -128,4 +128,34 @@ test "a later trial that repeats a value doesn't override it" {
   _ = start(edit state, pinged("a", 1).set("b", 2))
   state.report(state.start_probe("ping"), :healthy, at(1))
   expect state.known_good == fields([("a", 1), ("b", 2)])
+}
+
+test "a pass counts while the trial underneath is overridden" {
+  var state = fresh()
+  base = start(edit state, change("a", 1))
+  child = start(edit state, pinged("b", 1).building_on(base))
+  cover = start(edit state, change("a", 2))
+  ping(edit state, :healthy, [5])
+  expect state.status(child) == :confirmed
+  expect state.cancel(cover, at(6)) == :reverted(:canceled)
+  expect state.confirm(base, "operator", at(7)) == :accepted
+  for id in [base, child] { expect state.status(id) == :promoted }
+  expect state.known_good == fields([("a", 1), ("b", 1)])
+}
+
+test "a fix that begins during a failing check is barred together with the failed change" {
+  var state = fresh()
+  base = start(edit state, change("a", 1))
+  child = start(edit state, pinged("b", 1).building_on(base))
+  probe = state.start_probe("ping")
+  fix = start(edit state, change("a", 2), at(1))
+  state.report(probe, :unhealthy, at(2))
+  expect state.status(child) == :reverted(:unhealthy("ping"))
+  expect state.trials.map(trial => trial.id) == [base, fix]
+  expect failed(state)
+    == [(child, change("a", 1).set("b", 1).changes), (child, change("a", 2).set("b", 1).changes)]
+
+  for id in [base, fix] { expect state.confirm(id, "operator", at(3)) == :accepted }
+  expect state.begin(change("b", 1), at(4)) == :refused(:failed_before(child))
+  expect state.begin(change("a", 3).set("b", 1), at(4)) is :started(_)
 }

@@ -1,6 +1,6 @@
 import json
 import probation { Event, Probation, TrialId }
-import ./helpers { at, change, failed, fields, fresh, start }
+import ./helpers { at, change, failed, fields, fresh, reload, start }
 
 test "a restart reverts an unconfirmed trial, which isn't tried again" {
   var state = fresh()
@@ -88,4 +88,17 @@ test "a restart remembers the values that were running, even those of an overdue
     (id, change("a", 2).set("b", 1).changes),
     (cover, change("a", 2).changes),
   ]
+}
+
+test "a restart blames the unconfirmed trial, and not a confirmed one that overrides it" {
+  var state = fresh()
+  base = start(edit state, change("a", 1))
+  child = start(edit state, change("a", 2))
+  expect state.confirm(child, "operator", at(1)) == :accepted
+  reload(edit state)
+  state.restart(at(5))
+  expect state.status(base) == :reverted(:restarted)
+  expect state.status(child) == :reverted(:built_on(base))
+  expect state.begin(change("a", 1), at(6)) == :refused(:failed_before(base))
+  expect state.begin(change("a", 2), at(6)) == :started(TrialId(3))
 }

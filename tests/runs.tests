@@ -67,6 +67,19 @@ test "the soak doesn't confirm before there are enough passes" {
   expect state.status(id) == :promoted
 }
 
+test "a soak needs no reports between its first pass and its last" {
+  var state = fresh()
+  id = start(edit state, pinged("a", 1).with_terms("ping", passes: 2, soak: 300s))
+  if each(true, false) {
+    ping(edit state, :healthy, [1, 301])
+    expect state.status(id) == :promoted
+  } else {
+    ping(edit state, :healthy, [1, 300])
+    expect state.status(id) == :awaiting(["ping"])
+    expect state.progress(id, "ping") == progress(2, 299s)
+  }
+}
+
 test "a run that's only complete at the deadline is too late" {
   var state = fresh()
   id = start(edit state, pinged("a", 1).with_terms("ping", passes: 3, soak: 60s))
