@@ -17,7 +17,9 @@ part parts/failures
 part parts/health
 part parts/runs
 part parts/messages
-part parts/terms, parts/failure_terms, parts/health_terms, parts/run_terms
+
+// These have the spec functions that the claims are written in. The code doesn't call them.
+part specs/trials, specs/failures, specs/health, specs/runs
 
 import json { Json }
 import time
@@ -81,7 +83,7 @@ pub type Probation<Value: Owned + Copy + Equal> {
     every was in old @trials { not @record.is_promoted(was.id) }
   }
 
-  claim every pub method { keeps_terms(old self, self) }
+  claim every pub method { keeps_proposals(old self, self) }
   claim every pub method except [set_time_left] { keeps_deadlines(old self, self) }
   claim every pub method except [restart] { spends_no_restart(old @trials, @trials) }
   claim every pub method except [begin] { @next_id == old @next_id }

@@ -1,8 +1,9 @@
 // Laws about several calls, which are only here for their proofs. Users can't import this file.
 import ./probation {
   Edit, Failure, Health, Probation, Probe, Proposal, Terms, Trial, TrialId, are_in_effect,
-  awaits_run, disagrees, has_same_terms, has_same_values, is_covered, is_in_effect, is_one_longer,
-  is_open, is_remembered, moved_by, shares_field, shows, shows_all, tally_of, terms_of, value_of,
+  awaits_run, disagrees, has_same_proposal, has_same_values, is_covered, is_in_effect,
+  is_one_longer, is_open, is_remembered, moved_by, shares_field, shows, shows_all, tally_of,
+  terms_of, value_of,
 }
 
 // Each call that can change the state.
@@ -106,7 +107,7 @@ pub fn count_down(
     prove every trial in state.trials {
       if trial.id == id {
         any was in before.trials {
-          has_same_terms(was, trial)
+          has_same_proposal(was, trial)
             and trial.deadline == was.deadline - max(watch.now - (call.time() else watch.now), 0s)
         }
       }
@@ -275,7 +276,7 @@ pub fn revert_around(
     prove call.only_reverts()
     make(edit state, call)
     prove every trial in state.trials {
-      any was in before.trials { has_same_terms(was, trial) }
+      any was in before.trials { has_same_proposal(was, trial) }
     }
 
     prove every trial in state.trials {
@@ -655,7 +656,7 @@ fn make_watched(edit state: Probation<Int>, call: Call, id: TrialId, check: Text
 
   claim every trial in state.trials {
     every was in before.trials {
-      if trial.id == id and was.id == id { has_same_terms(was, trial) }
+      if trial.id == id and was.id == id { has_same_proposal(was, trial) }
     }
   }
 

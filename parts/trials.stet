@@ -5,7 +5,7 @@ part of probation
 // confirm the trial, convert with `Int(id)` and `TrialId(number)`.
 pub type TrialId = distinct Int
 
-// A change to try, and the terms of its trial.
+// A change to try, with the confirmations and the time that its trial is to have.
 pub data Proposal<Value: Owned> {
   changes: Map<Text, Edit<Value>>,
 

@@ -1,4 +1,4 @@
-// The terms for the claims about runs of health checks. The code doesn't call them.
+// Spec functions for the claims about runs of health checks.
 part of probation
 
 spec fn has_impossible_terms<Value: Owned>(proposal: Proposal<Value>, check: Text) -> Bool {

@@ -1,4 +1,4 @@
-// The terms that the claims are written in. The code doesn't call them.
+// Spec functions for the claims about trials, their deadlines and the settings.
 part of probation
 
 internal spec fn is_open<Value: Owned>(trials: [Trial<Value>], id: TrialId) -> Bool {
@@ -168,13 +168,13 @@ spec fn setback(earlier: Moment?, later: Moment?) -> Duration {
   if earlier is some(from) and later is some(to) and to < from { from - to } else { 0s }
 }
 
-// Whether each trial that's still open has the same change and terms, and has lost no confirmation.
-spec fn keeps_terms<Value: Owned + Copy + Equal>(
+// Whether each trial that's still open is as it was proposed, and has lost no confirmation.
+spec fn keeps_proposals<Value: Owned + Copy + Equal>(
   before: Probation<Value>,
   after: Probation<Value>,
 ) -> Bool {
   every trial in after.trials {
-    Int(trial.id) >= before.next_id or any was in before.trials { has_same_terms(was, trial) }
+    Int(trial.id) >= before.next_id or any was in before.trials { has_same_proposal(was, trial) }
   }
 }
 
@@ -192,7 +192,10 @@ spec fn keeps_deadlines<Value: Owned + Copy + Equal>(
   }
 }
 
-internal spec fn has_same_terms<Value: Owned>(before: Trial<Value>, after: Trial<Value>) -> Bool {
+internal spec fn has_same_proposal<Value: Owned>(
+  before: Trial<Value>,
+  after: Trial<Value>,
+) -> Bool {
   after.id == before.id
     and identical(after.changes, before.changes)
     and identical(after.needs, before.needs)
@@ -292,24 +295,6 @@ internal spec fn disagrees<Value: Owned>(
   any field, change in a { b.get(field) is some(other) and not identical(change, other) }
 }
 
-// Whether these changes supply part of a combination, and each of its other values is known good or
-// is on trial, so that reverts might uncover it.
-internal spec fn Probation.could_repeat(
-  self,
-  trials: [Trial<Value>],
-  changes: Map<Text, Edit<Value>>,
-  combination: Map<Text, Edit<Value>>,
-) -> Bool {
-  shares_field(changes, combination) and every field, bad in combination {
-    if changes.get(field) is some(change) {
-      identical(change, bad)
-    } else {
-      shows(@known_good, field, bad)
-        or any trial in trials { identical(trial.changes.get(field), some(bad)) }
-    }
-  }
-}
-
 // Whether a field is as an edit would leave it, with these trials in effect over these settings.
 internal spec fn is_in_effect<Value: Owned>(
   known_good: Map<Text, Value>,
@@ -324,22 +309,6 @@ internal spec fn is_in_effect<Value: Owned>(
   any trial in trials {
     identical(trial.changes.get(field), some(change))
       and every later in trials { later.id <= trial.id or not later.changes.has(field) }
-  }
-}
-
-// Whether making these changes would leave every field of a failure as it was when it failed.
-spec fn Probation.would_repeat(
-  self,
-  trials: [Trial<Value>],
-  changes: Map<Text, Edit<Value>>,
-  failure: Failure<Value>,
-) -> Bool {
-  shares_field(changes, failure.combination) and every field, bad in failure.combination {
-    if changes.get(field) is some(change) {
-      identical(change, bad)
-    } else {
-      is_in_effect(@known_good, trials, field, bad)
-    }
   }
 }
 

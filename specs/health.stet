@@ -1,4 +1,4 @@
-// The terms for the claims about health reports. The code doesn't call them.
+// Spec functions for the claims about health reports.
 part of probation
 
 // Whether the first trial is the later one, and gives one of the other's fields another value.

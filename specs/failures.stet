@@ -1,4 +1,4 @@
-// The terms for the claims about what's remembered as failed. The code doesn't call them.
+// Spec functions for the claims about what's remembered as failed.
 part of probation
 
 // Whether a trial that's reverted for this cause is itself at fault.
@@ -24,6 +24,40 @@ internal spec fn is_remembered<Value: Owned>(
   opaque
 
   any failure in failures { has_same_values(failure.combination, combination) }
+}
+
+// Whether these changes supply part of a combination, and each of its other values is known good or
+// is on trial, so that reverts might uncover it.
+internal spec fn Probation.could_repeat(
+  self,
+  trials: [Trial<Value>],
+  changes: Map<Text, Edit<Value>>,
+  combination: Map<Text, Edit<Value>>,
+) -> Bool {
+  shares_field(changes, combination) and every field, bad in combination {
+    if changes.get(field) is some(change) {
+      identical(change, bad)
+    } else {
+      shows(@known_good, field, bad)
+        or any trial in trials { identical(trial.changes.get(field), some(bad)) }
+    }
+  }
+}
+
+// Whether making these changes would leave every field of a failure as it was when it failed.
+spec fn Probation.would_repeat(
+  self,
+  trials: [Trial<Value>],
+  changes: Map<Text, Edit<Value>>,
+  failure: Failure<Value>,
+) -> Bool {
+  shares_field(changes, failure.combination) and every field, bad in failure.combination {
+    if changes.get(field) is some(change) {
+      identical(change, bad)
+    } else {
+      is_in_effect(@known_good, trials, field, bad)
+    }
+  }
 }
 
 spec fn forgets_nothing<Value: Owned>(before: [Failure<Value>], after: [Failure<Value>]) -> Bool {
