@@ -87,7 +87,7 @@ pub type Probation<Value: Owned + Copy + Equal> {
   claim every pub method except [set_time_left] { keeps_deadlines(old self, self) }
   claim every pub method except [restart] { spends_no_restart(old @trials, @trials) }
   claim every pub method except [begin] { @next_id == old @next_id }
-  claim every pub method { notes_covers(old self, self) }
+  claim every pub method { notes_overrides(old self, self) }
   claim every pub method except [report] { @reports == old @reports }
   claim every pub method except [report, restart, set_time_left] { keeps_tallies(old self, self) }
   claim every pub method { revives_nothing(old self, self) }
@@ -176,7 +176,7 @@ pub fn Probation.settings(self) -> Map<Text, Value> {
   }
 
   claim every trial in @trials {
-    is_covered(@trials, trial) or shows_all(result, trial.changes)
+    is_overridden(@trials, trial) or shows_all(result, trial.changes)
   }
 
   var settings = copy @known_good

@@ -1,9 +1,9 @@
 // Laws about several calls, which are only here for their proofs. Users can't import this file.
 import ./probation {
   Edit, Failure, Health, Probation, Probe, Proposal, Terms, Trial, TrialId, are_in_effect,
-  awaits_run, disagrees, has_same_proposal, has_same_values, is_covered, is_in_effect,
-  is_one_longer, is_open, is_remembered, moved_by, shares_field, shows, shows_all, tally_of,
-  terms_of, value_of,
+  awaits_run, disagrees, has_same_proposal, has_same_values, is_in_effect, is_one_longer, is_open,
+  is_overridden, is_remembered, moved_by, shares_field, shows, shows_all, tally_of, terms_of,
+  value_of,
 }
 
 // Each call that can change the state.
@@ -311,7 +311,7 @@ pub fn revert_around(
 }
 
 // Whether a field can't get this value while the top trial stands, because nothing has the value,
-// or because that trial or one of its parents covers it.
+// or because that trial or one of its parents gives the field another.
 spec fn is_ruled_out(
   state: Probation<Int>,
   top: Trial<Int>,
@@ -320,11 +320,11 @@ spec fn is_ruled_out(
 ) -> Bool {
   (not shows(state.known_good, field, value)
       and every trial in state.trials { trial.changes.get(field) != value })
-    or any cover in state.trials {
-      (cover.id == top.id or top.builds_on.has(cover.id))
-        and cover.changes.has(field)
-        and cover.changes.get(field) != value
-        and every later in state.trials { later.id <= cover.id or not later.changes.has(field) }
+    or any shield in state.trials {
+      (shield.id == top.id or top.builds_on.has(shield.id))
+        and shield.changes.has(field)
+        and shield.changes.get(field) != value
+        and every later in state.trials { later.id <= shield.id or not later.changes.has(field) }
     }
 }
 
@@ -432,21 +432,21 @@ pub fn check_health(
   for call in calls {
     invariant state.has_given(probe)
     invariant every trial in state.trials {
-      if trial.id == id and probe.has_tested(trial) {
-        was_shown and not is_covered(state.trials, trial)
+      if trial.id == id and probe.vouches_for_spec(trial) {
+        was_shown and not is_overridden(state.trials, trial)
       }
     }
 
     spec before = state
     make(edit state, call)
     prove every trial in state.trials {
-      if probe.has_tested(trial) {
-        any was in before.trials { was.id == trial.id and probe.has_tested(was) }
+      if probe.vouches_for_spec(trial) {
+        any was in before.trials { was.id == trial.id and probe.vouches_for_spec(was) }
       }
     }
 
     prove every trial in state.trials {
-      if trial.id == id and probe.has_tested(trial) { not is_covered(state.trials, trial) }
+      if trial.id == id and probe.vouches_for_spec(trial) { not is_overridden(state.trials, trial) }
     }
 
     settings = state.settings()
@@ -546,7 +546,7 @@ pub fn soak(
       every probe in probes {
         if trial.id == id {
           probe.began_with(id)
-            and if probe.has_tested(trial) { not is_covered(state.trials, trial) }
+            and if probe.vouches_for_spec(trial) { not is_overridden(state.trials, trial) }
         }
       }
     }
@@ -596,7 +596,7 @@ pub fn soak(
     }
 
     prove every trial in state.trials {
-      if trial.id == id and not is_covered(state.trials, trial) {
+      if trial.id == id and not is_overridden(state.trials, trial) {
         shows_all(settings, proposal.changes)
       }
     }
@@ -624,7 +624,7 @@ spec fn is_within(
   now: Moment,
 ) -> Bool {
   if tally_of(trial, check).run is some(run) {
-    not is_covered(state.trials, trial)
+    not is_overridden(state.trials, trial)
       and 0 < run.passes <= streak.passes
       and run.left_at_first - (trial.deadline - now) <= streak.span
   }
@@ -673,9 +673,12 @@ fn make_watched(edit state: Probation<Int>, call: Call, id: TrialId, check: Text
   claim every trial in state.trials {
     every was in before.trials {
       every probe: Probe {
-        if trial.id == id and was.id == id and before.has_given(probe) and probe.has_tested(trial) {
-          probe.has_tested(was)
-            and (is_covered(before.trials, was) or not is_covered(state.trials, trial))
+        if trial.id == id
+            and was.id == id
+            and before.has_given(probe)
+            and probe.vouches_for_spec(trial) {
+          probe.vouches_for_spec(was)
+            and (is_overridden(before.trials, was) or not is_overridden(state.trials, trial))
         }
       }
     }
@@ -696,7 +699,7 @@ fn make_watched(edit state: Probation<Int>, call: Call, id: TrialId, check: Text
   claim every trial in state.trials {
     every was in before.trials {
       if trial.id == id and was.id == id and tally_of(trial, check).run is not none {
-        (is_covered(before.trials, was) or not is_covered(state.trials, trial))
+        (is_overridden(before.trials, was) or not is_overridden(state.trials, trial))
           and call is not :restart(_)
           and not (call is :report(probe, :unhealthy, _)
             and probe.is_for(check)

@@ -38,7 +38,7 @@ fn Probation.failure_repeated_by(self, changes: Map<Text, Edit<Value>>) -> read 
 }
 
 // Returns the failures that a proposal would complete if some open trials were reverted. Say that
-// a = 1 failed with b = 1, and a trial is now covering a = 1 with a = 2. A change to b = 1 is safe
+// a = 1 failed with b = 1, and a trial now overrides a = 1 with a = 2. A change to b = 1 is safe
 // only while that trial stands, so it has to build on it.
 fn Probation.near_misses(self, proposal: Proposal<Value>) -> List<Failure<Value>> {
   if proposal.is_retry { return [] }

@@ -23,7 +23,7 @@ pub fn Probation.start_probe(self, check: Str) -> Probe {
   claim result.check == check and Int(result.next_id) == @next_id
   claim result.earlier_reports == @reports
   claim every trial in @trials {
-    result.overridden.has(trial.id) == is_covered(@trials, trial)
+    result.overridden.has(trial.id) == is_overridden(@trials, trial)
   }
 
   overridden = ids_where(@trials, trial => @trials.any(later => later.overrides(trial)))
@@ -97,7 +97,7 @@ pub fn Probation.report(edit self, probe: Probe, health: Health, now: Moment) {
   claim every failure in @failures {
     (any earlier in old @failures { identical(failure, earlier) })
       or failure.cause == Cause.expired
-      or any was in old @trials { was.id == failure.trial and not probe.has_doubt_about(was) }
+      or any was in old @trials { was.id == failure.trial and not probe.excuses_spec(was) }
   }
 
   // A miss that was allowed for never makes a trial unhealthy, or gets it barred.
@@ -245,12 +245,12 @@ fn Probation.revert_unhealthy(edit self, probe: Probe, now: Moment) {
         and failure.at == now
         and probe.saw_running(failure.trial)
         and any trial in old @trials {
-          is_failure_of(failure, trial) and not probe.has_doubt_about(trial)
+          is_failure_of(failure, trial) and not probe.excuses_spec(trial)
         })
   }
 
   claim every trial in old @trials {
-    if @record.is_unhealthy(trial.id) and not probe.has_doubt_about(trial) {
+    if @record.is_unhealthy(trial.id) and not probe.excuses_spec(trial) {
       @accounts_for(trial.combination) and @accounts_for_latest(old self, trial)
     }
   }
@@ -269,6 +269,8 @@ fn Probation.revert_unhealthy(edit self, probe: Probe, now: Moment) {
 }
 
 fn Probe.concerns<Value: Owned>(self, trial: Trial<Value>) -> Bool {
+  claim result == @concerns_spec(trial)
+
   trial.id < @next_id and trial.needs.has(@check)
 }
 
@@ -306,12 +308,14 @@ fn Probe.suspects<Value: Owned + Equal>(self, trials: [Trial<Value>]) -> Causes 
 }
 
 fn Probe.vouches_for<Value: Owned>(self, trial: Trial<Value>) -> Bool {
+  claim result == @vouches_for_spec(trial)
+
   was_overridden_since = trial.last_overridden_by is some(later) and later >= @next_id
   @concerns(trial) and not @overridden.has(trial.id) and not was_overridden_since
 }
 
 fn Trial.overrides<Value: Owned + Equal>(self, other: Trial<Value>) -> Bool {
-  claim result == covers(self, other)
+  claim result == overrides_spec(self, other)
 
   @id > other.id and conflict(@changes, other.changes)
 }

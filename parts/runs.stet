@@ -113,7 +113,7 @@ fn Probe.confirms<Value: Owned>(self, trial: Trial<Value>, now: Moment) -> Bool 
 
 // Whether an unhealthy report is a miss beyond those that a trial forgives.
 fn Probe.is_one_too_many<Value: Owned>(self, trial: Trial<Value>) -> Bool {
-  claim if @is_about(trial) { result == @condemns(trial) }
+  claim if @concerns_spec(trial) { result == @condemns(trial) }
 
   tally = trial.tally(@check)
   @began_after(tally.last_miss) and tally.misses >= trial.terms_for(@check).misses
@@ -122,6 +122,8 @@ fn Probe.is_one_too_many<Value: Owned>(self, trial: Trial<Value>) -> Bool {
 // Whether a trial was overridden when this probe began, or when that of one of its misses did. If
 // so, another change may be what failed.
 fn Probe.excuses<Value: Owned>(self, trial: Trial<Value>) -> Bool {
+  claim result == @excuses_spec(trial)
+
   @overridden.has(trial.id) or trial.tally(@check).was_overridden
 }
 

@@ -62,7 +62,7 @@ fn Probation.open(edit self, take trial: Trial<Value>) {
   }
 
   claim every i, was in old @trials {
-    if covers(old trial, was) {
+    if overrides_spec(old trial, was) {
       has_lost_runs(was, @trials[i])
     } else {
       identical(@trials[i].tallies, was.tallies)
@@ -71,7 +71,7 @@ fn Probation.open(edit self, take trial: Trial<Value>) {
 
   claim every i, was in old @trials {
     @trials[i].last_overridden_by
-      == if covers(old trial, was) { some((old trial).id) } else { was.last_overridden_by }
+      == if overrides_spec(old trial, was) { some((old trial).id) } else { was.last_overridden_by }
   }
 
   for edit earlier in @trials {

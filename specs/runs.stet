@@ -27,7 +27,7 @@ internal spec fn tally_of<Value: Owned>(trial: Trial<Value>, check: Text) -> Tal
 
 // Whether an unhealthy report from this probe is a miss for a trial.
 spec fn Probe.is_miss_for<Value: Owned>(self, trial: Trial<Value>) -> Bool {
-  @is_about(trial) and @earlier_reports >= tally_of(trial, @check).last_miss
+  @concerns_spec(trial) and @earlier_reports >= tally_of(trial, @check).last_miss
 }
 
 // Whether that miss is beyond those that the trial forgives.
@@ -37,7 +37,7 @@ spec fn Probe.condemns<Value: Owned>(self, trial: Trial<Value>) -> Bool {
 
 // Whether a healthy report from this probe is a pass for a trial.
 internal spec fn Probe.is_pass_for<Value: Owned>(self, trial: Trial<Value>) -> Bool {
-  @has_tested(trial) and @earlier_reports >= tally_of(trial, @check).last_counted
+  @vouches_for_spec(trial) and @earlier_reports >= tally_of(trial, @check).last_counted
 }
 
 // Whether that pass, with this long left until the deadline, leaves a run that meets its terms.
@@ -68,10 +68,10 @@ spec fn Probe.is_counted<Value: Owned>(
   tally = tally_of(after, @check)
   is_pass = health == :healthy and @is_pass_for(before)
   is_miss = health == :unhealthy and @is_miss_for(before)
-  is_clearing = health == :healthy and @is_about(before) and @earlier_reports >= was.last_miss
+  is_clearing = health == :healthy and @concerns_spec(before) and @earlier_reports >= was.last_miss
   is_run_right = if is_pass {
     is_one_longer(was.run, tally.run, after.deadline - now)
-  } else if health == :unhealthy and @is_about(before) {
+  } else if health == :unhealthy and @concerns_spec(before) {
     tally.run is none
   } else {
     tally.run == was.run
@@ -81,7 +81,7 @@ spec fn Probe.is_counted<Value: Owned>(
     and tally.misses
       == (if is_miss { was.misses + 1 } else if is_clearing { 0 } else { was.misses })
     and tally.was_overridden
-      == (if is_miss { @has_doubt_about(before) } else { was.was_overridden and not is_clearing })
+      == (if is_miss { @excuses_spec(before) } else { was.was_overridden and not is_clearing })
     and tally.last_counted == (if is_pass or is_miss { report } else { was.last_counted })
     and tally.last_miss == (if is_miss { report } else { was.last_miss })
     and every other: Text {
@@ -133,7 +133,7 @@ spec fn keeps_spans<Value: Owned>(before: Trial<Value>, after: Trial<Value>) -> 
   }
 }
 
-// Whether a new trial has counted nothing, those that it covers have lost their runs, and every
+// Whether a new trial has counted nothing, those that it overrides have lost their runs, and every
 // other trial has just what it had counted.
 spec fn keeps_tallies<Value: Owned + Copy + Equal>(
   before: Probation<Value>,
@@ -147,7 +147,7 @@ spec fn keeps_tallies<Value: Owned + Copy + Equal>(
         was.id == trial.id
           and if after.trials.last() is some(newest)
               and Int(newest.id) >= before.next_id
-              and covers(newest, trial) {
+              and overrides_spec(newest, trial) {
                 has_lost_runs(was, trial)
               } else {
                 identical(trial.tallies, was.tallies)

@@ -35,12 +35,12 @@ test "a failed change is refused though a field under it changed while it was on
   base = start(edit state, change("a", 1))
   proposal = change("b", 1).building_on(base)
   id = start(edit state, proposal)
-  cover = start(edit state, change("a", 2))
+  override = start(edit state, change("a", 2))
   _ = state.reject(id, at(1))
   expect state.begin(proposal, at(1)) == :refused(:failed_before(id))
 
   // It ran with the earlier value too.
-  _ = state.cancel(cover, at(2))
+  _ = state.cancel(override, at(2))
   expect state.begin(proposal, at(2)) == :refused(:failed_before(id))
 }
 

@@ -56,9 +56,9 @@ test "the blame follows overrides up to the last trial that began before the che
 test "an overridden trial isn't remembered, though the override is gone by the report" {
   var state = fresh()
   base = start(edit state, pinged("a", 1))
-  cover = start(edit state, change("a", 2))
+  override = start(edit state, change("a", 2))
   probe = state.start_probe("ping")
-  _ = state.cancel(cover, at(1))
+  _ = state.cancel(override, at(1))
   state.report(probe, :unhealthy, at(5))
   expect state.status(base) == :reverted(:unhealthy("ping"))
   expect state.failures.is_empty()
@@ -68,10 +68,10 @@ test "a trial that was only overridden after the check began is remembered" {
   var state = fresh()
   base = start(edit state, pinged("a", 1))
   probe = state.start_probe("ping")
-  cover = start(edit state, change("a", 2))
+  override = start(edit state, change("a", 2))
   state.report(probe, :unhealthy, at(5))
   expect state.status(base) == :reverted(:unhealthy("ping"))
-  expect state.status(cover) == :reverted(:built_on(base))
+  expect state.status(override) == :reverted(:built_on(base))
   expect failed(state) == [(base, change("a", 1).changes)]
 }
 
@@ -93,9 +93,9 @@ test "a healthy report after the deadline revives nothing" {
 test "a healthy report doesn't vouch for values that were overridden" {
   var state = fresh()
   base = start(edit state, pinged("a", 1))
-  cover = start(edit state, change("a", 2))
+  override = start(edit state, change("a", 2))
   probe = state.start_probe("ping")
-  _ = state.cancel(cover, at(1))
+  _ = state.cancel(override, at(1))
   state.report(probe, :healthy, at(2))
   expect state.status(base) == :awaiting(["ping"])
 
@@ -115,10 +115,10 @@ test "nor for values that were overridden just while the check ran" {
 test "an overridden trial that expires is remembered, and takes the later one with it" {
   var state = fresh()
   base = start(edit state, pinged("a", 1))
-  cover = start(edit state, pinged("a", 2))
+  override = start(edit state, pinged("a", 2))
   state.report(state.start_probe("ping"), :healthy, at(1))
   state.advance(at(60))
-  expect state.status(cover) == :reverted(:built_on(base))
+  expect state.status(override) == :reverted(:built_on(base))
   expect failed(state) == [(base, change("a", 1).changes)]
 }
 
@@ -134,10 +134,10 @@ test "a pass counts while the trial underneath is overridden" {
   var state = fresh()
   base = start(edit state, change("a", 1))
   child = start(edit state, pinged("b", 1).building_on(base))
-  cover = start(edit state, change("a", 2))
+  override = start(edit state, change("a", 2))
   ping(edit state, :healthy, [5])
   expect state.status(child) == :confirmed
-  expect state.cancel(cover, at(6)) == :reverted(:canceled)
+  expect state.cancel(override, at(6)) == :reverted(:canceled)
   expect state.confirm(base, "operator", at(7)) == :accepted
   for id in [base, child] { expect state.status(id) == :promoted }
   expect state.known_good == fields([("a", 1), ("b", 1)])

@@ -59,25 +59,25 @@ test "an unhealthy report that isn't a miss still ends the run" {
 test "a trial that was overridden for one of its misses isn't remembered" {
   var state = fresh()
   base = start(edit state, forgiving("a", 1, misses: 1))
-  cover = start(edit state, pinged("a", 2))
+  override = start(edit state, pinged("a", 2))
   ping(edit state, :unhealthy, [5])
-  expect state.status(cover) == :reverted(:unhealthy("ping"))
+  expect state.status(override) == :reverted(:unhealthy("ping"))
   expect state.status(base) == :awaiting(["ping"])
   if each(true, false) { reload(edit state) }
   ping(edit state, :unhealthy, [10])
   expect state.status(base) == :reverted(:unhealthy("ping"))
-  expect failed(state) == [(cover, change("a", 2).changes)]
+  expect failed(state) == [(override, change("a", 2).changes)]
 }
 
 test "a healthy report clears the misses and their excuse, even while the trial is overridden" {
   var state = fresh()
   base = start(edit state, forgiving("a", 1, misses: 1))
-  cover = start(edit state, change("a", 2))
+  override = start(edit state, change("a", 2))
   ping(edit state, :unhealthy, [5])
   expect state.progress(base, "ping") == progress(0, 0s, 1)
   ping(edit state, :healthy, [10])
   expect state.progress(base, "ping") == progress(0, 0s, 0)
-  expect state.cancel(cover, at(11)) == :reverted(:canceled)
+  expect state.cancel(override, at(11)) == :reverted(:canceled)
   ping(edit state, :unhealthy, [15, 20])
   expect failed(state) == [(base, change("a", 1).changes)]
 }
@@ -85,29 +85,29 @@ test "a healthy report clears the misses and their excuse, even while the trial 
 test "an override that forgives the report only falls with what it's built on" {
   var state = fresh()
   base = start(edit state, pinged("a", 1))
-  cover = start(edit state, forgiving("a", 2, misses: 1))
+  override = start(edit state, forgiving("a", 2, misses: 1))
   ping(edit state, :unhealthy, [5])
   expect state.status(base) == :reverted(:unhealthy("ping"))
-  expect state.status(cover) == :reverted(:built_on(base))
+  expect state.status(override) == :reverted(:built_on(base))
   expect state.failures.is_empty()
 }
 
 test "nor does it pass the cause on to a trial that overrides only it" {
   var state = fresh()
   _ = start(edit state, pinged("a", 1))
-  cover = start(edit state, forgiving("a", 2, misses: 1).set("b", 1))
+  override = start(edit state, forgiving("a", 2, misses: 1).set("b", 1))
   top = start(edit state, change("b", 2))
   ping(edit state, :unhealthy, [5])
-  expect state.status(top) == :reverted(:built_on(cover)) and state.failures.is_empty()
+  expect state.status(top) == :reverted(:built_on(override)) and state.failures.is_empty()
 }
 
 test "an override isn't remembered for misses that began under another" {
   var state = fresh()
   base = start(edit state, forgiving("a", 1, misses: 1))
-  cover = start(edit state, forgiving("a", 2, misses: 1))
+  override = start(edit state, forgiving("a", 2, misses: 1))
   top = start(edit state, pinged("a", 3))
   ping(edit state, :unhealthy, [5, 10])
-  for id in [base, cover] { expect state.status(id) == :reverted(:unhealthy("ping")) }
+  for id in [base, override] { expect state.status(id) == :reverted(:unhealthy("ping")) }
   expect failed(state) == [(top, change("a", 3).changes)]
 }
 

@@ -38,7 +38,7 @@ pub type Entry =
   | bad_news(Name)   // Any unhealthy report, even one that isn't a miss.
   | interrupted      // It was overridden, or the program restarted.
 
-// A health check that has begun, with the attempts that it has seen, those that were covered up at
+// A health check that has begun, with the attempts that it has seen, those that were overridden at
 // its start, and those that have been at any time.
 pub data Check { name: Name, seen: Int, hidden_at_start: List<Int>, hidden: List<Int> }
 
@@ -78,7 +78,7 @@ fn Attempt.run(self, name: Name) -> List<Int> {
   run
 }
 
-// Returns, for each of its misses in a row, whether it was covered up when that check began.
+// Returns, for each of its misses in a row, whether it was overridden when that check began.
 fn Attempt.misses(self, name: Name) -> List<Bool> {
   start = @diary.find_last_where(entry => entry == :recovered(name)) else 0
   @diary[start..].filter_map(entry => if entry is :miss(of, _, was_hidden) and of == name {

@@ -81,12 +81,12 @@ test "a restart remembers the values that were running, even those of an overdue
   var state = fresh()
   base = start(edit state, change("a", 1, 600s).allowing_restarts(1))
   id = start(edit state, change("b", 1, 600s).building_on(base))
-  cover = start(edit state, change("a", 2))
+  override = start(edit state, change("a", 2))
   state.restart(at(each(30, 90)))
   expect failed(state) == [
     (id, change("a", 1).set("b", 1).changes),
     (id, change("a", 2).set("b", 1).changes),
-    (cover, change("a", 2).changes),
+    (override, change("a", 2).changes),
   ]
 }
 
