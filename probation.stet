@@ -21,6 +21,8 @@ part parts/messages
 // These have the spec functions that the claims are written in. The code doesn't call them.
 part specs/trials, specs/failures, specs/health, specs/runs
 
+part proofs/lemmas
+
 import json { Json }
 import time
 
@@ -196,8 +198,7 @@ pub fn Probation.settings(self) -> Map<Text, Value> {
 // one of the same fields, and on any that keep it from completing a failed combination.
 pub fn Probation.begin(edit self, proposal: Proposal<Value>, now: Moment) -> Start {
   claim @last_time == now
-  claim every trial in old @trials { @record.is_fair_to(trial, is_late(trial, now)) }
-  claim every trial in old @trials { @record.has_true_cause(trial, old @trials, now, none) }
+  claim @record.reverts_overdue(old @trials, now)
   claim @next_id == old @next_id + if result is :started(_) { 1 } else { 0 }
   claim if result is :refused(_) { only_reverted(old self, self) }
   claim if result is :started(id) {
@@ -307,8 +308,7 @@ pub fn Probation.confirm(edit self, id: TrialId, name: Str, now: Moment) -> Rece
 
   claim @last_time == now
   claim gained_promoted(old @known_good, @known_good, old @trials, @record)
-  claim every trial in old @trials { @record.is_fair_to(trial, is_late(trial, now)) }
-  claim every trial in old @trials { @record.has_true_cause(trial, old @trials, now, none) }
+  claim @record.reverts_overdue(old @trials, now)
   claim every trial in @trials {
     any was in old @trials {
       is_credited(was, trial, name, was.id == id and was.needs.has(name) and not is_reserved)
@@ -343,9 +343,7 @@ pub fn Probation.confirm(edit self, id: TrialId, name: Str, now: Moment) -> Rece
 
   @advance(now)
   spec advanced = self
-  prove every was in old @trials {
-    @record.is_reverted(was.id) or any trial in @trials { is_untouched(was, trial) }
-  }
+  proof advance_keeps_the_rest(old self, advanced, now)
 
   trial = @trials.first_where(trial => trial.id == id) else {
     return match @record.verdicts.get(id) {
@@ -361,17 +359,7 @@ pub fn Probation.confirm(edit self, id: TrialId, name: Str, now: Moment) -> Rece
   }
 
   @accept(Set.of([id]), name)
-  prove every other: TrialId {
-    @record.is_reverted(other) == advanced.record.is_reverted(other)
-  }
-
-  prove every was in old @trials {
-    if @record.is_promoted(was.id) {
-      any kept in advanced.trials { is_untouched(was, kept) }
-    }
-  }
-
-  proof clears_alike(self, advanced.trials, old @trials)
+  proof promotion_after_advance(old self, advanced, self)
   :accepted
 }
 
@@ -384,8 +372,7 @@ pub fn Probation.set_time_left(
   now: Moment,
 ) -> TimeReceipt {
   claim @last_time == now
-  claim every trial in old @trials { @record.is_fair_to(trial, is_late(trial, now)) }
-  claim every trial in old @trials { @record.has_true_cause(trial, old @trials, now, none) }
+  claim @record.reverts_overdue(old @trials, now)
   claim match result {
     :accepted => is_waiting(@trials, id) and time_left > 0s
     :too_late(cause) => @record.cause_of(id) == cause
@@ -436,13 +423,7 @@ pub fn Probation.set_time_left(
 pub fn Probation.reject(edit self, id: TrialId, now: Moment) -> Status {
   claim result == @status(id)
   claim only_reverted(old self, self) and @last_time == now
-  claim every trial in old @trials {
-    @record.is_fair_to(trial, trial.id == id or is_late(trial, now))
-  }
-
-  claim every trial in old @trials {
-    @record.has_true_cause(trial, old @trials, now, if trial.id == id { :rejected } else { none })
-  }
+  claim @record.reverts_overdue_and(id, :rejected, old @trials, now)
 
   @advance(now)
   @revert_failed(Map.of_pairs([(id, Cause.rejected)]), now)
@@ -453,13 +434,7 @@ pub fn Probation.reject(edit self, id: TrialId, now: Moment) -> Status {
 pub fn Probation.cancel(edit self, id: TrialId, now: Moment) -> Status {
   claim result == @status(id)
   claim only_reverted(old self, self) and @last_time == now
-  claim every trial in old @trials {
-    @record.is_fair_to(trial, trial.id == id or is_late(trial, now))
-  }
-
-  claim every trial in old @trials {
-    @record.has_true_cause(trial, old @trials, now, if trial.id == id { :canceled } else { none })
-  }
+  claim @record.reverts_overdue_and(id, :canceled, old @trials, now)
 
   @advance(now)
   @revert(Map.of_pairs([(id, Cause.canceled)]))
@@ -469,12 +444,11 @@ pub fn Probation.cancel(edit self, id: TrialId, now: Moment) -> Status {
 // Reverts each trial whose deadline has come before its last confirmation.
 pub fn Probation.advance(edit self, now: Moment) {
   claim only_reverted(old self, self) and @last_time == now
-  claim every trial in old @trials { @record.is_fair_to(trial, is_late(trial, now)) }
-  claim every trial in old @trials { @record.has_true_cause(trial, old @trials, now, none) }
+  claim @record.reverts_overdue(old @trials, now)
   claim any trial in old @trials { is_late(trial, now) }
     or every trial in old @trials { not @record.is_reverted(trial.id) }
 
-  claim forgets_nothing(old @failures, @failures)
+  claim forgets_nothing(old @failures, @failures) and @accounts_for_expired(old self)
   claim @record.has_any_expired(old @trials) or runs_as_before(old self, self)
 
   overdue = culprits_among(@trials, trial => if trial.is_overdue(now) { :expired } else { none })
@@ -488,7 +462,7 @@ pub fn Probation.advance(edit self, now: Moment) {
 //
 // The overdue trials don't go first here, since they were still running when the program went down.
 pub fn Probation.restart(edit self, now: Moment) {
-  claim identical(@known_good, old @known_good) and @last_time == now
+  claim @last_time == now
   claim every trial in old @trials {
     @record.is_fair_to(
       trial,

@@ -23,21 +23,7 @@ fn Probation.follow_clock(edit self, now: Moment) {
 
 // Only the culprits are remembered as failures. What's built on them may be sound.
 fn Probation.revert_failed(edit self, culprits: Causes, now: Moment) {
-  claim only_reverted(old self, self) and @last_time == old @last_time
-  claim every trial in @trials {
-    any was in old @trials { identical(trial, was) }
-  }
-
-  claim if culprits.is_empty() { identical(self, old self) }
-  claim every trial in old @trials { @record.is_fair_to(trial, culprits.has(trial.id)) }
-  claim every trial in old @trials {
-    if culprits.get(trial.id) is some(cause) {
-      @record.cause_of(trial.id) == cause
-    } else {
-      not @record.is_reverted(trial.id) or @record.has_fallen(trial)
-    }
-  }
-
+  claim reverts_just(old self, self, culprits)
   claim forgets_nothing(old @failures, @failures)
   claim blames_only(old @failures, @failures, old @trials, culprits, now)
   claim if (old self).spares_known_good() { @spares_known_good() }
@@ -53,21 +39,7 @@ fn Probation.revert_failed(edit self, culprits: Causes, now: Moment) {
 
 // Reverts the culprits, and everything that's built on them.
 fn Probation.revert(edit self, culprits: Causes) {
-  claim only_reverted(old self, self) and @last_time == old @last_time
-  claim identical(@failures, old @failures)
-  claim every trial in @trials {
-    any was in old @trials { identical(trial, was) }
-  }
-
-  claim if culprits.is_empty() { identical(self, old self) }
-  claim every trial in old @trials { @record.is_fair_to(trial, culprits.has(trial.id)) }
-  claim every trial in old @trials {
-    if culprits.get(trial.id) is some(cause) {
-      @record.cause_of(trial.id) == cause
-    } else {
-      not @record.is_reverted(trial.id) or @record.has_fallen(trial)
-    }
-  }
+  claim reverts_just(old self, self, culprits) and identical(@failures, old @failures)
 
   // Every call comes through here, and most have nothing to revert.
   if culprits.is_empty() { return }
@@ -79,26 +51,7 @@ fn Probation.revert(edit self, culprits: Causes) {
 
 // Gives these trials a confirmation, and promotes whatever that makes ready.
 fn Probation.accept(edit self, ids: Set<TrialId>, name: Str) {
-  claim @next_id == old @next_id and @last_time == old @last_time and @reports == old @reports
-  claim gained_promoted(old @known_good, @known_good, old @trials, @record)
-  claim @spares_known_good() and @keeps_uncleared(old @failures, old @trials)
-  claim every failure in @failures { not @has_cleared(old @trials, failure.combination) }
-  claim adds_none(old @failures, @failures)
-  claim every trial in @trials {
-    any was in old @trials {
-      is_credited(was, trial, name, ids.has(was.id)) and trial.deadline == was.deadline
-    }
-  }
-
-  claim every trial in old @trials {
-    @record.is_promoted(trial.id)
-      == (has_all(trial, name, ids.has(trial.id)) and @is_clear_under(trial))
-  }
-
-  claim every trial in old @trials { is_open(@trials, trial.id) != @record.is_promoted(trial.id) }
-  claim every id: TrialId {
-    is_open(old @trials, id) or @record.verdicts.get(id) == (old @record.verdicts).get(id)
-  }
+  claim only_promoted(old self, self) and @has_credited(old @trials, ids, name)
 
   @credit(ids, name)
   @promote()
@@ -119,22 +72,9 @@ fn Probation.credit(edit self, ids: Set<TrialId>, name: Str) {
 
 // Moves each trial that has nothing left to wait for into the known good settings.
 fn Probation.promote(edit self) {
-  claim @next_id == old @next_id and @last_time == old @last_time and @reports == old @reports
-  claim gained_promoted(old @known_good, @known_good, old @trials, @record)
-  claim @spares_known_good() and @keeps_uncleared(old @failures, old @trials)
-  claim every failure in @failures { not @has_cleared(old @trials, failure.combination) }
-  claim adds_none(old @failures, @failures)
-  claim every trial in @trials {
-    any was in old @trials { identical(trial, was) }
-  }
-
+  claim only_promoted(old self, self) and are_among(@trials, old @trials)
   claim every trial in old @trials {
     @record.is_promoted(trial.id) == (not lacks_confirmation(trial) and @is_clear_under(trial))
-  }
-
-  claim every trial in old @trials { is_open(@trials, trial.id) != @record.is_promoted(trial.id) }
-  claim every id: TrialId {
-    is_open(old @trials, id) or @record.verdicts.get(id) == (old @record.verdicts).get(id)
   }
 
   waiting = still_waiting(@trials)

@@ -199,9 +199,7 @@ fn remember<Value: Owned + Copy + Equal>(
 fn Probation.pardon(edit self, promoted: [Trial<Value>]) {
   proved require every trial in promoted { @record.is_promoted(trial.id) }
   claim identical(self, Probation { ..old self, failures: @failures })
-  claim @spares_known_good() and @keeps_uncleared(old @failures, promoted)
-  claim every failure in @failures { not @has_cleared(promoted, failure.combination) }
-  claim adds_none(old @failures, @failures)
+  claim @forgets_just_cleared(old @failures, promoted)
 
   setters = last_setters(promoted)
   var unmet = ""

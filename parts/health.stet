@@ -42,218 +42,37 @@ pub fn Probation.start_probe(self, check: Str) -> Probe {
 // confirmation once the run of passes meets their terms. The values of an overridden trial weren't
 // tested, and mustn't become what everything falls back on.
 pub fn Probation.report(edit self, probe: Probe, health: Health, now: Moment) {
-  spec is_healthy = health == :healthy
-
   claim @last_time == now and @reports == old @reports + 1
   claim gained_promoted(old @known_good, @known_good, old @trials, @record)
-  claim every trial in old @trials {
-    @record.is_fair_to(trial, is_late(trial, now) or (not is_healthy and probe.condemns(trial)))
-  }
-
-  claim every trial in old @trials {
-    @record.has_true_cause(
-      trial,
-      old @trials,
-      now,
-      if not is_healthy and probe.reaches(trial, old @trials, @record) {
-        :unhealthy(probe.check)
-      } else {
-        none
-      },
-    )
-  }
-
-  claim every trial in @trials {
-    any was in old @trials {
-      is_credited(
-        Trial { ..was, tallies: trial.tallies },
-        trial,
-        probe.check,
-        is_healthy and probe.completes(was, trial.deadline - now),
-      ) and probe.is_counted(was, trial, health, @reports, now)
-    }
-  }
-
-  claim every trial in old @trials {
-    @record.is_promoted(trial.id)
-      == (is_healthy
-        and has_all(
-          trial,
-          probe.check,
-          probe.completes(trial, trial.deadline - setback(old @last_time, now) - now)
-            and now < trial.deadline,
-        )
-        and @is_clear_under(trial))
-  }
-
-  // A failed check is never held against a trial that was overridden when the check began.
-  claim every failure in @failures {
-    (any earlier in old @failures { identical(failure, earlier) })
-      or failure.cause == Cause.expired
-      or probe.saw_running(failure.trial)
-  }
-
-  // Nor is it held against one that was overridden for an earlier miss in the row.
-  claim every failure in @failures {
-    (any earlier in old @failures { identical(failure, earlier) })
-      or failure.cause == Cause.expired
-      or any was in old @trials { was.id == failure.trial and not probe.excuses_spec(was) }
-  }
-
-  // A miss that was allowed for never makes a trial unhealthy, or gets it barred.
-  claim every was in old @trials {
-    if was.needs.has(probe.check)
-        and tally_of(was, probe.check).misses < terms_of(was, probe.check).misses {
-      not @record.is_unhealthy(was.id) and every failure in @failures {
-        failure.trial != was.id
-          or is_late(was, now)
-          or any earlier in old @failures { identical(failure, earlier) }
-      }
-    }
-  }
-
-  // Every other trial that fails is remembered, just as in any other call.
-  claim every was in old @trials {
-    if @record.has_failed(was.id) and not @is_excused(was, probe) { @remembers(old self, was) }
-  }
-
-  claim every was in old @trials {
-    if @record.has_failed_first(was.id, old @trials) and not @is_excused(was, probe) {
-      @accounts_for_latest(old self, was) or @has_cleared_latest(old self, was)
-    }
-  }
+  claim @record.reverts_overdue_and_unhealthy(old @trials, probe, health, now)
+  claim @credits_and_counts(old @trials, probe, health, now)
+  claim @promotes_just_ready(old self, probe, health, now)
+  claim @blames_only_running(old self, probe)
+  claim @forgives_allowed_misses(old self, probe, now)
+  claim @remembers_all_but_excused(old self, probe)
 
   @advance(now)
   spec advanced = self
-  prove every was in old @trials {
-    @record.is_reverted(was.id) or any trial in @trials { is_untouched(was, trial) }
-  }
-
-  prove every was in old @trials {
-    every trial in @trials {
-      if was.id == trial.id {
-        is_untouched(was, trial) and trial.deadline == was.deadline - setback(old @last_time, now)
-      }
-    }
-  }
-
   match health {
     :healthy => {
       earned = ids_where(@trials, trial => probe.confirms(trial, now))
-      prove every was in old @trials {
-        earned.has(was.id)
-          == (is_open(@trials, was.id)
-            and not was.confirmed.has(probe.check)
-            and probe.completes(was, was.deadline - setback(old @last_time, now) - now))
-      }
-
       @accept(earned, probe.check)
-      prove every id: TrialId { @record.is_reverted(id) == advanced.record.is_reverted(id) }
-      prove every was in old @trials {
-        if @record.is_promoted(was.id) {
-          any trial in advanced.trials { is_untouched(was, trial) }
-        }
-      }
-
-      proof clears_alike(self, advanced.trials, old @trials)
-
-      prove every was in old @trials {
-        if @record.has_failed(was.id) { advanced.accounts_for_latest(old self, was) }
-      }
+      proof healthy_report_promotes(old self, advanced, self, probe, earned, now)
     }
     :unhealthy => {
       @revert_unhealthy(probe, now)
-      prove every was in old @trials {
-        if advanced.record.is_reverted(was.id) {
-          @record.cause_of(was.id) == advanced.record.cause_of(was.id)
-        }
-      }
-
-      prove every id: TrialId {
-        if advanced.record.is_reverted(id) { @record.is_reverted(id) }
-      }
-
-      prove every was in old @trials {
-        every trial in advanced.trials {
-          if is_untouched(was, trial) {
-            probe.reaches(was, old @trials, @record)
-              == probe.reaches(trial, advanced.trials, @record)
-          }
-        }
-      }
-
-      prove every was in old @trials {
-        if @record.cause_of(was.id) == Cause.expired { @accounts_for_latest(old self, was) }
-      }
-
-      prove if not @record.has_any_expired(old @trials) { runs_as_before(old self, advanced) }
+      proof unhealthy_report_reverts(old self, advanced, self, probe, now)
     }
   }
 
   spec judged = self
-
-  prove every trial in old @trials {
-    @record.is_promoted(trial.id)
-      == (is_healthy
-        and has_all(
-          trial,
-          probe.check,
-          probe.completes(trial, trial.deadline - setback(old @last_time, now) - now)
-            and now < trial.deadline,
-        )
-        and @is_clear_under(trial))
-  }
-
   @count(probe, health, now)
-  prove every combination: Map<Text, Edit<Value>> {
-    @has_cleared(old @trials, combination) == judged.has_cleared(old @trials, combination)
-  }
-
-  prove every was in old @trials {
-    every kept in judged.trials {
-      every trial in @trials {
-        if was.id == kept.id and kept.id == trial.id {
-          probe.is_counted(was, trial, health, @reports, now)
-        }
-      }
-    }
-  }
+  proof counting_keeps_the_verdicts(old self, judged, self, probe, health, now)
 }
 
 // Reverts the suspects of a failed check, and remembers those that it doesn't excuse.
 fn Probation.revert_unhealthy(edit self, probe: Probe, now: Moment) {
-  claim only_reverted(old self, self) and @last_time == old @last_time
-  claim every trial in @trials {
-    any was in old @trials { identical(trial, was) }
-  }
-
-  claim every trial in old @trials { @record.is_fair_to(trial, probe.condemns(trial)) }
-  claim every trial in old @trials {
-    if probe.reaches(trial, old @trials, @record) {
-      @record.cause_of(trial.id) == Cause.unhealthy(probe.check)
-    } else {
-      not @record.is_reverted(trial.id) or @record.has_fallen(trial)
-    }
-  }
-
-  claim forgets_nothing(old @failures, @failures)
-  claim if (old self).spares_known_good() { @spares_known_good() }
-  claim every failure in @failures {
-    (any earlier in old @failures { identical(failure, earlier) })
-      or (failure.cause == Cause.unhealthy(probe.check)
-        and @record.cause_of(failure.trial) == failure.cause
-        and failure.at == now
-        and probe.saw_running(failure.trial)
-        and any trial in old @trials {
-          is_failure_of(failure, trial) and not probe.excuses_spec(trial)
-        })
-  }
-
-  claim every trial in old @trials {
-    if @record.is_unhealthy(trial.id) and not probe.excuses_spec(trial) {
-      @accounts_for(trial.combination) and @accounts_for_latest(old self, trial)
-    }
-  }
+  claim @reverts_just_suspects(old self, probe) and @blames_just_unexcused(old self, probe, now)
 
   suspects = probe.suspects(@trials)
   if suspects.is_empty() { return }

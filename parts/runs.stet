@@ -130,15 +130,7 @@ fn Probe.excuses<Value: Owned>(self, trial: Trial<Value>) -> Bool {
 // Gives a report its number, and has each trial that it speaks for count it. The trials that the
 // report ends have already gone.
 fn Probation.count(edit self, probe: Probe, health: Health, now: Moment) {
-  claim identical(self, Probation { ..old self, trials: @trials, reports: @reports })
-  claim @reports == old @reports + 1
-  claim every id: TrialId { is_open(@trials, id) == is_open(old @trials, id) }
-  claim every trial in @trials {
-    any was in old @trials {
-      identical(trial, Trial { ..was, tallies: trial.tallies })
-        and probe.is_counted(was, trial, health, @reports, now)
-    }
-  }
+  claim @has_only_counted(old self, probe, health, now)
 
   @reports += 1
   for edit trial in @trials { trial.count(probe, health, @reports, now) }

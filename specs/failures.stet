@@ -92,6 +92,19 @@ spec fn Probation.keeps_uncleared(
   }
 }
 
+// Whether just those of these failures are left that aren't known good, and that none of these
+// trials has cleared.
+spec fn Probation.forgets_just_cleared(
+  self,
+  failures: [Failure<Value>],
+  trials: [Trial<Value>],
+) -> Bool {
+  @spares_known_good()
+    and @keeps_uncleared(failures, trials)
+    and (every failure in @failures { not @has_cleared(trials, failure.combination) })
+    and adds_none(failures, @failures)
+}
+
 // Whether nothing that the known good settings have is remembered as failed.
 spec fn Probation.spares_known_good(self) -> Bool {
   every failure in @failures { not shows_all(@known_good, failure.combination) }
@@ -130,32 +143,6 @@ spec fn are_last_setters<Value: Owned>(
     and every field, id in setters {
       any trial in trials { trial.id == id and trial.changes.has(field) }
     }
-}
-
-// Whether each of the first trials that's promoted is among the others, with the same change.
-spec fn Record.has_promoted_among<Value: Owned>(
-  self,
-  trials: [Trial<Value>],
-  others: [Trial<Value>],
-) -> Bool {
-  every trial in trials {
-    not @is_promoted(trial.id) or any other in others {
-      other.id == trial.id and identical(other.changes, trial.changes)
-    }
-  }
-}
-
-// What's cleared depends only on the trials that are promoted.
-proof fn clears_alike<Value: Owned + Copy + Equal>(
-  state: Probation<Value>,
-  a: [Trial<Value>],
-  b: [Trial<Value>],
-) {
-  require state.record.has_promoted_among(a, b) and state.record.has_promoted_among(b, a)
-
-  claim every combination: Map<Text, Edit<Value>> {
-    state.has_cleared(a, combination) == state.has_cleared(b, combination)
-  }
 }
 
 // Whether a new trial's combination has just its own fields and those of the trials under it, with
@@ -269,6 +256,13 @@ spec fn Probation.accounts_for_latest(self, before: Probation<Value>, trial: Tri
     if is_running_with(before.known_good, before.trials, trial, values) {
       @accounts_for(values) or shows_all(before.known_good, values)
     }
+  }
+}
+
+// Whether that's so for each trial that has just expired.
+spec fn Probation.accounts_for_expired(self, before: Probation<Value>) -> Bool {
+  every was in before.trials {
+    if @record.cause_of(was.id) == Cause.expired { @accounts_for_latest(before, was) }
   }
 }
 

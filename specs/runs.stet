@@ -89,6 +89,25 @@ spec fn Probe.is_counted<Value: Owned>(
     }
 }
 
+// Whether a report has the next number, each trial has counted it, and nothing else has changed.
+spec fn Probation.has_only_counted(
+  self,
+  before: Probation<Value>,
+  probe: Probe,
+  health: Health,
+  now: Moment,
+) -> Bool {
+  identical(self, Probation { ..before, trials: @trials, reports: @reports })
+    and @reports == before.reports + 1
+    and (every id: TrialId { is_open(@trials, id) == is_open(before.trials, id) })
+    and every trial in @trials {
+      any was in before.trials {
+        identical(trial, Trial { ..was, tallies: trial.tallies })
+          and probe.is_counted(was, trial, health, @reports, now)
+      }
+    }
+}
+
 internal spec fn is_one_longer(before: Run?, after: Run?, time_left: Duration) -> Bool {
   after is some(run) and run.left_at_latest == time_left and match before {
     some(was) => run.passes == was.passes + 1 and run.left_at_first == was.left_at_first

@@ -61,6 +61,73 @@ spec fn Record.has_true_cause<Value: Owned>(
     or (@has_fallen(trial) and (aim is none or any other in trials { is_late(other, now) }))
 }
 
+// Whether just the overdue trials and those built on them are reverted, each with its true cause.
+spec fn Record.reverts_overdue<Value: Owned>(self, trials: [Trial<Value>], now: Moment) -> Bool {
+  (every trial in trials { @is_fair_to(trial, is_late(trial, now)) })
+    and every trial in trials { @has_true_cause(trial, trials, now, none) }
+}
+
+// The same, for a call that also has this cause to revert one trial.
+spec fn Record.reverts_overdue_and<Value: Owned>(
+  self,
+  id: TrialId,
+  cause: Cause,
+  trials: [Trial<Value>],
+  now: Moment,
+) -> Bool {
+  (every trial in trials { @is_fair_to(trial, trial.id == id or is_late(trial, now)) })
+    and every trial in trials {
+      @has_true_cause(trial, trials, now, if trial.id == id { cause } else { none })
+    }
+}
+
+// Whether just the culprits, each with its cause, and the trials built on them are reverted, and
+// the others are as they were.
+spec fn reverts_just<Value: Owned + Copy + Equal>(
+  before: Probation<Value>,
+  after: Probation<Value>,
+  culprits: Causes,
+) -> Bool {
+  only_reverted(before, after)
+    and after.last_time == before.last_time
+    and are_among(after.trials, before.trials)
+    and (if culprits.is_empty() { identical(after, before) })
+    and (every trial in before.trials { after.record.is_fair_to(trial, culprits.has(trial.id)) })
+    and every trial in before.trials {
+      if culprits.get(trial.id) is some(cause) {
+        after.record.cause_of(trial.id) == cause
+      } else {
+        not after.record.is_reverted(trial.id) or after.record.has_fallen(trial)
+      }
+    }
+}
+
+spec fn are_among<Value: Owned>(trials: [Trial<Value>], others: [Trial<Value>]) -> Bool {
+  every trial in trials {
+    any other in others { identical(trial, other) }
+  }
+}
+
+// Whether each trial is either still open or promoted, and nothing else has changed but what
+// follows from that: the known good settings have gained those changes, and cleared failures are
+// forgotten.
+spec fn only_promoted<Value: Owned + Copy + Equal>(
+  before: Probation<Value>,
+  after: Probation<Value>,
+) -> Bool {
+  after.next_id == before.next_id
+    and after.last_time == before.last_time
+    and after.reports == before.reports
+    and gained_promoted(before.known_good, after.known_good, before.trials, after.record)
+    and after.forgets_just_cleared(before.failures, before.trials)
+    and (every trial in before.trials {
+      is_open(after.trials, trial.id) != after.record.is_promoted(trial.id)
+    })
+    and every id: TrialId {
+      is_open(before.trials, id) or after.record.verdicts.get(id) == before.record.verdicts.get(id)
+    }
+}
+
 // Whether the only change to the open trials is that some were reverted.
 spec fn only_reverted<Value: Owned + Copy + Equal>(
   before: Probation<Value>,
@@ -155,6 +222,25 @@ spec fn is_credited<Value: Owned>(
     }
 }
 
+// Whether just the trials with these ids have gained a confirmation, and just those that are then
+// ready have been promoted.
+spec fn Probation.has_credited(
+  self,
+  earlier: [Trial<Value>],
+  ids: Set<TrialId>,
+  name: Str,
+) -> Bool {
+  (every trial in @trials {
+    any was in earlier {
+      is_credited(was, trial, name, ids.has(was.id)) and trial.deadline == was.deadline
+    }
+  })
+    and every trial in earlier {
+      @record.is_promoted(trial.id)
+        == (has_all(trial, name, ids.has(trial.id)) and @is_clear_under(trial))
+    }
+}
+
 spec fn confirms_nothing<Value: Owned>(before: [Trial<Value>], after: [Trial<Value>]) -> Bool {
   every trial in after {
     trial.confirmed.is_empty() or any was in before {
@@ -166,6 +252,11 @@ spec fn confirms_nothing<Value: Owned>(before: [Trial<Value>], after: [Trial<Val
 // How far the clock was set back between two readings.
 spec fn setback(earlier: Moment?, later: Moment?) -> Duration {
   if earlier is some(from) and later is some(to) and to < from { from - to } else { 0s }
+}
+
+// The time from `now` to a trial's deadline, once that has gone back as far as the clock has.
+spec fn Probation.time_left(self, trial: Trial<Value>, now: Moment) -> Duration {
+  trial.deadline - setback(@last_time, now) - now
 }
 
 // Whether each trial that's still open is as it was proposed, and has lost no confirmation.
