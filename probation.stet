@@ -200,66 +200,11 @@ pub fn Probation.begin(edit self, proposal: Proposal<Value>, now: Moment) -> Sta
   claim @last_time == now
   claim @record.reverts_overdue(old @trials, now)
   claim @next_id == old @next_id + if result is :started(_) { 1 } else { 0 }
-  claim if result is :refused(_) { only_reverted(old self, self) }
-  claim if result is :started(id) {
-    Int(id) == old @next_id
-      and @trials.last() is some(trial)
-      and trial.id == id
-      and is_trial_of(trial, proposal, now)
-  }
-
-  claim if result is :started(_) {
-    @trials.last() is some(trial)
-      and @are_parents(trial.builds_on, proposal, @trials[..@trials.size - 1])
-  }
-
-  claim if result is :started(_) {
-    @trials.last() is some(trial)
-      and @is_combination_of(
-        trial.combination,
-        trial.changes,
-        trial.builds_on,
-        @trials[..@trials.size - 1],
-      )
-  }
-
-  claim if result is :started(_) {
-    every base in proposal.builds_on { is_open(@trials, base) or @record.is_promoted(base) }
-  }
-
-  // What has failed isn't started again, unless that's asked for.
-  claim if result is :started(_) and not proposal.is_retry {
-    every failure in @failures {
-      not @would_repeat(@trials[..@trials.size - 1], proposal.changes, failure)
-    }
-  }
-
-  claim if result is :started(_) and not proposal.is_retry {
-    every failure in @failures {
-      if shares_field(proposal.changes, failure.combination) {
-        not are_in_effect(@known_good, @trials, failure.combination)
-      }
-    }
-  }
-
-  claim if result is :started(_) {
-    every check, _ in proposal.terms { not has_impossible_terms(proposal, check) }
-  }
-
-  // A proposal is only refused for a reason that's true.
-  claim match result {
-    :started(_) => true
-    :refused(:no_changes) => proposal.changes.is_empty()
-    :refused(:no_confirmations) => proposal.needs.is_empty()
-    :refused(:no_time) => now + proposal.time_limit <= now
-    :refused(:impossible_terms(check)) => has_impossible_terms(proposal, check)
-    :refused(:not_comparable(field)) =>
-      proposal.changes.get(field) is some(:set(value)) and value != value
-    :refused(:missing_base(base)) =>
-      proposal.builds_on.has(base) and not is_open(@trials, base) and not @record.is_promoted(base)
-    :refused(:failed_before(culprit)) => not proposal.is_retry and any failure in @failures {
-      failure.trial == culprit and @would_repeat(@trials, proposal.changes, failure)
-    }
+  claim if result is :started(id) { Int(id) == old @next_id and @has_started(id, proposal, now) }
+  claim if result is :started(_) { @has_sound_bases_and_terms(proposal) }
+  claim if result is :started(_) and not proposal.is_retry { @repeats_no_failure(proposal.changes) }
+  claim if result is :refused(reason) {
+    only_reverted(old self, self) and @is_true_refusal(reason, proposal, now)
   }
 
   @advance(now)

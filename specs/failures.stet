@@ -60,6 +60,19 @@ spec fn Probation.would_repeat(
   }
 }
 
+// Whether the newest trial, which has these changes, has brought back no remembered failure.
+spec fn Probation.repeats_no_failure(self, changes: Map<Text, Edit<Value>>) -> Bool {
+  not @trials.is_empty()
+    and (every failure in @failures {
+      not @would_repeat(@trials[..@trials.size - 1], changes, failure)
+    })
+    and every failure in @failures {
+      if shares_field(changes, failure.combination) {
+        not are_in_effect(@known_good, @trials, failure.combination)
+      }
+    }
+}
+
 spec fn forgets_nothing<Value: Owned>(before: [Failure<Value>], after: [Failure<Value>]) -> Bool {
   every combination: Map<Text, Edit<Value>> {
     if is_remembered(before, combination) { is_remembered(after, combination) }

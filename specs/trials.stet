@@ -334,6 +334,43 @@ spec fn is_trial_of<Value: Owned>(
     and trial.restarts_left == proposal.restarts_allowed
 }
 
+// Whether the newest trial has this id, is what was proposed, and has the right parents and
+// combination.
+spec fn Probation.has_started(self, id: TrialId, proposal: Proposal<Value>, now: Moment) -> Bool {
+  trial = @trials.last() else return false
+  earlier = @trials[..@trials.size - 1]
+  trial.id == id
+    and is_trial_of(trial, proposal, now)
+    and @are_parents(trial.builds_on, proposal, earlier)
+    and @is_combination_of(trial.combination, trial.changes, trial.builds_on, earlier)
+}
+
+// Whether each trial that a proposal names is open or promoted, and all its terms can be met.
+spec fn Probation.has_sound_bases_and_terms(self, proposal: Proposal<Value>) -> Bool {
+  (every base in proposal.builds_on { is_open(@trials, base) or @record.is_promoted(base) })
+    and every check, _ in proposal.terms { not has_impossible_terms(proposal, check) }
+}
+
+spec fn Probation.is_true_refusal(
+  self,
+  reason: Refusal,
+  proposal: Proposal<Value>,
+  now: Moment,
+) -> Bool {
+  match reason {
+    :no_changes => proposal.changes.is_empty()
+    :no_confirmations => proposal.needs.is_empty()
+    :no_time => now + proposal.time_limit <= now
+    :impossible_terms(check) => has_impossible_terms(proposal, check)
+    :not_comparable(field) => proposal.changes.get(field) is some(:set(value)) and value != value
+    :missing_base(base) =>
+      proposal.builds_on.has(base) and not is_open(@trials, base) and not @record.is_promoted(base)
+    :failed_before(culprit) => not proposal.is_retry and any failure in @failures {
+      failure.trial == culprit and @would_repeat(@trials, proposal.changes, failure)
+    }
+  }
+}
+
 // Whether the settings are the known good ones, except in fields that an open trial touches, where
 // the latest such trial decides.
 spec fn is_layered<Value: Owned>(
