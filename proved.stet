@@ -2,8 +2,8 @@
 import ./probation {
   Edit, Failure, Health, Probation, Probe, Proposal, Terms, Trial, TrialId, are_in_effect,
   awaits_run, disagrees, has_same_proposal, has_same_values, is_in_effect, is_one_longer, is_open,
-  is_overridden, is_remembered, moved_by, shares_field, shows, shows_all, tally_of, terms_of,
-  value_of,
+  is_overridden, is_remembered, moved_by, overrides_spec, shares_field, shows, shows_all, tally_of,
+  terms_of, value_of,
 }
 
 // Each call that can change the state.
@@ -738,4 +738,18 @@ fn make_watched(edit state: Probation<Int>, call: Call, id: TrialId, check: Text
   }
 
   make(edit state, call)
+
+  // Only the newest trial can have begun in this call, so only it can be a new override.
+  prove every trial in state.trials {
+    (any was in before.trials { has_same_proposal(was, trial) })
+      or (not before.has_begun(trial.id) and identical(state.trials.last(), some(trial)))
+  }
+
+  prove every trial in state.trials {
+    if trial.id == id
+        and tally_of(trial, check).run is not none
+        and state.trials.last() is some(newest) {
+      before.has_begun(newest.id) or not overrides_spec(newest, trial)
+    }
+  }
 }

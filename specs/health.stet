@@ -5,7 +5,7 @@
 part of probation
 
 // Whether the first trial is the later one, and gives one of the other's fields another value.
-spec fn overrides_spec<Value: Owned>(later: Trial<Value>, trial: Trial<Value>) -> Bool {
+internal spec fn overrides_spec<Value: Owned>(later: Trial<Value>, trial: Trial<Value>) -> Bool {
   later.id > trial.id and any field, change in trial.changes {
     later.changes.get(field) is some(other) and not identical(other, change)
   }
