@@ -1,5 +1,5 @@
-import probation { Failure, Probation, Proposal }
-import ./helpers { at, change, fields, fresh, start }
+import probation { Failure }
+import ./helpers { at, change, fields, fresh, ping, pinged, start }
 
 test "a failed change is refused, alone or with other changes" {
   var state = fresh()
@@ -86,9 +86,9 @@ test "a retry that only worked with a change to another of the failure's fields 
   var state = fresh()
   id = start(edit state, change("a", 1).set("b", 0))
   _ = state.reject(id, at(0))
-  _ = start(edit state, Proposal<Int>.new(["ping"], 60s).set("a", 1).as_retry())
-  _ = start(edit state, Proposal<Int>.new(["ping"], 60s).set("b", 1))
-  state.report(state.start_probe("ping"), :healthy, at(1))
+  _ = start(edit state, pinged("a", 1).as_retry())
+  _ = start(edit state, pinged("b", 1))
+  ping(edit state, :healthy, [1])
   expect state.known_good == fields([("a", 1), ("b", 1)])
   expect state.begin(change("b", 0), at(2)) == :refused(:failed_before(id))
 }
@@ -115,25 +115,6 @@ test "failures can be forgotten" {
   state.forget_failures(failure => failure.at < at(10))
   expect state.begin(change("a", 2), at(10)) is :refused(_)
   expect state.begin(change("a", 1), at(10)) is :started(_)
-}
-
-type Tuning { gain: F64, port: Int }
-
-Tuning is Equal {
-  fn equals(self, other: Self) -> Bool { @gain.bits() == other.gain.bits() and @port == other.port }
-}
-
-fn untuned(port: Int) -> Tuning { Tuning { gain: F64.nan(), port } }
-
-test "records that hold a NaN are told apart if their type compares its bits" {
-  var state = Probation<Tuning>.new(Map.of_pairs([(Text("radio"), untuned(22))]))
-  proposal = Proposal<Tuning>.new(["ping"], 60s)
-  expect state.begin(proposal.set("radio", untuned(0)), at(0)) is :started(_)
-  expect state.begin(proposal.set("radio", untuned(1)), at(30)) is :started(_)
-  state.report(state.start_probe("ping"), :healthy, at(31))
-  expect state.known_good["radio"].port == 22
-  expect state.begin(proposal.set("radio", untuned(0)), at(60)) is :refused(:failed_before(_))
-  expect state.begin(proposal.set("radio", untuned(1)), at(60)) is :started(_)
 }
 
 test "a revert doesn't uncover a failed combination" {

@@ -1,27 +1,23 @@
-import probation { Health, Probation, Proposal }
-import ./helpers { at, change, failed, fields, fresh, ping, start }
-
-fn pinged(field: Str, value: Int) -> Proposal<Int> {
-  Proposal<Int>.new(["ping"], 60s).set(field, value)
-}
+import probation { Health, Probation }
+import ./helpers { at, change, failed, fields, fresh, ping, pinged, start }
 
 test "a healthy report confirms each trial that names the check" {
   var state = fresh()
   _ = start(edit state, pinged("a", 1))
   _ = start(edit state, pinged("b", 2))
   other = start(edit state, change("c", 3))
-  state.report(state.start_probe("ping"), :healthy, at(1))
+  ping(edit state, :healthy, [1])
   expect state.known_good == fields([("a", 1), ("b", 2)])
   expect state.status(other) == :awaiting(["operator"])
 }
 
 test "an unhealthy report reverts those trials, and what was running is remembered" {
   var state = fresh()
-  id = start(edit state, Proposal<Int>.new(["ping", "operator"], 60s).set("a", 1))
+  id = start(edit state, pinged("a", 1, ["ping", "operator"]))
   child = start(edit state, change("a", 2))
   _ = start(edit state, change("b", 3))
-  state.report(state.start_probe("ping"), :healthy, at(1))
-  state.report(state.start_probe("ping"), :unhealthy, at(2))
+  ping(edit state, :healthy, [1])
+  ping(edit state, :unhealthy, [2])
   expect state.status(id) == :reverted(:unhealthy("ping"))
   expect state.status(child) == :reverted(:unhealthy("ping"))
   expect state.settings() == fields([("a", 0), ("b", 3)])
@@ -30,10 +26,10 @@ test "an unhealthy report reverts those trials, and what was running is remember
 
 test "a failed check bars the change that was running, and not the one that it overrode" {
   var state = Probation<Int>.new(fields([("mtu", 1500)]))
-  sound = start(edit state, Proposal<Int>.new(["ping", "operator"], 60s).set("mtu", 1400))
-  state.report(state.start_probe("ping"), :healthy, at(5))
+  sound = start(edit state, pinged("mtu", 1400, ["ping", "operator"]))
+  ping(edit state, :healthy, [5])
   bad = start(edit state, change("mtu", 9000), at(10))
-  state.report(state.start_probe("ping"), :unhealthy, at(15))
+  ping(edit state, :unhealthy, [15])
   expect failed(state) == [(bad, change("mtu", 9000).changes)]
   for id in [sound, bad] { expect state.status(id) == :reverted(:unhealthy("ping")) }
   expect state.begin(change("mtu", 9000), at(20)) == :refused(:failed_before(bad))
@@ -86,7 +82,7 @@ test "a check that began before a trial says nothing about it" {
 test "a healthy report after the deadline revives nothing" {
   var state = fresh()
   id = start(edit state, pinged("a", 1))
-  state.report(state.start_probe("ping"), :healthy, at(60))
+  ping(edit state, :healthy, [600])
   expect state.status(id) == :reverted(:expired)
 }
 
@@ -99,7 +95,7 @@ test "a healthy report doesn't vouch for values that were overridden" {
   state.report(probe, :healthy, at(2))
   expect state.status(base) == :awaiting(["ping"])
 
-  state.report(state.start_probe("ping"), :healthy, at(3))
+  ping(edit state, :healthy, [3])
   expect state.status(base) == :promoted
 }
 
@@ -116,8 +112,8 @@ test "an overridden trial that expires is remembered, and takes the later one wi
   var state = fresh()
   base = start(edit state, pinged("a", 1))
   override = start(edit state, pinged("a", 2))
-  state.report(state.start_probe("ping"), :healthy, at(1))
-  state.advance(at(60))
+  ping(edit state, :healthy, [1])
+  state.advance(at(600))
   expect state.status(override) == :reverted(:built_on(base))
   expect failed(state) == [(base, change("a", 1).changes)]
 }
@@ -126,7 +122,7 @@ test "a later trial that repeats a value doesn't override it" {
   var state = fresh()
   _ = start(edit state, pinged("a", 1))
   _ = start(edit state, pinged("a", 1).set("b", 2))
-  state.report(state.start_probe("ping"), :healthy, at(1))
+  ping(edit state, :healthy, [1])
   expect state.known_good == fields([("a", 1), ("b", 2)])
 }
 

@@ -21,6 +21,16 @@ pub fn start(edit state: Probation<Int>, proposal: Proposal<Int>, now: Moment = 
   }
 }
 
+// Returns the words in which a proposal is refused.
+pub fn refusal<Value: Owned + Copy + Equal>(
+  edit state: Probation<Value>,
+  proposal: Proposal<Value>,
+  now: Moment = at(0),
+) -> Text {
+  :refused(reason) = state.begin(proposal, now) else panic("it should be refused")
+  "{reason}"
+}
+
 // Returns each remembered failure's trial and combination.
 pub fn failed(state: Probation<Int>) -> List<(TrialId, Map<Text, Edit<Int>>)> {
   state.failures.map(failure => (failure.trial, failure.combination))

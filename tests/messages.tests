@@ -1,5 +1,5 @@
 import probation { Proposal, TrialId }
-import ./helpers { at, change, fresh, ping, start }
+import ./helpers { at, change, fresh, ping, refusal, start }
 
 test "answers and events can be shown to a person" {
   var state = fresh()
@@ -9,24 +9,15 @@ test "answers and events can be shown to a person" {
   expect "{state.confirm(child, "operator", at(60))}"
     == "too late: the trial was reverted because it was built on trial 1"
   expect "{state.take_events()[0]}" == "trial 1 was reverted because it wasn't confirmed in time"
-
-  :refused(reason) = state.begin(change("a", 1), at(60)) else panic("it should be refused")
-  expect "{reason}" == "it repeats what failed in trial 1"
+  expect refusal(edit state, change("a", 1), at(60)) == "it repeats what failed in trial 1"
 }
 
 test "each refusal of an incomplete proposal says what's missing" {
   var state = fresh()
-  (proposal, expected) = each(
-    (Proposal<Int>.new(["operator"], 60s), "it changes nothing"),
-    (Proposal<Int>.new([], 60s).set("a", 1), "it names no confirmations"),
-    (
-      change("a", 1).building_on(TrialId(9)),
-      "it builds on trial 9, which was reverted or is unknown",
-    ),
-  )
-
-  :refused(reason) = state.begin(proposal, at(0)) else panic("it should be refused")
-  expect "{reason}" == expected
+  expect refusal(edit state, Proposal<Int>.new(["operator"], 60s)) == "it changes nothing"
+  expect refusal(edit state, Proposal<Int>.new([], 60s).set("a", 1)) == "it names no confirmations"
+  expect refusal(edit state, change("a", 1).building_on(TrialId(9)))
+    == "it builds on trial 9, which was reverted or is unknown"
 }
 
 test "statuses and events say what a trial is waiting for, or why it ended" {

@@ -1,4 +1,3 @@
-import json
 import probation { Event, Probation, TrialId }
 import ./helpers { at, change, failed, fields, fresh, reload, start }
 
@@ -45,7 +44,8 @@ fn after_crash(restarts_allowed: Size = 0) -> Probation<Int> {
   var state = Probation<Int>.new(fields([("mtu", 1500)]))
   _ = start(edit state, change("mtu", 1400))
   _ = start(edit state, change("mtu", 9000, 600s).allowing_restarts(restarts_allowed), at(10))
-  json.decode<Probation<Int>>(json.encode(state))
+  reload(edit state)
+  state
 }
 
 test "a change that crashed the program is remembered, though the one under it ran out meanwhile" {

@@ -1,6 +1,6 @@
 // Runs of passes. Each trial has 600 s.
-import probation { Health, Probation, Proposal, TrialId }
-import ./helpers { at, failed, fields, fresh, ping, pinged, progress, reload, start }
+import probation { Health, Proposal, TrialId }
+import ./helpers { at, failed, fields, fresh, ping, pinged, progress, refusal, reload, start }
 
 test "a trial counts its passes for each check, even once it has that confirmation" {
   var state = fresh()
@@ -143,11 +143,6 @@ test "only a missing confirmation that takes several passes or a soak can't be g
   expect state.confirm(id, "one", at(1)) == :accepted
   expect state.status(id) == :awaiting(["two", "soak"])
   expect state.confirm(id, "two", at(600)) == :too_late(:expired)
-}
-
-fn refusal(edit state: Probation<Int>, proposal: Proposal<Int>) -> Text {
-  :refused(reason) = state.begin(proposal, at(0)) else panic("it should be refused")
-  "{reason}"
 }
 
 test "terms that can't be met are refused, after a lack of time and before a missing base" {

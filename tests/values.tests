@@ -1,17 +1,17 @@
 // Values that don't equal themselves.
 import probation { Probation, Proposal, TrialId }
-import ./helpers { at }
+import ./helpers { at, refusal }
 
 data Radio { gain: F64, port: Int }
 
 fn untuned(port: Int) -> Radio { Radio { gain: F64.nan(), port } }
 
-fn with_radio(radio: Radio) -> Probation<Radio> {
+fn with_radio<Value: Owned + Copy + Equal>(radio: Value) -> Probation<Value> {
   Probation.new(Map.of_pairs([(Text("radio"), radio)]))
 }
 
-fn tune(radio: Radio, time_limit: Duration = 60s) -> Proposal<Radio> {
-  Proposal<Radio>.new(["ping"], time_limit).set("radio", radio)
+fn tune<Value: Owned + Copy>(radio: Value, time_limit: Duration = 60s) -> Proposal<Value> {
+  Proposal<Value>.new(["ping"], time_limit).set("radio", radio)
 }
 
 test "a NaN doesn't let a healthy report promote a record that it never tested" {
@@ -40,8 +40,7 @@ test "the refusal names the first such field, and infinity isn't one" {
   var state = Probation<F64>.new(Map())
   proposal = Proposal<F64>.new(["operator"], 60s)
   with_nans = proposal.set("x", 1.0).set("z", F64.nan()).set("y", F64.nan())
-  :refused(reason) = state.begin(with_nans, at(0)) else panic("it should be refused")
-  expect "{reason}" == "the value of z doesn't equal itself"
+  expect refusal(edit state, with_nans) == "the value of z doesn't equal itself"
   expect state.begin(proposal.set("z", F64.infinity()), at(0)) is :started(_)
 }
 
@@ -53,6 +52,26 @@ test "a trial may replace or unset such a starting value, which a revert brings 
   expect state.settings().get("radio")?.port != 22
   expect state.begin(proposal, at(60)) == :refused(:failed_before(TrialId(1)))
   expect state.settings()["radio"].port == 22
+}
+
+type Bitwise { radio: Radio }
+
+Bitwise is Equal {
+  fn equals(self, other: Self) -> Bool {
+    @radio.gain.bits() == other.radio.gain.bits() and @radio.port == other.radio.port
+  }
+}
+
+test "records that hold a NaN are told apart if their type compares its bits" {
+  var state = with_radio(Bitwise { radio: untuned(22) })
+  first = tune(Bitwise { radio: untuned(0) })
+  second = tune(Bitwise { radio: untuned(1) })
+  expect state.begin(first, at(0)) is :started(_)
+  expect state.begin(second, at(30)) is :started(_)
+  state.report(state.start_probe("ping"), :healthy, at(31))
+  expect state.known_good["radio"].radio.port == 22
+  expect state.begin(first, at(60)) is :refused(:failed_before(_))
+  expect state.begin(second, at(60)) is :started(_)
 }
 
 type Number = zero | infinity | nan
