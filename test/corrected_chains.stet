@@ -1,34 +1,17 @@
 // Times the promotion of a long chain of trials that has failed, and is begun again with one value
 // corrected. Nothing can be taken back meanwhile.
 import error
-import probation { Probation, Proposal, TrialId }
+import probation { Probation }
+import ./helpers/chains { Shape, length, link }
 
-const length = 1_000
 const start = Moment.epoch()
-
-type Shape =
-  | line     // Each has a new field, and builds on the last.
-  | shingle  // Each has a new field, and overrides the last one's.
-  | pile     // They all set one field.
 
 // How the trials get their ping.
 type Way = one_report | last_to_first | first_to_last
 
-// Returns the proposal that comes after this many others, in a chain that starts at this id.
-fn link(shape: Shape, first: Int, count: Int, value: Int) -> Proposal<Int> {
-  empty = Proposal<Int>.new(["ping"], 60s)
-  proposal = empty.set("f{count}", value)
-  match shape {
-    :pile => empty.set("f0", value * length + count)
-    :line | :shingle if count == 0 => proposal
-    :line => proposal.building_on(TrialId(first + count - 1))
-    :shingle => proposal.set("f{count - 1}", 0)
-  }
-}
-
 fn failed_chain(shape: Shape) -> Probation<Int> {
   var state = Probation<Int>.new(Map())
-  for count in 0..length { _ = state.begin(link(shape, 1, count, 1), start) }
+  for count in 0..length { _ = state.begin(link(shape, count), start) }
   state.advance(start + 60s)
   state
 }
@@ -36,7 +19,7 @@ fn failed_chain(shape: Shape) -> Probation<Int> {
 // The trials that don't have the corrected value in effect are retries.
 fn begin_again(take state: Probation<Int>, shape: Shape, corrected: Int) -> Probation<Int> {
   for count in 0..length {
-    proposal = link(shape, length + 1, count, if count == corrected { 2 } else { 1 })
+    proposal = link(shape, count, first: length + 1, value: if count == corrected { 2 } else { 1 })
     is_retry = not has_value_of(shape, count, corrected)
     _ = state.begin(if is_retry { proposal.as_retry() } else { proposal }, start + 100s)
   }
@@ -76,7 +59,7 @@ fn time_promotion(take state: Probation<Int>, shape: Shape, corrected: Int, way:
 }
 
 fn main() {
-  for shape in Shape.all {
+  for shape in [Shape.line, :shingle, :pile] {
     failed = failed_chain(shape)
     if failed.failures.size != length { fail error.other("the chain wasn't remembered") }
     for corrected in [0, length / 2, length - 1] {

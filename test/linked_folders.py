@@ -1,6 +1,6 @@
 #!/usr/bin/env python3
 """Runs the demo's commands at once from folders that share a state file by symbolic links."""
-from demo import expect, finish, run_cases
+from helpers.built_demo import expect, finish, run_cases
 
 
 def link_second_folder(scene):

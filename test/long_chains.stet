@@ -1,31 +1,12 @@
 // Times each way that a long chain of trials can fail, since the bad settings stay in effect
 // meanwhile. The limit goes by how long they took to begin, so it doesn't depend on the machine.
 import error
-import probation { Cause, Probation, Proposal, TrialId }
+import probation { Cause, Probation }
+import ./helpers/chains { Shape, length, link }
 
-const length = 1_000
 const start = Moment.epoch()
 
-type Shape =
-  | line     // Each has a new field, and builds on the last.
-  | fan      // So does the first half, and the rest all build on its last.
-  | shingle  // Each has a new field, and overrides the last one's.
-  | pile     // They all set one field.
-
 fn good_settings() -> Map<Text, Int> { Map.of_pairs([("mtu", 1500), ("a", 0), ("b", 0)]) }
-
-// Returns the proposal that comes after this many others.
-fn link(shape: Shape, count: Int) -> Proposal<Int> {
-  empty = Proposal<Int>.new(["ping"], 60s)
-  proposal = empty.set("field {count}", 1)
-  if count == 0 { return proposal }
-  match shape {
-    :line => proposal.building_on(TrialId(count))
-    :fan => proposal.building_on(TrialId(min(count, length / 2)))
-    :shingle => proposal.set("field {count - 1}", 2)
-    :pile => empty.set("field 0", count + 1)
-  }
-}
 
 fn time_revert(shape: Shape, cause: Cause) {
   var state = Probation<Int>.new(good_settings())

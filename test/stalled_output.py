@@ -2,7 +2,7 @@
 """Stalls the output of the demo's commands, by a paused terminal or by a pipe that nobody reads."""
 import time
 
-from demo import Output, expect, run_cases
+from helpers.built_demo import Output, expect, run_cases
 
 
 def a_stalled_confirm_delays_no_revert(scene, kind):
