@@ -67,6 +67,15 @@ fn values_in<Value: Owned + Copy>(
   values
 }
 
+// Whether a field already is as this edit would make it.
+fn has_value<Value: Owned + Copy + Equal>(
+  settings: Map<Text, Value>,
+  field: Str,
+  change: Edit<Value>,
+) -> Bool {
+  is_same(current(settings, field), change)
+}
+
 // Whether the settings already are as the changes would make them.
 fn holds<Value: Owned + Copy + Equal>(
   settings: Map<Text, Value>,
@@ -74,7 +83,7 @@ fn holds<Value: Owned + Copy + Equal>(
 ) -> Bool {
   claim result == shows_all(settings, changes)
 
-  changes.all((field, change) => is_same(current(settings, field), change))
+  changes.all((field, change) => has_value(settings, field, change))
 }
 
 // Whether the changes give this field a value that the settings don't have.
@@ -83,12 +92,14 @@ fn lacks<Value: Owned + Copy + Equal>(
   changes: Map<Text, Edit<Value>>,
   field: Str,
 ) -> Bool {
-  changes.get(field) is some(change) and not is_same(current(settings, field), change)
+  changes.get(field) is some(change) and not has_value(settings, field, change)
 }
 
-fn first_lacking<Value: Owned + Copy + Equal>(
+// Returns a field whose value the settings lack, if there is one. It tries the likely one first.
+fn lacking_field<Value: Owned + Copy + Equal>(
   settings: Map<Text, Value>,
   changes: Map<Text, Edit<Value>>,
+  likely: Text?,
 ) -> Text? {
   claim if result is some(field) {
     lacks(settings, changes, field)
@@ -96,8 +107,9 @@ fn first_lacking<Value: Owned + Copy + Equal>(
     shows_all(settings, changes)
   }
 
+  if likely is some(field) and lacks(settings, changes, field) { return field }
   for field, change in changes {
-    if not is_same(current(settings, field), change) { return field }
+    if not has_value(settings, field, change) { return field }
   }
 
   none

@@ -58,7 +58,7 @@ fn Probation.could_complete(
 }
 
 fn Probation.could_uncover(self, field: Str, wanted: Edit<Value>) -> Bool {
-  is_same(current(@known_good, field), wanted)
+  has_value(@known_good, field, wanted)
     or @trials.any(trial => trial.changes.get(field) is some(change) and is_same(change, wanted))
 }
 
@@ -202,7 +202,9 @@ fn Probation.pardon(edit self, promoted: [Trial<Value>]) {
   claim @forgets_just_cleared(old @failures, promoted)
 
   setters = last_setters(promoted)
-  var unmet = ""
+
+  // The failures of a chain tend to lack the same field, so each search tries the last one's first.
+  var likely: Text? = none
   for at, failure in @failures.take() {
     invariant every kept in @failures { not @has_cleared(promoted, kept.combination) }
     invariant every done in (old @failures)[..at] {
@@ -211,34 +213,28 @@ fn Probation.pardon(edit self, promoted: [Trial<Value>]) {
         or any kept in @failures { identical(kept, done) }
     }
 
-    if not @is_cleared(failure.combination, promoted, setters, edit unmet) {
-      @failures.push(failure)
-    }
+    // If the known good settings lack none of its fields, they have cleared it themselves.
+    lacking = lacking_field(@known_good, failure.combination, likely) else continue
+    if not @is_cleared(failure.combination, lacking, promoted, setters) { @failures.push(failure) }
+    likely = lacking
   }
 }
 
-// Whether a combination is known good, or one of the promoted trials has shown it to work.
-//
-// It looks for a field whose value isn't the known good one, and leaves that in `unmet`. The
-// failures of a chain tend to share such a field, so the next call tries it first.
+// Whether one of the promoted trials has shown a combination to work. The known good settings lack
+// its value for the field `lacking`, so only a trial that sets that field can have.
 fn Probation.is_cleared(
   self,
   combination: Map<Text, Edit<Value>>,
+  lacking: Str,
   promoted: [Trial<Value>],
   setters: Map<Text, TrialId>,
-  edit unmet: Text,
 ) -> Bool {
   proved require every trial in promoted { @record.is_promoted(trial.id) }
-  proved require are_last_setters(setters, promoted)
-  claim result == (shows_all(@known_good, combination) or @has_cleared(promoted, combination))
+  proved require are_last_setters(setters, promoted) and lacks(@known_good, combination, lacking)
+  claim result == @has_cleared(promoted, combination)
 
-  if not lacks(@known_good, combination, unmet) {
-    unmet = first_lacking(@known_good, combination) else return true
-  }
-
-  // Only a trial that sets that field can have shown its value to work.
   promoted.any(
-    trial => trial.changes.has(unmet) and trial.clears(combination, @known_good, setters)
+    trial => trial.changes.has(lacking) and trial.clears(combination, @known_good, setters)
   )
 }
 
@@ -267,7 +263,7 @@ fn Trial.clears<Value: Owned + Copy + Equal>(
 ) -> Bool {
   combination.all((field, value) => match @changes.get(field) {
     some(change) => is_same(change, value)
-    none => is_same(current(known_good, field), value)
-      and not (setters.get(field) is some(last) and last > @id)
+    none =>
+      has_value(known_good, field, value) and not (setters.get(field) is some(last) and last > @id)
   })
 }
