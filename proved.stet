@@ -150,6 +150,9 @@ pub fn try_again(
   :started(id) = state.begin(first, start) else return proof_only(true)
   tried = state.settings()
   spec combination = state.trials[state.trials.size - 1].combination
+
+  // Without this step, the next one takes a long search.
+  prove are_in_effect(state.known_good, state.trials, combination)
   prove shows_all(tried, combination)
   prove every field, change in first.changes { combination.get(field) == change }
 

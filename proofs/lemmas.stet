@@ -179,6 +179,7 @@ proof fn healthy_report_promotes<Value: Owned + Copy + Equal>(
     }
   }
 
+  // The parts of `has_judged` are quicker to prove one at a time.
   prove after.promotes_just_ready(before, probe, :healthy, now)
   prove invents_no_failure(before, after)
   prove after.blames_only_running(before, probe)
@@ -223,6 +224,8 @@ proof fn unhealthy_report_reverts<Value: Owned + Copy + Equal>(
   }
 
   prove after.accounts_for_expired(before)
+
+  // The parts of `has_judged` are quicker to prove one at a time.
   prove after.record.reverts_overdue_and_unhealthy(before.trials, probe, :unhealthy, now)
   prove invents_no_failure(before, after)
   prove after.blames_only_running(before, probe)
@@ -243,25 +246,12 @@ proof fn counting_keeps_the_verdicts<Value: Owned + Copy + Equal>(
   require judged.has_judged(before, probe, health, now)
   require after.has_only_counted(judged, probe, health, now)
 
-  claim after.credits_and_counts(before.trials, probe, health, now)
-  claim after.promotes_just_ready(before, probe, health, now)
-  claim after.remembers_all_but_excused(before, probe)
-  claim keeps_proposals(before, after)
   claim every combination: Map<Text, Edit<Value>> {
     after.has_cleared(before.trials, combination) == judged.has_cleared(before.trials, combination)
   }
 
-  prove every combination: Map<Text, Edit<Value>> {
-    after.has_cleared(before.trials, combination) == judged.has_cleared(before.trials, combination)
-  }
-
-  prove every was in before.trials {
-    every kept in judged.trials {
-      every trial in after.trials {
-        if was.id == kept.id and kept.id == trial.id {
-          probe.is_counted(was, trial, health, after.reports, now)
-        }
-      }
-    }
-  }
+  claim after.credits_and_counts(before.trials, probe, health, now)
+  claim after.promotes_just_ready(before, probe, health, now)
+  claim after.remembers_all_but_excused(before, probe)
+  claim keeps_proposals(before, after)
 }
