@@ -43,7 +43,7 @@ refused: it repeats what failed in trial 2
 ## How it works
 Settings are named *fields*, whose values can be of any one type that can be copied and compared. The *known good* settings are the ones to fall back on.
 
-A *proposal* sets or unsets some fields, names the *confirmations* that it needs, and has a time limit. When you begin it, it becomes a *trial*, and its values are in effect at once. A trial that gets every confirmation before its deadline is *promoted*, and its values become known good. That's final, so only a new trial can undo it. A trial that doesn't is *reverted*. Until one of those happens, the trial is *open*.
+A *proposal* sets or unsets some fields, names the *confirmations* that it needs, and has a time limit. When you begin it, it becomes a *trial*, and its values are in effect at once. A trial that gets every confirmation before its deadline is *promoted*, and its values become known good. One that doesn't is *reverted*. Until then, the trial is *open*. A promotion is final, so only a new trial can undo it.
 
 Several trials can be open at once. A trial *builds on* the open ones that touch one of its fields, and on any that it names. It's promoted only after they are, so confirming it doesn't confirm them, and it's reverted if any of them is. A trial *overrides* an earlier one if it gives one of that one's fields a different value.
 
@@ -72,10 +72,10 @@ A trial *fails* if it expires, is rejected, runs out of restarts, or has a faile
 A proposal is built with `set`, `unset`, `building_on(id)`, `allowing_restarts(count)`, `with_terms(check, passes, soak, misses)` and `as_retry()`. By default, it has no restart to spare.
 
 ## Health checks
-A confirmation can come from a health check, such as a ping, that has the same name. A check takes time, and trials may come and go meanwhile. So call `start_probe` just before you run it. That returns a *probe*, which records the trials that were in effect. Pass it to `report` with the result. The report *speaks for* the trials that need that confirmation and began before the probe did.
+A confirmation can come from a health check, such as a ping, that has the same name. A check takes time, and trials may come and go meanwhile. So call `start_probe` just before you run it. That returns a *probe*, which records the trials that were in effect. Pass it to `report` with the result. The report *speaks for* the trials that need that confirmation and began before the probe did. One report decides, unless a trial asks for several or forgives some, as the next section explains.
 
 - **A healthy report gives the confirmation,** but not to a trial that was overridden at any time during the check, since its values weren't tested.
-- **An unhealthy report reverts the trials that it speaks for,** with the cause `:unhealthy(check)`. It gives the same cause to each trial that began before the probe and overrides one with that cause, whatever confirmations it needs or has. The exception is a trial that needs the check and forgives this report, as described below, which can only fall as built on another.
+- **An unhealthy report reverts the trials that it speaks for,** with the cause `:unhealthy(check)`. It gives the same cause to each trial that began before the probe and overrides one with that cause, whatever confirmations it needs or has. The exception is a trial that needs the check and forgives this report, which can only fall as built on another.
 - **An unhealthy report is held against the change that was running.** Of the trials with that cause, only those that nothing was overriding when the probe began are remembered. If a trial has forgiven earlier reports in a row, the same goes for their probes.
 
 ### Judging a change by a run of checks
